@@ -1,0 +1,17 @@
+# Notes
+
+## Open questions about the spec
+- **What does "bounded" mean once the view is rotated?** Keeping the window wholly inside the content would put the content's corners out of reach. So the content's upright box on the screen is what has to cover the window, or be centered in it, and the view is also kept out of that box's empty corners. A rotated view can therefore show some background.
+- **What happens when fingers go past a limit and come back?** They keep their grip, so the view waits at the limit until they return to the points that they took hold of. If it responded at once, a two-finger drag at the largest scale would creep outward, since the fingers' moves arrive one at a time.
+- **May a flight start while a finger is down?** No. It would have to yield at once, so `fly_to` returns false and changes nothing.
+
+## Rules that must always hold
+1. The scale and the rotation never leave my limits, and I can't lose the content off the screen.
+2. Unless a limit intervenes, the point under my finger, pinch or wheel stays under it, within rounding.
+3. Adding or lifting a finger never moves the view.
+4. Content smaller than the window is centered.
+5. Stepping up and down the preset zoom levels returns to exactly the same level.
+6. A flight ends exactly where I sent it, unless I touch it, and then it stops where it is.
+7. The transform, its inverse and the visible region agree with each other.
+
+## Other rules
