@@ -1,0 +1,30 @@
+// Inputs and comparisons that the tests share.
+
+import math { pi }
+import random
+import ./geometry { Point, Rect, point }
+
+pub fn is_near(a: Point, b: Point, tolerance: F64 = 1e-6) -> Bool { (a - b).length() <= tolerance }
+
+pub fn between(edit rng: random.Rng, low: F64, high: F64) -> F64 {
+  low + (high - low) * rng.float()
+}
+
+// Each order of magnitude is as likely as any other.
+pub fn magnitude(edit rng: random.Rng, low: F64, high: F64) -> F64 {
+  between(edit rng, low.ln(), high.ln()).exp()
+}
+
+pub fn point_in(edit rng: random.Rng, rect: Rect) -> Point {
+  point(rect.x + rect.width * rng.float(), rect.y + rect.height * rng.float())
+}
+
+// This favors quarter turns and angles very near them, where a sine or a cosine all but vanishes.
+pub fn angle(edit rng: random.Rng) -> F64 {
+  quarters = F64(rng.below(4) - 1) * pi / 2.0
+  match rng.below(4) {
+    0 => quarters
+    1 => quarters - magnitude(edit rng, 1e-15, 0.1)
+    else => between(edit rng, -pi, pi)
+  }
+}

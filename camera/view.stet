@@ -1,0 +1,52 @@
+// Where the camera is, and how that maps the world to a window.
+
+import ./geometry { Extent, Point, Rect, Transform, direction, point, rotated_extent }
+
+pub data View {
+  center: Point,        // The point of the world that's in the middle of the window.
+  scale: F64 = 1.0,     // Pixels for each unit of the world.
+  rotation: F64 = 0.0,  // How far the content is turned clockwise on the screen, in radians.
+}
+
+// This works from the center and not through the matrix, so that it loses no precision when the
+// view is zoomed in far from the world's origin.
+pub fn to_screen(view: View, window: Extent, world: Point) -> Point {
+  window.center() + (world - view.center).rotate(direction(view.rotation)) * view.scale
+}
+
+pub fn to_world(view: View, window: Extent, screen: Point) -> Point {
+  view.center + offset_in_world(view, window, screen)
+}
+
+// How far a point of the window is from its middle, in the world's units and along its axes.
+fn offset_in_world(view: View, window: Extent, screen: Point) -> Point {
+  (screen - window.center()).rotate(direction(-view.rotation)) / view.scale
+}
+
+pub fn transform(view: View, window: Extent) -> Transform {
+  similarity(direction(view.rotation) * view.scale, to_screen(view, window, Point.zero()))
+}
+
+pub fn inverse(view: View, window: Extent) -> Transform {
+  similarity(direction(-view.rotation) / view.scale, to_world(view, window, Point.zero()))
+}
+
+fn similarity(x_axis: Point, origin: Point) -> Transform {
+  Transform { a: x_axis.x, b: x_axis.y, c: -x_axis.y, d: x_axis.x, e: origin.x, f: origin.y }
+}
+
+pub fn visible_corners(view: View, window: Extent) -> [Point; 4] {
+  [
+    to_world(view, window, point(0.0, 0.0)),
+    to_world(view, window, point(window.width, 0.0)),
+    to_world(view, window, point(window.width, window.height)),
+    to_world(view, window, point(0.0, window.height)),
+  ]
+}
+
+pub fn visible_bounds(view: View, window: Extent) -> Rect {
+  corners = visible_corners(view, window)
+  low = corners[0].min(corners[1]).min(corners[2]).min(corners[3])
+  high = corners[0].max(corners[1]).max(corners[2]).max(corners[3])
+  Rect { x: low.x, y: low.y, width: high.x - low.x, height: high.y - low.y }
+}
