@@ -1,6 +1,6 @@
 import math { pi }
 import random
-import ./samples { angle, is_near, magnitude, point_in }
+import ../tests/samples { angle, is_near, magnitude, point_in }
 
 const window = Extent { width: 800.0, height: 600.0 }
 

@@ -2,7 +2,7 @@
 
 import math { pi }
 import random
-import ./geometry { Point, Rect, point }
+import ../camera/geometry { Point, Rect, point }
 
 pub fn is_near(a: Point, b: Point, tolerance: F64 = 1e-6) -> Bool { (a - b).length() <= tolerance }
 

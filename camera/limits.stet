@@ -1,0 +1,58 @@
+// The caller's limits on scale and rotation.
+
+import math { pi, tau }
+import ./geometry { is_in_range, largest_number }
+
+// Angles are in radians. With `free`, the view's rotation is kept from -pi to pi.
+pub type RotationLimit = locked | between(F64, F64) | free
+
+pub data Limits {
+  min_scale: F64 = 1.0 / 64.0,
+  max_scale: F64 = 64.0,
+  rotation: RotationLimit = :locked,
+}
+
+pub fn is_scale(number: F64) -> Bool { 1.0 / largest_number <= number <= largest_number }
+
+pub fn Limits.is_valid(self) -> Bool {
+  is_scale(@min_scale) and is_scale(@max_scale) and @min_scale <= @max_scale and match @rotation {
+    :between(low, high) => is_in_range(low) and is_in_range(high) and low <= high
+    :locked | :free => true
+  }
+}
+
+pub spec fn allows_scale(limits: Limits, scale: F64) -> Bool {
+  limits.min_scale <= scale <= limits.max_scale
+}
+
+pub spec fn allows_rotation(limits: Limits, angle: F64) -> Bool {
+  match limits.rotation {
+    :locked => angle == 0.0
+    :between(low, high) => low <= angle <= high
+    :free => true
+  }
+}
+
+pub fn nearest_scale(limits: Limits, scale: F64) -> F64 {
+  require not scale.is_nan()
+  claim if limits.is_valid() { allows_scale(limits, result) }
+  claim if allows_scale(limits, scale) { result == scale }
+
+  scale.clamp(limits.min_scale, limits.max_scale)
+}
+
+pub fn nearest_rotation(limits: Limits, angle: F64) -> F64 {
+  require not angle.is_nan()
+  claim if limits.is_valid() { allows_rotation(limits, result) }
+
+  match limits.rotation {
+    :locked => 0.0
+    :between(low, high) => angle.clamp(low, high)
+    :free => within_half_turn(angle)
+  }
+}
+
+// The same direction, as an angle from -pi to pi. One that's there already isn't even rounded.
+pub fn within_half_turn(angle: F64) -> F64 {
+  if angle.abs() <= pi { angle } else { (angle + pi).floor_mod(tau) - pi }
+}

@@ -1,0 +1,61 @@
+import math { pi }
+import panzoom { Extent, Invalid, Limits, Rect, View, Viewport, point }
+
+const content = Rect { x: 0.0, y: 0.0, width: 4000.0, height: 3000.0 }
+const window = Extent { width: 800.0, height: 600.0 }
+const middle = point(2000.0, 1500.0)
+
+test "a view is brought within the limits" {
+  limits = Limits { min_scale: 0.5, max_scale: 4.0, rotation: :between(-0.5, 1.0) }
+  var viewport = Viewport(content, window, limits)
+  viewport.set_view(View { center: middle, scale: 9.0, rotation: 2.0 })
+  expect viewport.view == View { center: middle, scale: 4.0, rotation: 1.0 }
+  viewport.set_view(View { center: middle, scale: 0.1, rotation: -2.0 })
+  expect viewport.view == View { center: middle, scale: 0.5, rotation: -0.5 }
+  viewport.set_view(View { center: middle, scale: 3.0, rotation: 0.25 })
+  expect viewport.view == View { center: middle, scale: 3.0, rotation: 0.25 }
+}
+
+test "new limits apply at once" {
+  var viewport = Viewport(content, window, Limits { rotation: :free })
+  viewport.set_view(View { center: middle, scale: 8.0, rotation: 1.0 })
+  viewport.set_limits(Limits { max_scale: 2.0 })
+  expect viewport.view == View { center: middle, scale: 2.0, rotation: 0.0 }
+}
+
+test "a free rotation is kept within half a turn" {
+  var viewport = Viewport(content, window, Limits { rotation: :free })
+  viewport.set_view(View { center: middle, rotation: 7.5 * pi })
+  expect viewport.view.rotation.is_near(-pi / 2.0, 1e-12)
+}
+
+test "resizing keeps the same point in the middle of the window" {
+  var viewport = Viewport(content, window)
+  viewport.set_view(View { center: point(1000.0, 1000.0), scale: 2.0 })
+  viewport.resize(Extent { width: 400.0, height: 200.0 })
+  expect viewport.to_world(point(200.0, 100.0)) == point(1000.0, 1000.0)
+  expect viewport.visible_bounds() == Rect { x: 900.0, y: 950.0, width: 200.0, height: 100.0 }
+}
+
+test "a number that can't be used is refused" {
+  bad = each(F64.nan(), F64.infinity(), -F64.infinity(), 1e25)
+  var viewport = Viewport(content, window)
+  before = viewport.view
+  expect Viewport(Rect { ..content, x: bad }, window) fails Invalid.content
+  expect viewport.set_content(Rect { ..content, height: bad }) fails Invalid.content
+  expect viewport.resize(Extent { ..window, width: bad }) fails Invalid.window
+  expect viewport.set_limits(Limits { max_scale: bad }) fails Invalid.limits
+  expect viewport.set_limits(Limits { rotation: :between(0.0, bad) }) fails Invalid.limits
+  expect viewport.set_view(View { center: point(0.0, bad) }) fails Invalid.view
+  expect viewport.set_view(View { center: middle, scale: bad }) fails Invalid.view
+  expect viewport.set_view(View { center: middle, rotation: bad }) fails Invalid.view
+  expect viewport.view == before
+}
+
+test "negative sizes and backward limits are refused" {
+  expect Viewport(Rect { ..content, width: -1.0 }, window) fails Invalid.content
+  expect Viewport(content, Extent { ..window, height: -1.0 }) fails Invalid.window
+  expect Viewport(content, window, Limits { min_scale: 0.0 }) fails Invalid.limits
+  expect Viewport(content, window, Limits { min_scale: 2.0, max_scale: 1.0 }) fails Invalid.limits
+  expect Viewport(content, window, Limits { rotation: :between(1.0, 0.0) }) fails Invalid.limits
+}
