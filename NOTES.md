@@ -15,3 +15,6 @@
 7. The transform, its inverse and the visible region agree with each other.
 
 ## Other rules
+- Centering goes by each axis of the screen, so a wide, short picture is centered vertically and still pans sideways.
+- Every point of the content can be brought into the window, at any scale and rotation.
+- The window and the content may have no width or no height, as a minimized window or an empty diagram does.

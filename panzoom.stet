@@ -6,6 +6,7 @@
 
 pub module
 
+import ./camera/bounds { nearest_center, shows_all }
 import ./camera/geometry { is_in_range, is_position }
 import ./camera/limits as limiting {
   allows_rotation, allows_scale, nearest_rotation, nearest_scale,
@@ -40,6 +41,7 @@ pub type Viewport {
 }
   claim @limits.is_valid()
   claim allows_scale(@limits, @view.scale) and allows_rotation(@limits, @view.rotation)
+  claim if shows_all(@view, @content, @window) { identical(@view.center, @content.center()) }
 
 pub fn point(x: F64, y: F64) -> Point { geometry.point(x, y) }
 
@@ -50,7 +52,7 @@ pub fn Viewport.new(content: Rect, window: Extent, take limits: Limits = Limits 
   if not content.is_valid() { fail Invalid.content }
   if not window.is_valid() { fail Invalid.window }
   if not limits.is_valid() { fail Invalid.limits }
-  view = nearest_view(View { center: content.center() }, limits)
+  view = nearest_view(View { center: content.center() }, content, window, limits)
   Viewport { content, window, limits, view }
 }
 
@@ -102,7 +104,7 @@ pub fn Viewport.set_limits(edit self, limits: Limits) fails Invalid {
 fn Viewport.surround(edit self, content: Rect, window: Extent, take limits: Limits) {
   proved require limits.is_valid()
 
-  view = nearest_view(@view, limits)
+  view = nearest_view(@view, content, window, limits)
   self = Viewport { content, window, limits, view }
 }
 
@@ -113,7 +115,7 @@ pub fn Viewport.set_view(edit self, view: View) fails Invalid {
   claim if fails { identical(self, old self) }
 
   check_view(view)
-  @view = nearest_view(view, @limits)
+  @view = nearest_view(view, @content, @window, @limits)
 }
 
 fn check_view(view: View) {
@@ -124,10 +126,12 @@ fn check_view(view: View) {
   }
 }
 
-fn nearest_view(view: View, limits: Limits) -> View {
-  View {
-    center: view.center,
-    scale: nearest_scale(limits, view.scale),
-    rotation: nearest_rotation(limits, view.rotation),
+fn nearest_view(wanted: View, content: Rect, window: Extent, limits: Limits) -> View {
+  view = View {
+    center: wanted.center,
+    scale: nearest_scale(limits, wanted.scale),
+    rotation: nearest_rotation(limits, wanted.rotation),
   }
+
+  View { ..view, center: nearest_center(view, content, window) }
 }

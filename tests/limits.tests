@@ -59,3 +59,13 @@ test "negative sizes and backward limits are refused" {
   expect Viewport(content, window, Limits { min_scale: 2.0, max_scale: 1.0 }) fails Invalid.limits
   expect Viewport(content, window, Limits { rotation: :between(1.0, 0.0) }) fails Invalid.limits
 }
+
+test "content is centered when the window grows past it, or when it shrinks" {
+  var viewport = Viewport(content, window)
+  viewport.set_view(View { center: point(-50.0, -50.0) })
+  expect viewport.to_screen(point(0.0, 0.0)) == point(0.0, 0.0)
+  viewport.resize(Extent { width: 5000.0, height: 600.0 })
+  expect viewport.to_screen(point(0.0, 0.0)) == point(500.0, 0.0)
+  viewport.set_content(Rect { x: 10.0, y: 10.0, width: 20.0, height: 40.0 })
+  expect viewport.to_screen(point(20.0, 30.0)) == point(2500.0, 300.0)
+}
