@@ -18,3 +18,5 @@
 - Centering goes by each axis of the screen, so a wide, short picture is centered vertically and still pans sideways.
 - Every point of the content can be brought into the window, at any scale and rotation.
 - The window and the content may have no width or no height, as a minimized window or an empty diagram does.
+- Near the content's edge, the bounds win over a fit's padding. A part of the content that's fitted is still all visible, if the smallest scale allows.
+- A single point is fitted at the largest scale. If the window or the padding leaves no room, an area is fitted at the smallest.

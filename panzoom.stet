@@ -7,7 +7,7 @@
 pub module
 
 import ./camera/bounds { nearest_center, shows_all }
-import ./camera/geometry { is_in_range, is_position }
+import ./camera/geometry { is_in_range, is_length, is_position }
 import ./camera/limits as limiting {
   allows_rotation, allows_scale, nearest_rotation, nearest_scale,
 }
@@ -27,6 +27,8 @@ pub table Invalid | reason: Str {
   window          | "the window needs a size that isn't negative"
   limits          | "limits need scales of at least 1e-24, and each minimum at or below its maximum"
   view            | "a view needs a center, a rotation and a scale of at least 1e-24"
+  area            | "an area needs a position, and a size and padding that aren't negative"
+  angle           | "an angle needs a number of radians"
 }
 
 Invalid is Shown {
@@ -45,6 +47,7 @@ pub type Viewport {
 
 pub fn point(x: F64, y: F64) -> Point { geometry.point(x, y) }
 
+// The first view shows all of the content, as far as the limits allow.
 pub fn Viewport.new(content: Rect, window: Extent, take limits: Limits = Limits {}) -> Viewport
     fails Invalid {
   claim succeeds == (content.is_valid() and window.is_valid() and limits.is_valid())
@@ -52,7 +55,8 @@ pub fn Viewport.new(content: Rect, window: Extent, take limits: Limits = Limits 
   if not content.is_valid() { fail Invalid.content }
   if not window.is_valid() { fail Invalid.window }
   if not limits.is_valid() { fail Invalid.limits }
-  view = nearest_view(View { center: content.center() }, content, window, limits)
+  fitted = fitted_view(content, 0.0, 0.0, window, limits)
+  view = nearest_view(fitted, content, window, limits)
   Viewport { content, window, limits, view }
 }
 
@@ -116,6 +120,28 @@ pub fn Viewport.set_view(edit self, view: View) fails Invalid {
 
   check_view(view)
   @view = nearest_view(view, @content, @window, @limits)
+}
+
+// Jumps to the closest view of all of `area`, with `padding` pixels around it.
+pub fn Viewport.fit(edit self, area: Rect, padding: F64 = 0.0) fails Invalid {
+  claim if fails { identical(self, old self) }
+
+  @view = @view_of(area, padding)
+}
+
+// The view that `fit` would jump to. It keeps the present rotation, unless it's given another.
+pub fn Viewport.view_of(self, area: Rect, padding: F64 = 0.0, rotation: F64? = none) -> View
+    fails Invalid {
+  angle = rotation else @view.rotation
+  if not (area.is_valid() and is_length(padding)) { fail Invalid.area }
+  if not is_in_range(angle) { fail Invalid.angle }
+  nearest_view(fitted_view(area, padding, angle, @window, @limits), @content, @window, @limits)
+}
+
+fn fitted_view(area: Rect, padding: F64, angle: F64, window: Extent, limits: Limits) -> View {
+  rotation = nearest_rotation(limits, angle)
+  scale = views.fitting_scale(area.extent(), rotation, window, padding)
+  View { center: area.center(), scale, rotation }
 }
 
 fn check_view(view: View) {

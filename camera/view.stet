@@ -50,3 +50,17 @@ pub fn visible_bounds(view: View, window: Extent) -> Rect {
   high = corners[0].max(corners[1]).max(corners[2]).max(corners[3])
   Rect { x: low.x, y: low.y, width: high.x - low.x, height: high.y - low.y }
 }
+
+// The largest scale at which an area fits in the window, with `padding` pixels left on every side.
+// It's infinite for a single point, and 0 if the padding leaves no room.
+pub fn fitting_scale(area: Extent, rotation: F64, window: Extent, padding: F64) -> F64 {
+  size = rotated_extent(area, rotation)
+  min(
+    side_scale(size.width, window.width, padding),
+    side_scale(size.height, window.height, padding),
+  )
+}
+
+fn side_scale(side: F64, window_side: F64, padding: F64) -> F64 {
+  if side == 0.0 { F64.infinity() } else { max(window_side - 2.0 * padding, 0.0) / side }
+}
