@@ -11,7 +11,7 @@ import ./camera/geometry { is_in_range, is_length, is_position }
 import ./camera/limits as limiting {
   allows_rotation, allows_scale, nearest_rotation, nearest_scale,
 }
-import ./camera/view as views
+import ./camera/view as views { Move }
 
 pub type Point = geometry.Point
 pub type Extent = geometry.Extent
@@ -21,6 +21,9 @@ pub type View = views.View
 pub type Limits = limiting.Limits
 pub type RotationLimit = limiting.RotationLimit
 
+// One notch of a wheel magnifies by this much, so four of them double the scale.
+const doublings_per_notch = 0.25
+
 // Says which argument was refused.
 pub table Invalid | reason: Str {
   content         | "the content needs a position and a size that isn't negative"
@@ -29,6 +32,8 @@ pub table Invalid | reason: Str {
   view            | "a view needs a center, a rotation and a scale of at least 1e-24"
   area            | "an area needs a position, and a size and padding that aren't negative"
   angle           | "an angle needs a number of radians"
+  position        | "a position needs an x and a y"
+  zoom            | "a zoom needs a factor above 0, or a number of notches"
 }
 
 Invalid is Shown {
@@ -122,6 +127,42 @@ pub fn Viewport.set_view(edit self, view: View) fails Invalid {
   @view = nearest_view(view, @content, @window, @limits)
 }
 
+// Slides the content across the screen by some pixels.
+pub fn Viewport.pan_by(edit self, pixels: Point) fails Invalid {
+  claim if fails { identical(self, old self) }
+
+  middle = @window.center()
+  @view = @moved(@view, Move { from: middle, to: middle + checked_position(pixels) })
+}
+
+// Multiplies the scale, and holds still the point of the screen `at`, or else the window's middle.
+pub fn Viewport.zoom_by(edit self, factor: F64, at: Point? = none) fails Invalid {
+  claim if fails { identical(self, old self) }
+
+  if not (factor > 0.0 and is_in_range(factor)) { fail Invalid.zoom }
+  pivot = @pivot(at)
+  @view = @moved(@view, Move { from: pivot, to: pivot, zoom: factor })
+}
+
+// Turns the content around the point of the screen `at`, or else the window's middle.
+pub fn Viewport.rotate_by(edit self, angle: F64, at: Point? = none) fails Invalid {
+  claim if fails { identical(self, old self) }
+
+  if not is_in_range(angle) { fail Invalid.angle }
+  pivot = @pivot(at)
+  @view = @moved(@view, Move { from: pivot, to: pivot, twist: angle })
+}
+
+// Zooms in at the pointer, or out if `notches` is negative. A touchpad can give fractions of one.
+pub fn Viewport.wheel(edit self, at: Point, notches: F64) fails Invalid {
+  claim if fails { identical(self, old self) }
+
+  if not is_in_range(notches) { fail Invalid.zoom }
+  pivot = checked_position(at)
+  @view =
+    @moved(@view, Move { from: pivot, to: pivot, zoom: (notches * doublings_per_notch).exp2() })
+}
+
 // Jumps to the closest view of all of `area`, with `padding` pixels around it.
 pub fn Viewport.fit(edit self, area: Rect, padding: F64 = 0.0) fails Invalid {
   claim if fails { identical(self, old self) }
@@ -142,6 +183,22 @@ fn fitted_view(area: Rect, padding: F64, angle: F64, window: Extent, limits: Lim
   rotation = nearest_rotation(limits, angle)
   scale = views.fitting_scale(area.extent(), rotation, window, padding)
   View { center: area.center(), scale, rotation }
+}
+
+fn Viewport.pivot(self, at: Point?) -> Point { checked_position(at else @window.center()) }
+
+fn Viewport.moved(self, start: View, move: Move) -> View {
+  // The scale and the rotation are limited before the point is pinned. Otherwise zooming against a
+  // limit would slide the content sideways.
+  scale = nearest_scale(@limits, start.scale * move.zoom)
+  rotation = nearest_rotation(@limits, start.rotation + move.twist)
+  view = views.pinned(start, @window, move.from, move.to, scale, rotation)
+  nearest_view(view, @content, @window, @limits)
+}
+
+fn checked_position(at: Point) -> Point {
+  if not is_position(at) { fail Invalid.position }
+  at
 }
 
 fn check_view(view: View) {

@@ -8,6 +8,10 @@ pub data View {
   rotation: F64 = 0.0,  // How far the content is turned clockwise on the screen, in radians.
 }
 
+// A movement of the content on the screen. What was at `from` goes to `to`, and the content is
+// magnified by `zoom` and turned by `twist` around that point.
+pub data Move { from: Point, to: Point, zoom: F64 = 1.0, twist: F64 = 0.0 }
+
 // This works from the center and not through the matrix, so that it loses no precision when the
 // view is zoomed in far from the world's origin.
 pub fn to_screen(view: View, window: Extent, world: Point) -> Point {
@@ -16,6 +20,22 @@ pub fn to_screen(view: View, window: Extent, world: Point) -> Point {
 
 pub fn to_world(view: View, window: Extent, screen: Point) -> Point {
   view.center + offset_in_world(view, window, screen)
+}
+
+// The view with a new scale and rotation that shows at `to` what `view` shows at `from`.
+pub fn pinned(
+  view: View,
+  window: Extent,
+  from: Point,
+  to: Point,
+  scale: F64,
+  rotation: F64,
+) -> View {
+  next = View { ..view, scale, rotation }
+
+  // The offsets are subtracted first, so that if they're equal the center isn't rounded.
+  shift = offset_in_world(view, window, from) - offset_in_world(next, window, to)
+  View { ..next, center: view.center + shift }
 }
 
 // How far a point of the window is from its middle, in the world's units and along its axes.

@@ -2,7 +2,17 @@
 
 import math { pi }
 import random
-import ../camera/geometry { Point, Rect, point }
+import ../panzoom { Limits, Point, Rect, View, Viewport, point }
+
+pub const screen = Rect { x: 0.0, y: 0.0, width: 800.0, height: 600.0 }
+
+// A view at scale 1 of the origin, in a world so large that its edges are out of the way.
+pub fn open_world(limits: Limits = Limits { rotation: :free }) -> Viewport {
+  var viewport =
+    Viewport(Rect { x: -1e7, y: -1e7, width: 2e7, height: 2e7 }, screen.extent(), limits)
+  viewport.set_view(View { center: point(0.0, 0.0) })
+  viewport
+}
 
 pub fn is_near(a: Point, b: Point, tolerance: F64 = 1e-6) -> Bool { (a - b).length() <= tolerance }
 

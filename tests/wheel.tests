@@ -1,0 +1,53 @@
+import math { pi }
+import panzoom { Invalid, Limits, View, point }
+import random
+import ./samples { angle, between, is_near, magnitude, open_world, point_in, screen }
+
+test "four notches double the scale, and four back halve it" {
+  var viewport = open_world()
+  viewport.wheel(point(600.0, 300.0), 4.0)
+  expect viewport.view == View { center: point(100.0, 0.0), scale: 2.0 }
+  viewport.wheel(point(600.0, 300.0), -4.0)
+  expect viewport.view == View { center: point(0.0, 0.0), scale: 1.0 }
+}
+
+test "a wheel that's turned against a limit doesn't slide the view" {
+  var viewport = open_world(Limits { max_scale: 2.0 })
+  for notches in [9.0, 1.0, 1e24] {
+    viewport.wheel(point(600.0, 300.0), notches)
+    expect viewport.view == View { center: point(100.0, 0.0), scale: 2.0 }
+  }
+
+  viewport.wheel(point(400.0, 300.0), -1e24)
+  expect viewport.view == View { center: point(100.0, 0.0), scale: 1.0 / 64.0 }
+}
+
+test "a pan follows the screen's axes at any rotation" {
+  var viewport = open_world()
+  viewport.rotate_by(pi / 3.0)
+  viewport.zoom_by(2.0)
+  expect viewport.view == View { center: point(0.0, 0.0), scale: 2.0, rotation: pi / 3.0 }
+  viewport.pan_by(point(30.0, -10.0))
+  expect is_near(viewport.to_screen(point(0.0, 0.0)), point(430.0, 290.0))
+}
+
+test "the point under the pointer stays there" (seed: u32) {
+  var rng = random.new(seed), viewport = open_world()
+  for _ in 0..20 {
+    at = point_in(edit rng, screen)
+    world = viewport.to_world(at)
+    viewport.wheel(at, between(edit rng, -9.0, 9.0))
+    viewport.zoom_by(magnitude(edit rng, 0.1, 10.0), at)
+    viewport.rotate_by(angle(edit rng), at)
+    expect is_near(viewport.to_screen(world), at)
+  }
+}
+
+test "a bad number is refused" {
+  var viewport = open_world()
+  expect viewport.wheel(point(F64.nan(), 0.0), 1.0) fails Invalid.position
+  expect viewport.wheel(point(0.0, 0.0), F64.nan()) fails Invalid.zoom
+  expect viewport.zoom_by(each(0.0, -1.0, F64.infinity())) fails Invalid.zoom
+  expect viewport.rotate_by(F64.infinity()) fails Invalid.angle
+  expect viewport.pan_by(point(0.0, F64.nan())) fails Invalid.position
+}
