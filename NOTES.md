@@ -20,3 +20,7 @@
 - The window and the content may have no width or no height, as a minimized window or an empty diagram does.
 - Near the content's edge, the bounds win over a fit's padding. A part of the content that's fitted is still all visible, if the smallest scale allows.
 - A single point is fitted at the largest scale. If the window or the padding leaves no room, an area is fitted at the smallest.
+- Three or more fingers can't all keep their points. The point at their middle stays under it, and the scale and rotation follow their overall shape. The same goes for two when rotation is locked.
+- Fingers that land within two pixels of each other only pan until they part, and fingers that come that close don't twist.
+- A pointer that goes down twice starts again from its new position. Lifting one that isn't down does nothing.
+- If a wheel or a call changes the view during a gesture, the fingers carry on from the new view.

@@ -8,6 +8,7 @@ pub module
 
 import ./camera/bounds { nearest_center, shows_all }
 import ./camera/geometry { is_in_range, is_length, is_position }
+import ./camera/gesture { Gesture }
 import ./camera/limits as limiting {
   allows_rotation, allows_scale, nearest_rotation, nearest_scale,
 }
@@ -45,10 +46,17 @@ pub type Viewport {
   pub readonly window: Extent,
   pub readonly limits: Limits,
   pub readonly view: View,
+  gesture: Gesture,
 }
   claim @limits.is_valid()
-  claim allows_scale(@limits, @view.scale) and allows_rotation(@limits, @view.rotation)
-  claim if shows_all(@view, @content, @window) { identical(@view.center, @content.center()) }
+  claim is_settled(@view, @content, @window, @limits)
+
+// The scale and the rotation are within the limits, and content that's all in view is centered.
+spec fn is_settled(view: View, content: Rect, window: Extent, limits: Limits) -> Bool {
+  allows_scale(limits, view.scale)
+    and allows_rotation(limits, view.rotation)
+    and (not shows_all(view, content, window) or identical(view.center, content.center()))
+}
 
 pub fn point(x: F64, y: F64) -> Point { geometry.point(x, y) }
 
@@ -62,7 +70,7 @@ pub fn Viewport.new(content: Rect, window: Extent, take limits: Limits = Limits 
   if not limits.is_valid() { fail Invalid.limits }
   fitted = fitted_view(content, 0.0, 0.0, window, limits)
   view = nearest_view(fitted, content, window, limits)
-  Viewport { content, window, limits, view }
+  Viewport { content, window, limits, view, gesture: Gesture(view) }
 }
 
 // What to draw
@@ -82,6 +90,45 @@ pub fn Viewport.visible_corners(self) -> [Point; 4] { views.visible_corners(@vie
 
 // The smallest rectangle of the world that holds all that's visible. It may reach past the content.
 pub fn Viewport.visible_bounds(self) -> Rect { views.visible_bounds(@view, @window) }
+
+// Pointers
+
+// A finger, a pen or a mouse button goes down. Its id can be any number that no other one has.
+pub fn Viewport.pointer_down(edit self, id: Int, at: Point) fails Invalid {
+  claim succeeds == is_position(at)
+  claim identical(@view, old @view)
+  claim if succeeds { @is_touched() } else { identical(self, old self) }
+
+  @gesture.add(id, checked_position(at), @view)
+}
+
+// One pointer drags, and more also pinch and twist. One that isn't down is hovering, and is
+// ignored.
+pub fn Viewport.pointer_move(edit self, id: Int, at: Point) fails Invalid {
+  claim succeeds == is_position(at)
+  claim if fails { identical(self, old self) }
+  claim if (old @gesture).position(id) is none { identical(@view, old @view) }
+
+  move = @gesture.follow(id, checked_position(at)) else return
+  @view = @moved(@gesture.start, move)
+  if @gesture.has_opened() { @gesture.regrip(@view) }
+}
+
+// A pointer is lifted, or the system cancels it.
+pub fn Viewport.pointer_up(edit self, id: Int) {
+  claim identical(@view, old @view)
+
+  @gesture.remove(id, @view)
+}
+
+// Lifts every pointer. Call it when their events may be lost, as when the window loses the focus.
+pub fn Viewport.release_pointers(edit self) {
+  claim identical(@view, old @view) and not @is_touched()
+
+  @gesture = Gesture(@view)
+}
+
+pub fn Viewport.is_touched(self) -> Bool { @gesture.finger_count() > 0 }
 
 // Changing the surroundings
 
@@ -114,7 +161,8 @@ fn Viewport.surround(edit self, content: Rect, window: Extent, take limits: Limi
   proved require limits.is_valid()
 
   view = nearest_view(@view, content, window, limits)
-  self = Viewport { content, window, limits, view }
+  self = Viewport { ..self, content, window, limits, view }
+  @gesture.regrip(view)
 }
 
 // Moving the view
@@ -124,7 +172,7 @@ pub fn Viewport.set_view(edit self, view: View) fails Invalid {
   claim if fails { identical(self, old self) }
 
   check_view(view)
-  @view = nearest_view(view, @content, @window, @limits)
+  @jump(nearest_view(view, @content, @window, @limits))
 }
 
 // Slides the content across the screen by some pixels.
@@ -132,7 +180,7 @@ pub fn Viewport.pan_by(edit self, pixels: Point) fails Invalid {
   claim if fails { identical(self, old self) }
 
   middle = @window.center()
-  @view = @moved(@view, Move { from: middle, to: middle + checked_position(pixels) })
+  @jump(@moved(@view, Move { from: middle, to: middle + checked_position(pixels) }))
 }
 
 // Multiplies the scale, and holds still the point of the screen `at`, or else the window's middle.
@@ -141,7 +189,7 @@ pub fn Viewport.zoom_by(edit self, factor: F64, at: Point? = none) fails Invalid
 
   if not (factor > 0.0 and is_in_range(factor)) { fail Invalid.zoom }
   pivot = @pivot(at)
-  @view = @moved(@view, Move { from: pivot, to: pivot, zoom: factor })
+  @jump(@moved(@view, Move { from: pivot, to: pivot, zoom: factor }))
 }
 
 // Turns the content around the point of the screen `at`, or else the window's middle.
@@ -150,7 +198,7 @@ pub fn Viewport.rotate_by(edit self, angle: F64, at: Point? = none) fails Invali
 
   if not is_in_range(angle) { fail Invalid.angle }
   pivot = @pivot(at)
-  @view = @moved(@view, Move { from: pivot, to: pivot, twist: angle })
+  @jump(@moved(@view, Move { from: pivot, to: pivot, twist: angle }))
 }
 
 // Zooms in at the pointer, or out if `notches` is negative. A touchpad can give fractions of one.
@@ -159,15 +207,18 @@ pub fn Viewport.wheel(edit self, at: Point, notches: F64) fails Invalid {
 
   if not is_in_range(notches) { fail Invalid.zoom }
   pivot = checked_position(at)
-  @view =
-    @moved(@view, Move { from: pivot, to: pivot, zoom: (notches * doublings_per_notch).exp2() })
+  @jump(@moved(@view, Move {
+    from: pivot,
+    to: pivot,
+    zoom: (notches * doublings_per_notch).exp2(),
+  }))
 }
 
 // Jumps to the closest view of all of `area`, with `padding` pixels around it.
 pub fn Viewport.fit(edit self, area: Rect, padding: F64 = 0.0) fails Invalid {
   claim if fails { identical(self, old self) }
 
-  @view = @view_of(area, padding)
+  @jump(@view_of(area, padding))
 }
 
 // The view that `fit` would jump to. It keeps the present rotation, unless it's given another.
@@ -183,6 +234,14 @@ fn fitted_view(area: Rect, padding: F64, angle: F64, window: Extent, limits: Lim
   rotation = nearest_rotation(limits, angle)
   scale = views.fitting_scale(area.extent(), rotation, window, padding)
   View { center: area.center(), scale, rotation }
+}
+
+// Any fingers that are down carry on from the new view.
+fn Viewport.jump(edit self, view: View) {
+  proved require is_settled(view, @content, @window, @limits)
+
+  @view = view
+  @gesture.regrip(view)
 }
 
 fn Viewport.pivot(self, at: Point?) -> Point { checked_position(at else @window.center()) }

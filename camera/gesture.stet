@@ -1,0 +1,100 @@
+// Follows the fingers that are down, and says how they've moved the content.
+//
+// A move is measured from when the fingers took their grip, and not from the previous event. So
+// rounding doesn't build up, and the order in which the fingers' events arrive makes no difference.
+// The grip is taken again whenever a finger joins or leaves, which is what keeps the view steady.
+
+import ./geometry { Point }
+import ./limits { within_half_turn }
+import ./view { Move, View }
+
+// Fingers that are within a pixel of their middle only pan. The distance and the angle between them
+// are noise, which would throw the scale and the rotation about.
+const least_spread = 1.0
+
+data Finger { grip: Point, now: Point }
+
+pub type Gesture {
+  pub readonly start: View,  // The view when the grip was taken.
+  fingers: Map<Int, Finger> = Map(),
+  twist: F64 = 0.0,  // This counts whole turns too, so that it doesn't flip from pi to -pi.
+}
+
+pub fn Gesture.new(view: View) -> Gesture { Gesture { start: view } }
+
+pub fn Gesture.finger_count(self) -> Size { @fingers.size }
+
+pub fn Gesture.position(self, id: Int) -> Point? { @fingers.get(id)?.now }
+
+pub fn Gesture.add(edit self, id: Int, at: Point, view: View) {
+  @fingers[id] = Finger { grip: at, now: at }
+  @regrip(view)
+}
+
+pub fn Gesture.remove(edit self, id: Int, view: View) {
+  if @fingers.swap_remove(id) is not none { @regrip(view) }
+}
+
+// Has each finger take hold of what `view` shows under it.
+pub fn Gesture.regrip(edit self, view: View) {
+  claim @finger_count() == (old self).finger_count()
+
+  @start = view
+  @twist = 0.0
+  for _, edit finger in @fingers { finger.grip = finger.now }
+}
+
+// Moves one finger, and returns what all of them have done since they took their grip. Returns none
+// if that finger isn't down, or hasn't moved.
+pub fn Gesture.follow(edit self, id: Int, at: Point) -> Move? {
+  claim @finger_count() == (old self).finger_count()
+
+  edit finger = try @fingers.get(id)
+  if finger.now == at { return none }
+  finger.now = at
+
+  shape = @shape()
+  if shape.grip_spread < least_spread { return Move { from: shape.grip_middle, to: shape.middle } }
+  if shape.spread >= least_spread { @twist += within_half_turn(shape.angle - @twist) }
+  zoom = shape.spread / shape.grip_spread
+  Move { from: shape.grip_middle, to: shape.middle, zoom, twist: @twist }
+}
+
+// Whether fingers that took their grip on one spot are now far enough apart to pinch.
+pub fn Gesture.has_opened(self) -> Bool {
+  shape = @shape()
+  shape.grip_spread < least_spread <= shape.spread
+}
+
+// A spread is the root mean square of the fingers' distances from their middle. The angle is the
+// turn that best takes the grips to where the fingers are, by least squares. It's exact for two.
+data Shape { grip_middle: Point, grip_spread: F64, middle: Point, spread: F64, angle: F64 }
+
+fn Gesture.shape(self) -> Shape {
+  count = F64(@fingers.size)
+  var grip_total = Point.zero(), total = Point.zero()
+  for _, finger in @fingers {
+    grip_total += finger.grip
+    total += finger.now
+  }
+
+  grip_middle = grip_total / count
+  middle = total / count
+  var grip_squares = 0.0, squares = 0.0, along = 0.0, across = 0.0
+  for _, finger in @fingers {
+    grip = finger.grip - grip_middle
+    now = finger.now - middle
+    grip_squares += grip.length_squared()
+    squares += now.length_squared()
+    along += grip.dot(now)
+    across += grip.cross(now)
+  }
+
+  Shape {
+    grip_middle,
+    grip_spread: (grip_squares / count).sqrt(),
+    middle,
+    spread: (squares / count).sqrt(),
+    angle: across.atan2(along),
+  }
+}
