@@ -24,3 +24,4 @@
 - Fingers that land within two pixels of each other only pan until they part, and fingers that come that close don't twist.
 - A pointer that goes down twice starts again from its new position. Lifting one that isn't down does nothing.
 - If a wheel or a call changes the view during a gesture, the fingers carry on from the new view.
+- A step from between two levels goes to the next one in its direction. A scale within a billionth of a level counts as being at it. With no level left inside the limits, a step does nothing.

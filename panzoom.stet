@@ -9,6 +9,7 @@ pub module
 import ./camera/bounds { nearest_center, shows_all }
 import ./camera/geometry { is_in_range, is_length, is_position }
 import ./camera/gesture { Gesture }
+import ./camera/levels { level_above, level_below, snapped }
 import ./camera/limits as limiting {
   allows_rotation, allows_scale, nearest_rotation, nearest_scale,
 }
@@ -29,7 +30,7 @@ const doublings_per_notch = 0.25
 pub table Invalid | reason: Str {
   content         | "the content needs a position and a size that isn't negative"
   window          | "the window needs a size that isn't negative"
-  limits          | "limits need scales of at least 1e-24, and each minimum at or below its maximum"
+  limits          | "limits need scales and levels of at least 1e-24, and each minimum at or below its maximum"
   view            | "a view needs a center, a rotation and a scale of at least 1e-24"
   area            | "an area needs a position, and a size and padding that aren't negative"
   angle           | "an angle needs a number of radians"
@@ -172,7 +173,7 @@ pub fn Viewport.set_view(edit self, view: View) fails Invalid {
   claim if fails { identical(self, old self) }
 
   check_view(view)
-  @jump(nearest_view(view, @content, @window, @limits))
+  @jump(@bounded(view))
 }
 
 // Slides the content across the screen by some pixels.
@@ -214,6 +215,30 @@ pub fn Viewport.wheel(edit self, at: Point, notches: F64) fails Invalid {
   }))
 }
 
+// Steps to the next preset level, if there is one. It holds a point still, as `zoom_by` does.
+pub fn Viewport.zoom_in(edit self, at: Point? = none) fails Invalid {
+  claim if fails { identical(self, old self) }
+  claim if succeeds {
+    @view.scale == ((old self).next_level_in() else old @view.scale)
+  }
+
+  @step_to(@next_level_in(), @pivot(at))
+}
+
+pub fn Viewport.zoom_out(edit self, at: Point? = none) fails Invalid {
+  claim if fails { identical(self, old self) }
+  claim if succeeds {
+    @view.scale == ((old self).next_level_out() else old @view.scale)
+  }
+
+  @step_to(@next_level_out(), @pivot(at))
+}
+
+// The level that `zoom_in` would step to. It's none when a button for that should be disabled.
+pub fn Viewport.next_level_in(self) -> F64? { level_above(@limits, snapped(@limits, @view.scale)) }
+
+pub fn Viewport.next_level_out(self) -> F64? { level_below(@limits, snapped(@limits, @view.scale)) }
+
 // Jumps to the closest view of all of `area`, with `padding` pixels around it.
 pub fn Viewport.fit(edit self, area: Rect, padding: F64 = 0.0) fails Invalid {
   claim if fails { identical(self, old self) }
@@ -227,7 +252,7 @@ pub fn Viewport.view_of(self, area: Rect, padding: F64 = 0.0, rotation: F64? = n
   angle = rotation else @view.rotation
   if not (area.is_valid() and is_length(padding)) { fail Invalid.area }
   if not is_in_range(angle) { fail Invalid.angle }
-  nearest_view(fitted_view(area, padding, angle, @window, @limits), @content, @window, @limits)
+  @bounded(fitted_view(area, padding, angle, @window, @limits))
 }
 
 fn fitted_view(area: Rect, padding: F64, angle: F64, window: Extent, limits: Limits) -> View {
@@ -246,14 +271,20 @@ fn Viewport.jump(edit self, view: View) {
 
 fn Viewport.pivot(self, at: Point?) -> Point { checked_position(at else @window.center()) }
 
+fn Viewport.step_to(edit self, level: F64?, pivot: Point) {
+  scale = level else return
+  @jump(@bounded(views.pinned(@view, @window, pivot, pivot, scale, @view.rotation)))
+}
+
 fn Viewport.moved(self, start: View, move: Move) -> View {
   // The scale and the rotation are limited before the point is pinned. Otherwise zooming against a
   // limit would slide the content sideways.
   scale = nearest_scale(@limits, start.scale * move.zoom)
   rotation = nearest_rotation(@limits, start.rotation + move.twist)
-  view = views.pinned(start, @window, move.from, move.to, scale, rotation)
-  nearest_view(view, @content, @window, @limits)
+  @bounded(views.pinned(start, @window, move.from, move.to, scale, rotation))
 }
+
+fn Viewport.bounded(self, view: View) -> View { nearest_view(view, @content, @window, @limits) }
 
 fn checked_position(at: Point) -> Point {
   if not is_position(at) { fail Invalid.position }

@@ -1,4 +1,4 @@
-// The caller's limits on scale and rotation.
+// The caller's limits on scale and rotation, and their preset zoom levels.
 
 import math { pi, tau }
 import ./geometry { is_in_range, largest_number }
@@ -10,15 +10,25 @@ pub data Limits {
   min_scale: F64 = 1.0 / 64.0,
   max_scale: F64 = 64.0,
   rotation: RotationLimit = :locked,
+
+  // The scales that a step can land on, in any order. Those outside the limits are skipped.
+  zoom_levels: List<F64> = powers_of_two,
 }
+
+// These run across every scale that a limit can have.
+const powers_of_two: List<F64> = List.filled_by(159, i => F64(1).ldexp(i - 79))
 
 pub fn is_scale(number: F64) -> Bool { 1.0 / largest_number <= number <= largest_number }
 
 pub fn Limits.is_valid(self) -> Bool {
-  is_scale(@min_scale) and is_scale(@max_scale) and @min_scale <= @max_scale and match @rotation {
-    :between(low, high) => is_in_range(low) and is_in_range(high) and low <= high
-    :locked | :free => true
-  }
+  is_scale(@min_scale)
+    and is_scale(@max_scale)
+    and @min_scale <= @max_scale
+    and @zoom_levels.all(level => is_scale(level))
+    and match @rotation {
+      :between(low, high) => is_in_range(low) and is_in_range(high) and low <= high
+      :locked | :free => true
+    }
 }
 
 pub spec fn allows_scale(limits: Limits, scale: F64) -> Bool {

@@ -1,0 +1,55 @@
+import panzoom { Invalid, Limits, View, point }
+import random
+import ./samples { is_near, magnitude, open_world, point_in, screen }
+
+test "the default levels double, and stop at the limits" {
+  var viewport = open_world(Limits { min_scale: 0.2, max_scale: 5.0 })
+  for level in [2.0, 4.0, 4.0] {
+    viewport.zoom_in()
+    expect viewport.view == View { center: point(0.0, 0.0), scale: level }
+  }
+
+  expect viewport.next_level_in() is none
+  for level in [2.0, 1.0, 0.5, 0.25, 0.25] {
+    viewport.zoom_out()
+    expect viewport.view == View { center: point(0.0, 0.0), scale: level }
+  }
+}
+
+test "levels may be unsorted, repeated or missing" {
+  var viewport = open_world(Limits { zoom_levels: [3.0, 0.1, 1.1, 3.0, 900.0, 0.7] })
+  expect viewport.next_level_in() == 1.1 and viewport.next_level_out() == 0.7
+  viewport.zoom_by(3.0)
+  expect viewport.next_level_in() is none and viewport.next_level_out() == 1.1
+  viewport.set_limits(Limits { zoom_levels: [] })
+  viewport.zoom_out()
+  expect viewport.view.scale == 3.0
+}
+
+test "a scale that's a rounding away from a level steps past it" {
+  var viewport = open_world()
+  viewport.zoom_by(each(1.0 - 1e-15, 1.0 + 1e-15))
+  expect viewport.next_level_in() == 2.0 and viewport.next_level_out() == 0.5
+}
+
+test "many steps in and as many out return to exactly the same level" (seed: u32) {
+  var rng = random.new(seed)
+  levels = List.filled_by(12, _ => magnitude(edit rng, 0.02, 60.0)).sorted()
+  var viewport = open_world(Limits { zoom_levels: levels })
+  viewport.set_view(View { center: point(0.0, 0.0), scale: levels[0] })
+  for level in levels[1..] {
+    at = point_in(edit rng, screen)
+    world = viewport.to_world(at)
+    viewport.zoom_in(at)
+    expect viewport.view.scale == level and is_near(viewport.to_screen(world), at)
+  }
+
+  for _, level in reverse levels[..11] {
+    viewport.zoom_out(point_in(edit rng, screen))
+    expect viewport.view.scale == level
+  }
+}
+
+test "a level that isn't a scale is refused" {
+  expect open_world(Limits { zoom_levels: [1.0, each(0.0, F64.nan())] }) fails Invalid.limits
+}
