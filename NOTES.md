@@ -25,3 +25,5 @@
 - A pointer that goes down twice starts again from its new position. Lifting one that isn't down does nothing.
 - If a wheel or a call changes the view during a gesture, the fingers carry on from the new view.
 - A step from between two levels goes to the next one in its direction. A scale within a billionth of a level counts as being at it. With no level left inside the limits, a step does nothing.
+- A wheel turn or a call that moves the view ends a flight, as a touch does. Hovering doesn't. After a resize, new content or new limits, it carries on to the nearest view that's still allowed.
+- Every frame of a flight is within the limits, so it zooms out no farther than the smallest scale. A free rotation turns the short way around.

@@ -7,6 +7,7 @@
 pub module
 
 import ./camera/bounds { nearest_center, shows_all }
+import ./camera/flight { Flight }
 import ./camera/geometry { is_in_range, is_length, is_position }
 import ./camera/gesture { Gesture }
 import ./camera/levels { level_above, level_below, snapped }
@@ -36,6 +37,7 @@ pub table Invalid | reason: Str {
   angle           | "an angle needs a number of radians"
   position        | "a position needs an x and a y"
   zoom            | "a zoom needs a factor above 0, or a number of notches"
+  time            | "a time can't be negative"
 }
 
 Invalid is Shown {
@@ -48,9 +50,13 @@ pub type Viewport {
   pub readonly limits: Limits,
   pub readonly view: View,
   gesture: Gesture,
+  flight: Flight? = none,
 }
   claim @limits.is_valid()
   claim is_settled(@view, @content, @window, @limits)
+  claim if @flight is some(flight) { is_settled(flight.destination, @content, @window, @limits) }
+  // A flight never pulls the content from under a finger.
+  claim @flight is none or @gesture.finger_count() == 0
 
 // The scale and the rotation are within the limits, and content that's all in view is centered.
 spec fn is_settled(view: View, content: Rect, window: Extent, limits: Limits) -> Bool {
@@ -98,9 +104,11 @@ pub fn Viewport.visible_bounds(self) -> Rect { views.visible_bounds(@view, @wind
 pub fn Viewport.pointer_down(edit self, id: Int, at: Point) fails Invalid {
   claim succeeds == is_position(at)
   claim identical(@view, old @view)
-  claim if succeeds { @is_touched() } else { identical(self, old self) }
+  claim if succeeds { @is_touched() and not @is_flying() } else { identical(self, old self) }
 
-  @gesture.add(id, checked_position(at), @view)
+  position = checked_position(at)
+  @stop()
+  @gesture.add(id, position, @view)
 }
 
 // One pointer drags, and more also pinch and twist. One that isn't down is hovering, and is
@@ -162,7 +170,12 @@ fn Viewport.surround(edit self, content: Rect, window: Extent, take limits: Limi
   proved require limits.is_valid()
 
   view = nearest_view(@view, content, window, limits)
-  self = Viewport { ..self, content, window, limits, view }
+  var flight = @flight
+  if edit flight is some(underway) {
+    underway.destination = nearest_view(underway.destination, content, window, limits)
+  }
+
+  self = Viewport { ..self, content, window, limits, view, flight }
   @gesture.regrip(view)
 }
 
@@ -261,10 +274,54 @@ fn fitted_view(area: Rect, padding: F64, angle: F64, window: Extent, limits: Lim
   View { center: area.center(), scale, rotation }
 }
 
-// Any fingers that are down carry on from the new view.
+// Flying
+
+// Starts a flight to the view that `set_view` would jump to, and `advance` then moves it along.
+// With no duration, it takes longer the farther it goes. A touch, or anything else that moves the
+// view, ends it. While a pointer is down, this does nothing and returns false.
+pub fn Viewport.fly_to(edit self, view: View, duration: Duration? = none) -> Bool fails Invalid {
+  claim identical(@view, old @view)
+  claim if succeeds { result == not (old self).is_touched() }
+  claim if succeeds and result { @is_flying() } else { identical(self, old self) }
+
+  check_view(view)
+  if duration is some(time) and time < 0s { fail Invalid.time }
+  if @is_touched() { return false }
+  @flight = Flight(@view, @bounded(view), @window, @limits, duration)
+  true
+}
+
+// Call this for each frame, with the time since the last. Without a flight, it does nothing.
+pub fn Viewport.advance(edit self, elapsed: Duration) fails Invalid {
+  claim fails == (elapsed < 0s)
+  claim if fails or not (old self).is_flying() { identical(self, old self) }
+  claim if succeeds and old @flight is some(flight) and elapsed >= flight.time_left() {
+    identical(@view, flight.destination) and not @is_flying()
+  }
+
+  if elapsed < 0s { fail Invalid.time }
+  edit flight = @flight else return
+  if elapsed >= flight.time_left() { return @jump(flight.destination) }
+  view = flight.advance(elapsed, @limits)
+  @view = @bounded(view)
+}
+
+// Ends any flight where it is.
+pub fn Viewport.stop(edit self) {
+  claim identical(@view, old @view) and not @is_flying()
+
+  @flight = none
+}
+
+pub fn Viewport.is_flying(self) -> Bool { @flight is not none }
+
+// Helpers
+
+// Ends any flight. Any fingers that are down carry on from the new view.
 fn Viewport.jump(edit self, view: View) {
   proved require is_settled(view, @content, @window, @limits)
 
+  @stop()
   @view = view
   @gesture.regrip(view)
 }

@@ -2,7 +2,7 @@
 // proofs, and the package's users can't import it.
 
 import ./camera/levels { is_level }
-import ./panzoom { Point, Viewport }
+import ./panzoom { Point, View, Viewport }
 
 // From a preset level, a step in and a step out return to exactly that level, wherever each one is
 // aimed. At the top level there's no step in to undo.
@@ -24,4 +24,15 @@ pub fn step_out_and_in(edit viewport: Viewport, first: Point?, second: Point?) {
   if viewport.next_level_out() is none { return }
   viewport.zoom_out(first)
   viewport.zoom_in(second)
+}
+
+// Once its time is up, a flight has ended on exactly the view that a jump would have given.
+pub fn fly_or_jump(take viewport: Viewport, view: View, duration: Duration) -> (View, View) {
+  claim if succeeds and not (old viewport).is_touched() { identical(result.0, result.1) }
+
+  var flown = copy viewport, jumped = viewport
+  _ = flown.fly_to(view, duration)
+  flown.advance(duration)
+  jumped.set_view(view)
+  (flown.view, jumped.view)
 }

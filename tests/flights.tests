@@ -1,0 +1,163 @@
+import math { pi }
+import panzoom { Extent, Invalid, Limits, Rect, View, Viewport, point }
+import random
+import ./samples { angle, is_near, magnitude, open_world, point_in }
+
+const far = View { center: point(40_000.0, 30_000.0) }
+const roomy = Limits { min_scale: 1e-6, max_scale: 1e6, rotation: :free }
+
+// Every view of a flight, from where it starts to where it ends.
+fn frames(edit viewport: Viewport, interval: Duration = 10ms) -> List<View> {
+  var views: List<View> = [viewport.view]
+  while viewport.is_flying() {
+    viewport.advance(interval)
+    views.push(viewport.view)
+  }
+
+  views
+}
+
+fn halfway() -> Viewport {
+  var viewport = open_world(roomy)
+  _ = viewport.fly_to(far, 1s)
+  viewport.advance(500ms)
+  viewport
+}
+
+test "a long flight zooms out, zooms back in and lands exactly on time" {
+  var viewport = open_world(roomy)
+  expect viewport.fly_to(far, 1s)
+  views = frames(edit viewport)
+  expect views.size == 101 and views[100] == far
+  expect every i in 0..50 { views[i + 1].scale < views[i].scale }
+  expect every i in 50..100 { views[i + 1].scale > views[i].scale }
+  expect is_near(views[50].center, point(20_000.0, 15_000.0))
+}
+
+// These are equation 9 of van Wijk and Nuij's paper as it's printed, with rho squared at 2.
+test "the path is the one in the paper" (seed: u32) {
+  var rng = random.new(seed), viewport = open_world(roomy)
+  (w0, w1, u1) = (800.0, magnitude(edit rng, 80.0, 8e3), magnitude(edit rng, 100.0, 1e5))
+  _ = viewport.fly_to(View { center: point(u1, 0.0), scale: 800.0 / w1 }, 1s)
+
+  b0 = (w1 * w1 - w0 * w0 + 4.0 * u1 * u1) / (2.0 * w0 * 2.0 * u1)
+  b1 = (w1 * w1 - w0 * w0 - 4.0 * u1 * u1) / (2.0 * w1 * 2.0 * u1)
+  r0 = (-b0 + (b0 * b0 + 1.0).sqrt()).ln()
+  r1 = (-b1 + (b1 * b1 + 1.0).sqrt()).ln()
+  for i, view in frames(edit viewport, 100ms) {
+    t = F64(i) / 10.0
+    r = r0 + (r1 - r0) * (3.0 * t * t - 2.0 * t * t * t)
+    u = w0 / 2.0 * r0.cosh() * r.tanh() - w0 / 2.0 * r0.sinh()
+    w = w0 * r0.cosh() / r.cosh()
+    expect view.center.x.is_near(u, u1 * 1e-6) and (800.0 / view.scale).is_near(w, w * 1e-6)
+  }
+}
+
+test "no frame is far from the one before, however long the flight" (seed: u32) {
+  var rng = random.new(seed), viewport = open_world(roomy)
+  for _ in 0..3 {
+    reach = magnitude(edit rng, 1e-9, 1e7)
+    center = viewport.view.center
+      + point_in(edit rng, Rect { x: 0.0, y: 0.0, width: reach, height: reach })
+    _ = viewport.fly_to(View {
+      center,
+      scale: magnitude(edit rng, 1e-5, 1e6),
+      rotation: angle(edit rng),
+    })
+
+    views = frames(edit viewport, 16ms)
+    for i in 1..views.size {
+      (before, after) = (views[i - 1], views[i])
+      expect (after.center - before.center).length() * after.scale < 60.0
+      expect 0.9 < after.scale / before.scale < 1.1
+      expect (after.rotation - before.rotation).cos() > 0.99
+    }
+  }
+}
+
+test "a farther flight takes longer, but not in proportion" {
+  times = [1e3, 1e5, 1e6].map(x => {
+    var viewport = open_world(roomy)
+    _ = viewport.fly_to(View { center: point(x, 0.0) })
+    frames(edit viewport, 100ms).size - 1
+  })
+
+  expect times == [10, 42, 58]
+}
+
+test "a zoom on the spot goes evenly" {
+  var viewport = open_world()
+  _ = viewport.fly_to(View { center: point(0.0, 0.0), scale: 16.0 }, 1s)
+  viewport.advance(500ms)
+  expect viewport.view == View { center: point(0.0, 0.0), scale: 4.0 }
+}
+
+test "a flight stays within the limits" {
+  var viewport = open_world(Limits { min_scale: 0.5 })
+  _ = viewport.fly_to(View { center: point(1e9, 0.0), scale: 100.0, rotation: 1.0 })
+  views = frames(edit viewport)
+  expect views.map(view => view.scale).min() == 0.5
+  expect viewport.view == View { center: point(1e7 - 400.0 / 64.0, 0.0), scale: 64.0 }
+}
+
+test "a flight turns the short way around, unless that's out of bounds" {
+  (rotation, midway) =
+    each((Limits { rotation: :free }, pi), (Limits { rotation: :between(-3.0, 3.0) }, 0.0))
+  var viewport = open_world(rotation)
+  viewport.rotate_by(3.0)
+  _ = viewport.fly_to(View { ..far, rotation: -3.0 }, 1s)
+  viewport.advance(500ms)
+  expect viewport.view.rotation.abs().is_near(midway, 1e-9)
+}
+
+test "a touch stops a flight where it is, and drags from there" {
+  var viewport = halfway()
+  before = viewport.view
+  held = viewport.to_world(point(100.0, 100.0))
+  viewport.pointer_down(1, point(100.0, 100.0))
+  viewport.advance(1s)
+  expect viewport.view == before and not viewport.is_flying()
+  viewport.pointer_move(1, point(150.0, 100.0))
+  expect is_near(viewport.to_screen(held), point(150.0, 100.0))
+  expect not viewport.fly_to(far) and not viewport.is_flying()
+}
+
+test "anything else that moves the view ends a flight too" {
+  var viewport = halfway()
+  match each(0..5) {
+    0 => viewport.wheel(point(0.0, 0.0), 1.0)
+    1 => viewport.zoom_in()
+    2 => viewport.pan_by(point(1.0, 0.0))
+    3 => viewport.fit(viewport.content)
+    else => viewport.stop()
+  }
+
+  expect not viewport.is_flying()
+}
+
+test "a flight carries on through hovering, a resize and new limits" {
+  var viewport = halfway()
+  viewport.pointer_move(1, point(5.0, 5.0))
+  viewport.pointer_up(1)
+  viewport.resize(Extent { width: 0.0, height: 0.0 })
+  viewport.set_limits(Limits { max_scale: 0.5 })
+  expect frames(edit viewport).last() == View { ..far, scale: 0.5 }
+}
+
+test "a new flight starts from where the old one had got to" {
+  var viewport = halfway()
+  before = viewport.view
+  _ = viewport.fly_to(View { center: point(0.0, 0.0) })
+  viewport.advance(0s)
+  expect viewport.view.center == before.center and viewport.view.scale.is_near(before.scale, 1e-15)
+}
+
+test "a flight of no time lands on the next frame, and a negative time is refused" {
+  var viewport = open_world()
+  expect viewport.fly_to(far, -1ms) fails Invalid.time
+  expect viewport.fly_to(View { ..far, scale: 0.0 }) fails Invalid.view
+  _ = viewport.fly_to(far, 0s)
+  expect viewport.advance(-1ms) fails Invalid.time
+  viewport.advance(0s)
+  expect viewport.view == far and not viewport.is_flying()
+}
