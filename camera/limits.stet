@@ -18,7 +18,10 @@ pub data Limits {
 // These run across every scale that a limit can have.
 const powers_of_two: List<F64> = List.filled_by(159, i => F64(1).ldexp(i - 79))
 
-pub fn is_scale(number: F64) -> Bool { 1.0 / largest_number <= number <= largest_number }
+// This isn't written as 1 / largest_number, which rounds to a little more.
+const smallest_scale = 1e-24
+
+pub fn is_scale(number: F64) -> Bool { smallest_scale <= number <= largest_number }
 
 pub fn Limits.is_valid(self) -> Bool {
   is_scale(@min_scale)

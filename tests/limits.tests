@@ -69,3 +69,7 @@ test "content is centered when the window grows past it, or when it shrinks" {
   viewport.set_content(Rect { x: 10.0, y: 10.0, width: 20.0, height: 40.0 })
   expect viewport.to_screen(point(20.0, 30.0)) == point(2500.0, 300.0)
 }
+
+test "the smallest and largest scales that the message names are accepted" {
+  expect Viewport(content, window, Limits { min_scale: 1e-24, max_scale: 1e24 }) succeeds
+}

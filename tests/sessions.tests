@@ -1,0 +1,112 @@
+// Long runs of every kind of call, mixed together.
+
+import math { pi }
+import panzoom { Extent, Limits, Point, Rect, RotationLimit, View, Viewport, point }
+import random
+import ./samples { angle, between, magnitude, screen }
+
+// Everyday numbers are those of a real viewer. Extreme ones run to the ends of what's accepted.
+type Numbers = everyday | extreme
+type Dice { rng: random.Rng, numbers: Numbers }
+
+fn Dice.scale(edit self) -> F64 {
+  match @numbers {
+    :everyday => magnitude(edit @rng, 0.05, 20.0)
+    :extreme => [1e-24, 1.0, 1e24, magnitude(edit @rng, 1e-23, 1e23)][@rng.below(4)]
+  }
+}
+
+fn Dice.length(edit self) -> F64 {
+  match @numbers {
+    :everyday => between(edit @rng, 10.0, 2000.0)
+    :extreme => [0.0, 5e-324, 1e-170, @scale(), @scale()][@rng.below(5)]
+  }
+}
+
+fn Dice.signed(edit self) -> F64 {
+  if @rng.below(2) == 0 { @length() } else { -@length() }
+}
+
+fn Dice.position(edit self) -> Point { point(@signed(), @signed()) }
+
+fn Dice.angle(edit self) -> F64 {
+  if @rng.below(4) == 0 { @signed() } else { angle(edit @rng) }
+}
+
+fn Dice.rect(edit self) -> Rect {
+  Rect { x: @signed(), y: @signed(), width: @length(), height: @length() }
+}
+
+fn Dice.view(edit self) -> View {
+  View { center: @position(), scale: @scale(), rotation: @angle() }
+}
+
+fn Dice.limits(edit self) -> Limits {
+  (one, other, first, second) = (@scale(), @scale(), @angle(), @angle())
+  ranged = RotationLimit.between(min(first, second), max(first, second))
+  Limits {
+    min_scale: min(one, other),
+    max_scale: max(one, other),
+    rotation: [RotationLimit.locked, :free, ranged][@rng.below(3)],
+  }
+}
+
+fn Dice.act_on(edit self, edit viewport: Viewport) {
+  match @rng.below(24) {
+    0..=1 => viewport.pointer_down(@rng.below(3), @position())
+    2..=6 => viewport.pointer_move(@rng.below(3), @position())
+    7 => viewport.pointer_up(@rng.below(3))
+    8 => viewport.release_pointers()
+    9 => viewport.wheel(@position(), @signed() / 200.0)
+    10 => viewport.pan_by(@position())
+    11 => viewport.zoom_by(@scale(), @position())
+    12 => viewport.rotate_by(@angle(), @position())
+    13 => viewport.zoom_in(@position())
+    14 => viewport.zoom_out()
+    15 => viewport.fit(@rect(), @length() / 20.0)
+    16 => viewport.set_view(@view())
+    17 => viewport.resize(@rect().extent())
+    18 => viewport.set_content(@rect())
+    19 => viewport.set_limits(@limits())
+    20 => {
+      viewport.release_pointers()
+      _ = viewport.fly_to(@view(), if @rng.below(2) == 0 { none } else { 1s })
+      viewport.advance(@rng.below(1000) * 1ms)
+    }
+    else => viewport.advance(@rng.below(300) * 1ms)
+  }
+}
+
+test "whatever happens, the content spans the window or is centered in it" (seed: u32) {
+  var dice = Dice { rng: random.new(seed), numbers: :everyday }
+  var viewport = Viewport(dice.rect(), screen.extent(), dice.limits())
+  for _ in 0..300 {
+    dice.act_on(edit viewport)
+    content = viewport.content
+    corners = [(0.0, 0.0), (1.0, 0.0), (1.0, 1.0), (0.0, 1.0)].map(((right, lower)) => {
+      corner = point(content.x + right * content.width, content.y + lower * content.height)
+      viewport.transform().apply(corner)
+    })
+
+    low = corners[0].min(corners[1]).min(corners[2]).min(corners[3])
+    high = corners[0].max(corners[1]).max(corners[2]).max(corners[3])
+    for axis, side in [viewport.window.width, viewport.window.height] {
+      (near_gap, far_gap) = (low.component(axis), side - high.component(axis))
+      expect max(near_gap, far_gap) <= 1e-6 or near_gap.is_near(far_gap, 1e-6)
+    }
+  }
+}
+
+test "no number that's accepted leads to a panic, a NaN or an infinity" (seed: u32) {
+  var dice = Dice { rng: random.new(seed), numbers: :extreme }
+  var viewport = Viewport(dice.rect(), dice.rect().extent(), dice.limits())
+  for _ in 0..300 {
+    dice.act_on(edit viewport)
+    for matrix in [viewport.transform(), viewport.inverse()] {
+      expect [matrix.a, matrix.b, matrix.c, matrix.d, matrix.e, matrix.f].all(n => n.is_finite())
+    }
+
+    expect viewport.visible_corners().all(corner => corner.is_finite())
+    if viewport.limits.rotation is :free { expect viewport.view.rotation.abs() <= pi }
+  }
+}
