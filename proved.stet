@@ -1,8 +1,10 @@
 // Rules about several calls, each as a function that makes them. This file is only here for its
 // proofs, and the package's users can't import it.
 
+import ./camera/geometry { direction, rotate_back }
 import ./camera/levels { is_level }
-import ./panzoom { Point, View, Viewport }
+import ./camera/view { offset_in_world, pinned, to_screen, to_world }
+import ./panzoom { Extent, Point, View, Viewport }
 
 // From a preset level, a step in and a step out return to exactly that level, wherever each one is
 // aimed. At the top level there's no step in to undo.
@@ -35,4 +37,46 @@ pub fn fly_or_jump(take viewport: Viewport, view: View, duration: Duration) -> (
   flown.advance(duration)
   jumped.set_view(view)
   (flown.view, jumped.view)
+}
+
+// At any rotation, a pinned point lands within a hundredth of a pixel of where it should. Rounding
+// grows with the numbers, so this is for those of a real viewer, such as the Earth in meters.
+pub fn pin_error(
+  view: View,
+  window: Extent,
+  from: Point,
+  to: Point,
+  scale: F64,
+  rotation: F64,
+) -> Point {
+  require is_within(view.center, 1e8), 1e-4 <= view.scale <= 1e3, 1e-4 <= scale <= 1e3
+  require 0.0 <= window.width <= 1e4, 0.0 <= window.height <= 1e4
+  require is_within(from, 1e4), is_within(to, 1e4)
+  claim is_within(result, 0.01)
+
+  next = pinned(view, window, from, to, scale, rotation)
+  landed = to_screen(next, window, to_world(view, window, from))
+  proof round_trip(
+    view.center,
+    offset_in_world(view, window, from),
+    window.center(),
+    to,
+    direction(rotation),
+    scale,
+  )
+  landed - to
+}
+
+// The arithmetic of `pin_error`, where `held` is how far the point is from the old center.
+proof fn round_trip(center: Point, held: Point, middle: Point, to: Point, turn: Point, scale: F64) {
+  require is_within(center, 1e8), is_within(held, 4e8), is_within(middle, 1e4), is_within(to, 1e4)
+  require is_within(turn, 1.0), (turn.length_squared() - 1.0).abs() <= 1e-15, 1e-4 <= scale <= 1e3
+
+  spec new_center = center + (held - rotate_back(to - middle, turn) / scale)
+
+  claim is_within(middle + (center + held - new_center).rotate(turn) * scale - to, 0.01)
+}
+
+fn is_within(offset: Point, limit: F64) -> Bool {
+  offset.x.abs() <= limit and offset.y.abs() <= limit
 }

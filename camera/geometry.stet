@@ -40,8 +40,16 @@ pub fn Transform.apply(self, at: Point) -> Point {
   point(@a * at.x + @c * at.y + @e, @b * at.x + @d * at.y + @f)
 }
 
-// The unit vector at an angle, which is what `Point.rotate` takes.
-pub fn direction(angle: F64) -> Point { point(angle.cos_full_range(), angle.sin_full_range()) }
+// A vector of length 1, within rounding. The prover knows nothing about sines and cosines, so this
+// is tested as each one is made, and the proof of `pin_error` in proved.stet starts from it.
+pub type Direction = Point
+  where it.x.abs() <= 1.0 and it.y.abs() <= 1.0 and (it.length_squared() - 1.0).abs() <= 1e-15
+
+// The direction at an angle, which is what `Point.rotate` takes.
+pub fn direction(angle: F64) -> Direction { point(angle.cos_full_range(), angle.sin_full_range()) }
+
+// Undoes `vector.rotate(turn)`.
+pub fn rotate_back(vector: Point, turn: Point) -> Point { vector.rotate(point(turn.x, -turn.y)) }
 
 // The size of the smallest upright box that holds a rectangle after it's rotated.
 pub fn rotated_extent(extent: Extent, angle: F64) -> Extent {

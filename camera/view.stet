@@ -1,6 +1,6 @@
 // Where the camera is, and how that maps the world to a window.
 
-import ./geometry { Extent, Point, Rect, Transform, direction, point, rotated_extent }
+import ./geometry { Extent, Point, Rect, Transform, direction, point, rotate_back, rotated_extent }
 
 pub data View {
   center: Point,        // The point of the world that's in the middle of the window.
@@ -39,8 +39,8 @@ pub fn pinned(
 }
 
 // How far a point of the window is from its middle, in the world's units and along its axes.
-fn offset_in_world(view: View, window: Extent, screen: Point) -> Point {
-  (screen - window.center()).rotate(direction(-view.rotation)) / view.scale
+pub fn offset_in_world(view: View, window: Extent, screen: Point) -> Point {
+  rotate_back(screen - window.center(), direction(view.rotation)) / view.scale
 }
 
 pub fn transform(view: View, window: Extent) -> Transform {
