@@ -169,6 +169,8 @@ pub fn Viewport.set_limits(edit self, limits: Limits) fails Invalid {
 fn Viewport.surround(edit self, content: Rect, window: Extent, take limits: Limits) {
   proved require limits.is_valid()
 
+  // Some toolkits report the window's size on every frame, which mustn't loosen the fingers' grip.
+  is_change = content != @content or window != @window or limits != @limits
   view = nearest_view(@view, content, window, limits)
   var flight = @flight
   if edit flight is some(underway) {
@@ -176,7 +178,7 @@ fn Viewport.surround(edit self, content: Rect, window: Extent, take limits: Limi
   }
 
   self = Viewport { ..self, content, window, limits, view, flight }
-  @gesture.regrip(view)
+  if is_change { @gesture.regrip(view) }
 }
 
 // Moving the view

@@ -101,8 +101,10 @@ test "after a finger joins or leaves, the next small move makes only a small cha
 test "a two-finger drag at the largest scale doesn't creep outward" {
   var viewport = open_world(Limits { max_scale: 1.0 })
   put_two_down(edit viewport)
+  repeats_size = each(false, true)
   for step in 1..=20 {
     viewport.pointer_move(2, point(500.0 + 10.0 * F64(step), 300.0))
+    if repeats_size { viewport.resize(viewport.window) }
     viewport.pointer_move(1, point(300.0 + 10.0 * F64(step), 300.0))
   }
 
