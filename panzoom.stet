@@ -24,7 +24,7 @@ pub type View = views.View
 pub type Limits = limiting.Limits
 pub type RotationLimit = limiting.RotationLimit
 
-// One notch of a wheel magnifies by this much, so four of them double the scale.
+// Four notches of a wheel double the scale.
 const doublings_per_notch = 0.25
 
 // Says which argument was refused.
@@ -116,7 +116,7 @@ pub fn Viewport.pointer_down(edit self, id: Int, at: Point) fails Invalid {
 pub fn Viewport.pointer_move(edit self, id: Int, at: Point) fails Invalid {
   claim succeeds == is_position(at)
   claim if fails { identical(self, old self) }
-  claim if (old @gesture).position(id) is none { identical(@view, old @view) }
+  claim if not (old @gesture).has(id) { identical(@view, old @view) }
 
   move = @gesture.follow(id, checked_position(at)) else return
   @view = @moved(@gesture.start, move)
@@ -185,9 +185,10 @@ fn Viewport.surround(edit self, content: Rect, window: Extent, take limits: Limi
 
 // Jumps to the nearest view that the limits allow.
 pub fn Viewport.set_view(edit self, view: View) fails Invalid {
+  claim succeeds == is_view(view)
   claim if fails { identical(self, old self) }
 
-  check_view(view)
+  if not is_view(view) { fail Invalid.view }
   @jump(@bounded(view))
 }
 
@@ -232,6 +233,7 @@ pub fn Viewport.wheel(edit self, at: Point, notches: F64) fails Invalid {
 
 // Steps to the next preset level, if there is one. It holds a point still, as `zoom_by` does.
 pub fn Viewport.zoom_in(edit self, at: Point? = none) fails Invalid {
+  claim fails == (at is some(position) and not is_position(position))
   claim if fails { identical(self, old self) }
   claim if succeeds {
     @view.scale == ((old self).next_level_in() else old @view.scale)
@@ -241,6 +243,7 @@ pub fn Viewport.zoom_in(edit self, at: Point? = none) fails Invalid {
 }
 
 pub fn Viewport.zoom_out(edit self, at: Point? = none) fails Invalid {
+  claim fails == (at is some(position) and not is_position(position))
   claim if fails { identical(self, old self) }
   claim if succeeds {
     @view.scale == ((old self).next_level_out() else old @view.scale)
@@ -282,11 +285,12 @@ fn fitted_view(area: Rect, padding: F64, angle: F64, window: Extent, limits: Lim
 // With no duration, it takes longer the farther it goes. A touch, or anything else that moves the
 // view, ends it. While a pointer is down, this does nothing and returns false.
 pub fn Viewport.fly_to(edit self, view: View, duration: Duration? = none) -> Bool fails Invalid {
+  claim succeeds == (is_view(view) and (duration else 0s) >= 0s)
   claim identical(@view, old @view)
   claim if succeeds { result == not (old self).is_touched() }
   claim if succeeds and result { @is_flying() } else { identical(self, old self) }
 
-  check_view(view)
+  if not is_view(view) { fail Invalid.view }
   if duration is some(time) and time < 0s { fail Invalid.time }
   if @is_touched() { return false }
   @flight = Flight(@view, @bounded(view), @window, @limits, duration)
@@ -297,13 +301,19 @@ pub fn Viewport.fly_to(edit self, view: View, duration: Duration? = none) -> Boo
 pub fn Viewport.advance(edit self, elapsed: Duration) fails Invalid {
   claim fails == (elapsed < 0s)
   claim if fails or not (old self).is_flying() { identical(self, old self) }
-  claim if succeeds and old @flight is some(flight) and elapsed >= flight.time_left() {
+  claim if succeeds and old @flight is some(flight) and elapsed >= flight.time_left {
     identical(@view, flight.destination) and not @is_flying()
+  }
+
+  claim if succeeds and old @flight is some(flight) and elapsed < flight.time_left {
+    @flight is some(later)
+      and later.time_left == flight.time_left - elapsed
+      and identical(later.destination, flight.destination)
   }
 
   if elapsed < 0s { fail Invalid.time }
   edit flight = @flight else return
-  if elapsed >= flight.time_left() { return @jump(flight.destination) }
+  if elapsed >= flight.time_left { return @jump(flight.destination) }
   view = flight.advance(elapsed, @limits)
   @view = @bounded(view)
 }
@@ -328,7 +338,9 @@ fn Viewport.jump(edit self, view: View) {
   @gesture.regrip(view)
 }
 
-fn Viewport.pivot(self, at: Point?) -> Point { checked_position(at else @window.center()) }
+fn Viewport.pivot(self, at: Point?) -> Point {
+  if at is some(position) { checked_position(position) } else { @window.center() }
+}
 
 fn Viewport.step_to(edit self, level: F64?, pivot: Point) {
   scale = level else return
@@ -350,12 +362,8 @@ fn checked_position(at: Point) -> Point {
   at
 }
 
-fn check_view(view: View) {
-  if not (is_position(view.center)
-      and limiting.is_scale(view.scale)
-      and is_in_range(view.rotation)) {
-    fail Invalid.view
-  }
+fn is_view(view: View) -> Bool {
+  is_position(view.center) and limiting.is_scale(view.scale) and is_in_range(view.rotation)
 }
 
 fn nearest_view(wanted: View, content: Rect, window: Extent, limits: Limits) -> View {

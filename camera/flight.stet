@@ -25,7 +25,7 @@ pub type Flight {
   pub destination: View,
   path: Path,
   duration: Duration,
-  elapsed: Duration = 0s,
+  pub readonly time_left: Duration,
 }
 
 pub fn Flight.new(
@@ -36,12 +36,8 @@ pub fn Flight.new(
   duration: Duration?,
 ) -> Flight {
   path = plan(origin, destination, window)
-  Flight {
-    origin,
-    destination,
-    path,
-    duration: duration else natural_duration(origin, destination, path, limits),
-  }
+  time = duration else natural_duration(origin, destination, path, limits)
+  Flight { origin, destination, path, duration: time, time_left: time }
 }
 
 fn plan(origin: View, destination: View, window: Extent) -> Path {
@@ -78,14 +74,12 @@ fn turn(origin: View, destination: View, limits: Limits) -> F64 {
   if limits.rotation is :free { within_half_turn(angle) } else { angle }
 }
 
-pub fn Flight.time_left(self) -> Duration { @duration - @elapsed }
-
 // Lets some time pass that's less than what's left, and returns the view that's been reached.
 pub fn Flight.advance(edit self, time: Duration, limits: Limits) -> View {
-  proved require 0s <= time < @time_left()
+  proved require 0s <= time < @time_left
 
-  @elapsed += time
-  progress = eased(@elapsed.float_seconds() / @duration.float_seconds())
+  @time_left -= time
+  progress = eased((@duration - @time_left).float_seconds() / @duration.float_seconds())
   rotation = @origin.rotation + turn(@origin, @destination, limits) * progress
   match @path {
     :straight => View {

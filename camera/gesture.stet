@@ -24,7 +24,7 @@ pub fn Gesture.new(view: View) -> Gesture { Gesture { start: view } }
 
 pub fn Gesture.finger_count(self) -> Size { @fingers.size }
 
-pub fn Gesture.position(self, id: Int) -> Point? { @fingers.get(id)?.now }
+pub spec fn Gesture.has(self, id: Int) -> Bool { @fingers.has(id) }
 
 pub fn Gesture.add(edit self, id: Int, at: Point, view: View) {
   @fingers[id] = Finger { grip: at, now: at }
