@@ -27,3 +27,4 @@
 - A step from between two levels goes to the next one in its direction. A scale within a billionth of a level counts as being at it. With no level left inside the limits, a step does nothing.
 - A wheel turn or a call that moves the view ends a flight, as a touch does. Hovering doesn't. After a resize, new content or new limits, it carries on to the nearest view that's still allowed.
 - Every frame of a flight is within the limits, so it zooms out no farther than the smallest scale. A free rotation turns the short way around.
+- `set_view` and `fly_to` take an angle as it's given, so with `:between(-1.0, 1.0)` an angle of 6.0 becomes 1.0, and not the equivalent -0.28.
