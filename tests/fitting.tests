@@ -25,6 +25,16 @@ test "an area is fitted at the rotation that the limits allow" {
   expect view.rotation == pi / 2.0 and view.scale.is_near(4.0, 1e-12)
 }
 
+test "a fit keeps the present rotation, unless it's given another" {
+  var viewport = Viewport(content, window, Limits { rotation: :free })
+  viewport.rotate_by(pi / 2.0)
+  expect viewport.view_of(area, rotation: 0.0) == View { center: point(1050.0, 1100.0), scale: 3.0 }
+  view = viewport.view_of(area)
+  expect view.rotation == pi / 2.0 and view.scale.is_near(4.0, 1e-12)
+  viewport.fit(area)
+  expect viewport.view == view
+}
+
 test "a point is shown at the largest scale, and a line by its length" {
   viewport = Viewport(content, window)
   expect viewport.view_of(Rect { ..area, width: 0.0, height: 0.0 }).scale == 64.0

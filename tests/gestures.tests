@@ -14,6 +14,12 @@ fn around_middle(radius: F64, angle: F64) -> Point {
   middle + point(angle.cos(), angle.sin()) * radius
 }
 
+// Moves the fingers of `put_two_down` around their middle.
+fn twist_to(edit viewport: Viewport, angle: F64) {
+  viewport.pointer_move(1, around_middle(-100.0, angle))
+  viewport.pointer_move(2, around_middle(100.0, angle))
+}
+
 test "one finger drags, and a hovering or lifted one doesn't" {
   var viewport = open_world()
   viewport.pointer_down(7, point(10.0, 10.0))
@@ -101,10 +107,20 @@ test "after a finger joins or leaves, the next small move makes only a small cha
 test "a two-finger drag at the largest scale doesn't creep outward" {
   var viewport = open_world(Limits { max_scale: 1.0 })
   put_two_down(edit viewport)
-  repeats_size = each(false, true)
+  no_change = each(0..6)
   for step in 1..=20 {
     viewport.pointer_move(2, point(500.0 + 10.0 * F64(step), 300.0))
-    if repeats_size { viewport.resize(viewport.window) }
+
+    // None of these changes anything, so none may loosen the fingers' grip.
+    match no_change {
+      0 => viewport.resize(viewport.window)
+      1 => viewport.set_content(viewport.content)
+      2 => viewport.set_limits(viewport.limits)
+      3 => viewport.pointer_up(3)
+      4 => viewport.pointer_move(3, middle)
+      else => {}
+    }
+
     viewport.pointer_move(1, point(300.0 + 10.0 * F64(step), 300.0))
   }
 
@@ -126,8 +142,7 @@ test "a twist past half a turn stays at its limit" {
   put_two_down(edit viewport)
   for step in 1..=80 {
     angle = 0.1 * F64(step)
-    viewport.pointer_move(1, around_middle(-100.0, angle))
-    viewport.pointer_move(2, around_middle(100.0, angle))
+    twist_to(edit viewport, angle)
     expect viewport.view.rotation.is_near(min(angle, 0.5), 1e-9)
   }
 }
@@ -151,13 +166,52 @@ test "fingers that meet and part again leave the view as it was" {
   expect viewport.view == open_world().view
 }
 
-test "a drag carries on from a wheel turn, a fit or a resize" {
+test "fingers twist only while they're at least two pixels apart" {
+  (gap, rotation) = each((1.99, 0.0), (2.0, pi / 2.0))
+  var viewport = open_world()
+  put_two_down(edit viewport)
+  viewport.pointer_move(2, point(300.0, 300.0 + gap))
+  expect viewport.view.rotation == rotation
+}
+
+test "fingers pinch at once only if they land at least two pixels apart" {
+  (gap, scale) = each((1.99, 1.0), (2.0, 10.0))
+  var viewport = open_world()
+  viewport.pointer_down(1, middle)
+  viewport.pointer_down(2, middle + point(gap, 0.0))
+  viewport.pointer_move(2, middle + point(20.0, 0.0))
+  expect viewport.view.scale == scale
+}
+
+// An old twist that was kept would show as a whole turn too many, which only a limit gives away.
+test "a new grip forgets how far the fingers had twisted" {
+  var viewport = open_world(Limits { rotation: :between(-0.5, 0.5) })
+  put_two_down(edit viewport)
+  for step in 1..=40 { twist_to(edit viewport, 0.1 * F64(step)) }
+  match each(0..3) {
+    0 => viewport.pointer_down(2, around_middle(100.0, 4.0))
+    1 => viewport.wheel(middle, 1.0)
+    else => viewport.resize(Extent { width: 300.0, height: 300.0 })
+  }
+
+  twist_to(edit viewport, 3.8)
+  expect viewport.view.rotation.is_near(0.3, 1e-9)
+}
+
+test "a drag carries on from anything else that changes the view" {
   var viewport = open_world()
   viewport.pointer_down(1, point(100.0, 100.0))
   viewport.pointer_move(1, point(150.0, 100.0))
-  match each(0..3) {
+  match each(0..10) {
     0 => viewport.wheel(middle, 3.0)
     1 => viewport.fit(Rect { x: 5e3, y: 0.0, width: 90.0, height: 90.0 })
+    2 => viewport.set_view(View { center: point(70.0, 80.0), rotation: 1.0 })
+    3 => viewport.pan_by(point(30.0, 0.0))
+    4 => viewport.zoom_by(3.0)
+    5 => viewport.rotate_by(1.0)
+    6 => viewport.zoom_out()
+    7 => viewport.set_content(Rect { x: -9e3, y: -9e3, width: 5e3, height: 5e3 })
+    8 => viewport.set_limits(Limits { min_scale: 2.0 })
     else => viewport.resize(Extent { width: 300.0, height: 300.0 })
   }
 

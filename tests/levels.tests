@@ -32,6 +32,20 @@ test "a scale that's a rounding away from a level steps past it" {
   expect viewport.next_level_in() == 2.0 and viewport.next_level_out() == 0.5
 }
 
+test "a scale is at a level if it's within a billionth of it, whatever the level's size" {
+  level = each(1.0 / 1024.0, 1.0, 1024.0)
+  (share, next_out, next_in) = each(
+    (1.0 - 1.1e-9, 0.5, 1.0),
+    (1.0 - 0.9e-9, 0.5, 2.0),
+    (1.0 + 0.9e-9, 0.5, 2.0),
+    (1.0 + 1.1e-9, 1.0, 2.0),
+  )
+  var viewport = open_world(Limits { min_scale: 1e-4, max_scale: 1e4 })
+  viewport.zoom_by(level * share)
+  expect viewport.next_level_out() == level * next_out
+    and viewport.next_level_in() == level * next_in
+}
+
 test "many steps in and as many out return to exactly the same level" (seed: u32) {
   var rng = random.new(seed)
   levels = List.filled_by(12, _ => magnitude(edit rng, 0.02, 60.0)).sorted()
@@ -45,8 +59,10 @@ test "many steps in and as many out return to exactly the same level" (seed: u32
   }
 
   for _, level in reverse levels[..11] {
-    viewport.zoom_out(point_in(edit rng, screen))
-    expect viewport.view.scale == level
+    at = point_in(edit rng, screen)
+    world = viewport.to_world(at)
+    viewport.zoom_out(at)
+    expect viewport.view.scale == level and is_near(viewport.to_screen(world), at)
   }
 }
 
