@@ -31,12 +31,15 @@ pub fn nearest_center(view: View, content: Rect, window: Extent) -> Point {
     into_box(corner.rotate(across), box)
   })
 
+  half_across = max(half.x, max(reach[0].dot(across).abs(), reach[1].dot(across).abs()))
+  half_down = max(half.y, max(reach[0].dot(down).abs(), reach[1].dot(down).abs()))
+
+  // Each step gives the nearest offset that keeps to one more limit. The first band's edge can be
+  // followed to the ends of the box, and the second's only as far as the first band reaches.
   wanted = (view.center - content.center()).rotate(across)
-  var offset = into_box(wanted, box)
-  for (axis, half_side) in [(across, half.x), (down, half.y)] {
-    half_width = max(half_side, max(reach[0].dot(axis).abs(), reach[1].dot(axis).abs()))
-    offset = into_band(offset, axis, half_width, box)
-  }
+  in_box = into_box(wanted, box)
+  in_one_band = into_band(in_box, wanted, across, half_across, box.x + box.y, box)
+  offset = into_band(in_one_band, wanted, down, half_down, half_across, box)
 
   // A center that was allowed is returned untouched, since rotating it back would round it.
   if offset == wanted { return view.center }
@@ -59,20 +62,30 @@ fn into_box(offset: Point, box: Point) -> Point {
   point(offset.x.clamp(-box.x, box.x), offset.y.clamp(-box.y, box.y))
 }
 
-// Moves an offset that's in the box to the nearest one that's in the band too.
-fn into_band(offset: Point, axis: Point, half_width: F64, box: Point) -> Point {
-  distance = offset.dot(axis)
-  if distance.abs() <= half_width { return offset }
+// Given the offset that's nearest to `wanted` so far, finds the nearest that's in a band too. If
+// that's another one, it's on the edge that was crossed, and within `half_length` of its middle.
+fn into_band(
+  offset: Point,
+  wanted: Point,
+  axis: Point,
+  half_width: F64,
+  half_length: F64,
+  box: Point,
+) -> Point {
+  distance = offset.dot(axis).abs()
+  if distance <= half_width { return offset }
 
-  // Both of these are on the band's edge. The first is sure to be in the box, and the second is the
-  // nearest, so the answer is as far toward the second as the box allows.
-  inside = offset * (half_width / distance.abs())
-  nearest = offset - axis * (distance - half_width.copysign(distance))
-  share = min(share_within(inside.x, nearest.x, box.x), share_within(inside.y, nearest.y, box.y))
-  inside.mix(nearest, share)
+  // This is on the edge, and sure to be in the box. It then slides along the edge toward `wanted`,
+  // as far as the box allows.
+  inside = offset * (half_width / distance)
+  edge = axis.perpendicular()
+  slide = edge * (wanted.dot(edge).clamp(-half_length, half_length) - inside.dot(edge))
+  share = min(share_within(inside.x, slide.x, box.x), share_within(inside.y, slide.y, box.y))
+  inside + slide * share
 }
 
-// How much of the way from `from` to `to` is within `limit` of zero, given that `from` is.
-fn share_within(from: F64, to: F64, limit: F64) -> F64 {
-  if to.abs() <= limit { 1.0 } else { (limit.copysign(to) - from) / (to - from) }
+// How much of a step from `from` stays within `limit` of zero, given that `from` is.
+fn share_within(from: F64, step: F64, limit: F64) -> F64 {
+  room = if step < 0.0 { limit + from } else { limit - from }
+  if step.abs() <= room { 1.0 } else { room / step.abs() }
 }

@@ -124,3 +124,21 @@ test "a view that's been bounded stays put, and a small push never makes it jump
     expect is_near(sample.aimed_at(sample.view.center + push).center, center, push.length() + 1e-9)
   }
 }
+
+// The allowed centers make a convex region. So one of them is the nearest exactly when no other
+// lies beyond it, looking toward the center that was asked for.
+test "no allowed center is nearer than the one that's chosen" (seed: u32) {
+  var rng = random.new(seed)
+  for _ in 0..50 {
+    sample = scene(edit rng)
+    chosen = sample.aimed_at(sample.view.center).center
+    missed = sample.view.center - chosen
+    for _ in 0..10 {
+      push = direction(between(edit rng, -pi, pi)) * magnitude(edit rng, 0.1, 1e4)
+      to_other = sample.aimed_at(chosen + push).center - chosen
+
+      // The rounding in each of the two vectors is multiplied by the length of the other.
+      expect to_other.dot(missed) <= 1e-9 * (missed.length() + to_other.length())
+    }
+  }
+}

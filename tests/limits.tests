@@ -1,5 +1,6 @@
 import math { pi }
 import panzoom { Extent, Invalid, Limits, Rect, View, Viewport, point }
+import ./samples { is_near }
 
 const content = Rect { x: 0.0, y: 0.0, width: 4000.0, height: 3000.0 }
 const window = Extent { width: 800.0, height: 600.0 }
@@ -14,6 +15,12 @@ test "a view is brought within the limits" {
   expect viewport.view == View { center: middle, scale: 0.5, rotation: -0.5 }
   viewport.set_view(View { center: middle, scale: 3.0, rotation: 0.25 })
   expect viewport.view == View { center: middle, scale: 3.0, rotation: 0.25 }
+}
+
+test "a rotated view that's out of bounds goes to the nearest one that's allowed" {
+  var viewport = Viewport(content, window, Limits { rotation: :free })
+  viewport.set_view(View { center: point(2000.0, each(-3000.0, -1e9)), scale: 2.0, rotation: 0.5 })
+  expect is_near(viewport.view.center, point(2000.0, 0.0))
 }
 
 test "new limits apply at once" {
