@@ -54,7 +54,9 @@ pub type Viewport {
 }
   claim @limits.is_valid()
   claim is_settled(@view, @content, @window, @limits)
-  claim if @flight is some(flight) { is_settled(flight.destination, @content, @window, @limits) }
+  claim if @flight is some(flight) {
+    is_settled(flight.path.destination, @content, @window, @limits)
+  }
   // A flight never pulls the content from under a finger.
   claim @flight is none or @gesture.finger_count() == 0
 
@@ -173,8 +175,9 @@ fn Viewport.surround(edit self, content: Rect, window: Extent, take limits: Limi
   is_change = content != @content or window != @window or limits != @limits
   view = nearest_view(@view, content, window, limits)
   var flight = @flight
-  if edit flight is some(underway) {
-    underway.destination = nearest_view(underway.destination, content, window, limits)
+  if is_change and @flight is some(underway) {
+    destination = nearest_view(underway.path.destination, content, window, limits)
+    flight = underway.rerouted(view, destination, window, limits)
   }
 
   self = Viewport { ..self, content, window, limits, view, flight }
@@ -302,19 +305,19 @@ pub fn Viewport.advance(edit self, elapsed: Duration) fails Invalid {
   claim fails == (elapsed < 0s)
   claim if fails or not (old self).is_flying() { identical(self, old self) }
   claim if succeeds and old @flight is some(flight) and elapsed >= flight.time_left {
-    identical(@view, flight.destination) and not @is_flying()
+    identical(@view, flight.path.destination) and not @is_flying()
   }
 
   claim if succeeds and old @flight is some(flight) and elapsed < flight.time_left {
     @flight is some(later)
       and later.time_left == flight.time_left - elapsed
-      and identical(later.destination, flight.destination)
+      and identical(later.path.destination, flight.path.destination)
   }
 
   if elapsed < 0s { fail Invalid.time }
   edit flight = @flight else return
-  if elapsed >= flight.time_left { return @jump(flight.destination) }
-  view = flight.advance(elapsed, @limits)
+  if elapsed >= flight.time_left { return @jump(flight.path.destination) }
+  view = flight.advance(elapsed)
   @view = @bounded(view)
 }
 

@@ -1,7 +1,7 @@
 import math { pi }
 import panzoom { Extent, Invalid, Limits, Rect, View, Viewport, point }
 import random
-import ./samples { angle, is_near, magnitude, open_world, point_in }
+import ./samples { angle, is_near, magnitude, open_world, point_in, screen }
 
 const far = View { center: point(40_000.0, 30_000.0) }
 const roomy = Limits { min_scale: 1e-6, max_scale: 1e6, rotation: :free }
@@ -15,6 +15,23 @@ fn frames(edit viewport: Viewport, interval: Duration = 10ms) -> List<View> {
   }
 
   views
+}
+
+const frame = 16_667us
+
+// How many pixels each frame pans by.
+fn pans(views: [View]) -> List<F64> {
+  List.filled_by(
+    views.size - 1,
+    i => (views[i + 1].center - views[i].center).length() * views[i + 1].scale,
+  )
+}
+
+// An 800 by 600 window on content of this size.
+fn viewer(width: F64, height: F64, limits: Limits, view: View) -> Viewport {
+  var viewport = Viewport(Rect { x: 0.0, y: 0.0, width, height }, screen.extent(), limits)
+  viewport.set_view(view)
+  viewport
 }
 
 fn halfway() -> Viewport {
@@ -142,6 +159,33 @@ test "a flight carries on through hovering, a resize and new limits" {
   viewport.resize(Extent { width: 0.0, height: 0.0 })
   viewport.set_limits(Limits { max_scale: 0.5 })
   expect frames(edit viewport).last() == View { ..far, scale: 0.5 }
+}
+
+test "a flight whose destination moves goes on from where it is, and lands on time" {
+  limits = Limits { min_scale: 0.5, max_scale: 8.0 }
+  var viewport = viewer(100_000.0, 3000.0, limits, View { center: point(400.0, 1500.0) })
+  _ = viewport.fly_to(View { center: point(90_000.0, 1500.0) }, 4s)
+  viewport.advance(2s)
+  viewport.set_content(Rect { ..viewport.content, width: 50_000.0 })
+  views = frames(edit viewport, frame)
+  expect views.size == 121 and views[120] == View { center: point(49_600.0, 1500.0) }
+  expect pans(views).all(pixels => pixels < 60.0)
+}
+
+test "a flight keeps to its course while the surroundings change on every frame" {
+  var steady = open_world(roomy), disturbed = open_world(roomy)
+  target = View { ..far, scale: 3.0, rotation: 2.0 }
+  _ = steady.fly_to(target, 1s)
+  _ = disturbed.fly_to(target, 1s)
+  for view in frames(edit steady)[1..] {
+    disturbed.resize(Extent { ..disturbed.window, height: disturbed.window.height - 1.0 })
+    disturbed.advance(10ms)
+    expect is_near(disturbed.view.center, view.center)
+    expect disturbed.view.scale.is_near(view.scale, 1e-9)
+    expect disturbed.view.rotation.is_near(view.rotation, 1e-9)
+  }
+
+  expect disturbed.view == target and not disturbed.is_flying()
 }
 
 test "a new flight starts from where the old one had got to" {
