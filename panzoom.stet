@@ -6,7 +6,7 @@
 
 pub module
 
-import ./camera/bounds { nearest_center, shows_all }
+import ./camera/bounds { nearest_view, shows_all }
 import ./camera/flight { Flight }
 import ./camera/geometry { is_in_range, is_length, is_position }
 import ./camera/gesture { Gesture }
@@ -14,6 +14,7 @@ import ./camera/levels { level_above, level_below, snapped }
 import ./camera/limits as limiting {
   allows_rotation, allows_scale, nearest_rotation, nearest_scale,
 }
+import ./camera/route { Route }
 import ./camera/view as views { Move }
 
 pub type Point = geometry.Point
@@ -54,9 +55,7 @@ pub type Viewport {
 }
   claim @limits.is_valid()
   claim is_settled(@view, @content, @window, @limits)
-  claim if @flight is some(flight) {
-    is_settled(flight.path.destination, @content, @window, @limits)
-  }
+  claim if @flight is some(flight) { is_settled(flight.destination(), @content, @window, @limits) }
   // A flight never pulls the content from under a finger.
   claim @flight is none or @gesture.finger_count() == 0
 
@@ -176,8 +175,7 @@ fn Viewport.surround(edit self, content: Rect, window: Extent, take limits: Limi
   view = nearest_view(@view, content, window, limits)
   var flight = @flight
   if is_change and @flight is some(underway) {
-    destination = nearest_view(underway.path.destination, content, window, limits)
-    flight = underway.rerouted(view, destination, window, limits)
+    flight = underway.rerouted(Route(view, underway.destination(), content, window, limits))
   }
 
   self = Viewport { ..self, content, window, limits, view, flight }
@@ -296,7 +294,7 @@ pub fn Viewport.fly_to(edit self, view: View, duration: Duration? = none) -> Boo
   if not is_view(view) { fail Invalid.view }
   if duration is some(time) and time < 0s { fail Invalid.time }
   if @is_touched() { return false }
-  @flight = Flight(@view, @bounded(view), @window, @limits, duration)
+  @flight = Flight(Route(@view, view, @content, @window, @limits), duration)
   true
 }
 
@@ -305,18 +303,18 @@ pub fn Viewport.advance(edit self, elapsed: Duration) fails Invalid {
   claim fails == (elapsed < 0s)
   claim if fails or not (old self).is_flying() { identical(self, old self) }
   claim if succeeds and old @flight is some(flight) and elapsed >= flight.time_left {
-    identical(@view, flight.path.destination) and not @is_flying()
+    identical(@view, flight.destination()) and not @is_flying()
   }
 
   claim if succeeds and old @flight is some(flight) and elapsed < flight.time_left {
     @flight is some(later)
       and later.time_left == flight.time_left - elapsed
-      and identical(later.path.destination, flight.path.destination)
+      and identical(later.destination(), flight.destination())
   }
 
   if elapsed < 0s { fail Invalid.time }
   edit flight = @flight else return
-  if elapsed >= flight.time_left { return @jump(flight.path.destination) }
+  if elapsed >= flight.time_left { return @jump(flight.destination()) }
   view = flight.advance(elapsed)
   @view = @bounded(view)
 }
@@ -367,14 +365,4 @@ fn checked_position(at: Point) -> Point {
 
 fn is_view(view: View) -> Bool {
   is_position(view.center) and limiting.is_scale(view.scale) and is_in_range(view.rotation)
-}
-
-fn nearest_view(wanted: View, content: Rect, window: Extent, limits: Limits) -> View {
-  view = View {
-    center: wanted.center,
-    scale: nearest_scale(limits, wanted.scale),
-    rotation: nearest_rotation(limits, wanted.rotation),
-  }
-
-  View { ..view, center: nearest_center(view, content, window) }
 }

@@ -13,7 +13,18 @@
 // units.
 
 import ./geometry { Extent, Point, Rect, direction, point, rotated_extent }
+import ./limits { Limits, nearest_rotation, nearest_scale }
 import ./view { View }
+
+pub fn nearest_view(wanted: View, content: Rect, window: Extent, limits: Limits) -> View {
+  view = View {
+    center: wanted.center,
+    scale: nearest_scale(limits, wanted.scale),
+    rotation: nearest_rotation(limits, wanted.rotation),
+  }
+
+  View { ..view, center: nearest_center(view, content, window) }
+}
 
 // The center that's allowed at the view's scale and rotation, and is nearest to the one it has.
 pub fn nearest_center(view: View, content: Rect, window: Extent) -> Point {

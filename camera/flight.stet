@@ -1,8 +1,7 @@
-// Flies along a path in a given time, and finds a new path if the surroundings change.
+// Flies along a route in a given time, and takes a new route if the surroundings change.
 
-import ./geometry { Extent }
-import ./limits { Limits, within_half_turn }
-import ./path { Path }
+import math { pi }
+import ./route { Route }
 import ./view { View }
 
 // Unless the caller says how long to take, a flight takes these.
@@ -10,48 +9,39 @@ const least_seconds = 0.25
 const seconds_per_length = 0.5
 
 pub type Flight {
-  pub readonly path: Path,
+  route: Route,
   duration: Duration,
   pub readonly time_left: Duration,
 
-  // How much of the easing curve was left when this path began. A new path carries on along that
+  // How much of the easing curve was left when this route began. A new route carries on along that
   // curve. If it started from rest, a flight would stall for as long as a window is being resized.
   easing: F64 = 1.0,
 }
 
-pub fn Flight.new(
-  origin: View,
-  destination: View,
-  window: Extent,
-  limits: Limits,
-  duration: Duration?,
-) -> Flight {
-  path = Path(origin, destination, window, limits)
-  time = duration else natural_duration(path)
-  Flight { path, duration: time, time_left: time }
+pub fn Flight.new(take route: Route, duration: Duration?) -> Flight {
+  time = duration else natural_duration(route)
+  Flight { route, duration: time, time_left: time }
 }
 
-// The rest of the flight, by a new path from the view that it has reached.
-pub fn Flight.rerouted(
-  self,
-  view: View,
-  destination: View,
-  window: Extent,
-  limits: Limits,
-) -> Flight {
-  path = Path(view, destination, window, limits)
+pub fn Flight.destination(self) -> View { @route.path.destination }
+
+// The rest of the flight, by a route from the view that it has reached.
+pub fn Flight.rerouted(self, take route: Route) -> Flight {
   Flight {
-    path,
+    route,
     duration: @time_left,
     time_left: @time_left,
     easing: @easing * @share_of_time_left(),
   }
 }
 
-fn natural_duration(path: Path) -> Duration {
-  length = path.travel().hypot(within_half_turn(path.turn))
-  Duration.from_float_seconds(least_seconds + seconds_per_length * length)
-    else panic("a path's length is a logarithm, so it's never more than a few hundred")
+// What the limits add to a path counts by its logarithm, as distance does. Otherwise a flight that
+// can't zoom out could take hours.
+fn natural_duration(route: Route) -> Duration {
+  length = route.path.travel().hypot(min(route.path.turn.abs(), pi))
+  detour = max(route.length - length, 0.0)
+  Duration.from_float_seconds(least_seconds + seconds_per_length * (length + (1.0 + detour).ln()))
+    else panic("these lengths are logarithms, so they're never more than a few hundred")
 }
 
 // Lets some time pass that's less than what's left, and returns the view that's been reached.
@@ -64,7 +54,7 @@ pub fn Flight.advance(edit self, time: Duration) -> View {
   // is that, as a share of what was left when the path began.
   share = @share_of_time_left()
   way_left = share * share * (3.0 - 2.0 * @easing * share) / (3.0 - 2.0 * @easing)
-  @path.view_at(1.0 - way_left)
+  @route.view_at(max(1.0 - way_left, 0.0))
 }
 
 fn Flight.share_of_time_left(self) -> F64 {

@@ -44,6 +44,12 @@ fn plan(origin: View, destination: View, window: Extent) -> Curve {
 // A window with no size still needs a path, which is then planned for a single pixel.
 fn longer_side(window: Extent) -> F64 { max(max(window.width, window.height), 1.0) }
 
+// The length of a short step between any two views, leaving out its turn.
+pub fn travel_between(from: View, to: View, window: Extent) -> F64 {
+  pan = (to.center - from.center).length() * (from.scale * to.scale).sqrt() / longer_side(window)
+  (2.0 * pan).hypot((to.scale / from.scale).ln()) / F64(2).sqrt()
+}
+
 // The length of the zoom and the pan, without the turn.
 pub fn Path.travel(self) -> F64 {
   span = match @curve {

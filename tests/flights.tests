@@ -1,5 +1,5 @@
 import math { pi }
-import panzoom { Extent, Invalid, Limits, Rect, View, Viewport, point }
+import panzoom { Extent, Invalid, Limits, Rect, RotationLimit, View, Viewport, point }
 import random
 import ./samples { angle, is_near, magnitude, open_world, point_in, screen }
 
@@ -92,6 +92,82 @@ test "no frame is far from the one before, however long the flight" (seed: u32) 
   }
 }
 
+test "a flight that can't zoom out pans at an even pace" {
+  limits = Limits { min_scale: 1.0, max_scale: 8.0 }
+  var viewport = viewer(20_000.0, 20_000.0, limits, View { center: point(0.0, 0.0) })
+  _ = viewport.fly_to(View { center: point(20_000.0, 20_000.0) }, each(none, 3s))
+  steps = pans(frames(edit viewport, frame))
+
+  // Starting and ending at rest makes the top speed one and a half times the average.
+  average = steps.sum() / F64(steps.size)
+  expect steps.all(pixels => pixels < 1.7 * average)
+  expect viewport.view == View { center: point(19_600.0, 19_700.0) }
+}
+
+test "a flight that turns through upright at the content's edge isn't thrown aside" {
+  // A generated flight found the first of these.
+  (from, to) = each(
+    (
+      View { center: point(9_441_232.0, 6_018_628.0), scale: 0.001377, rotation: -1.6493 },
+      View { center: point(9_441_232.0, 6_018_628.0), scale: 0.000306, rotation: 0.8175 },
+    ),
+    (
+      View { center: point(1e7, 0.0), rotation: -0.5 },
+      View { center: point(1e7, 0.0), rotation: 0.5 },
+    ),
+  )
+
+  var viewport = open_world(roomy)
+  viewport.set_view(from)
+  _ = viewport.fly_to(to)
+  expect pans(frames(edit viewport, 16ms)).all(pixels => pixels < 60.0)
+}
+
+// Content of any shape, and limits that are often in the way.
+fn cramped_viewer(edit rng: random.Rng) -> Viewport {
+  min_scale = magnitude(edit rng, 0.01, 2.0)
+  limits = Limits {
+    min_scale,
+    max_scale: min_scale * magnitude(edit rng, 1.0, 100.0),
+    rotation: [RotationLimit.locked, :free, :between(-4.0, 4.0)][rng.below(3)],
+  }
+
+  (width, height) = (magnitude(edit rng, 100.0, 1e5), magnitude(edit rng, 100.0, 1e5))
+  var viewport = viewer(width, height, limits, far)
+  viewport.set_view(view_near(edit rng, viewport))
+  viewport
+}
+
+// This is often at the content's edge, or beyond it.
+fn view_near(edit rng: random.Rng, viewport: Viewport) -> View {
+  content = viewport.content
+  center = content.center().mix(point_in(edit rng, content), 1.5)
+  View {
+    center,
+    scale: viewport.limits.min_scale * magnitude(edit rng, 0.5, 100.0),
+    rotation: angle(edit rng),
+  }
+}
+
+// A flight that can't zoom out has to cover its distance somehow, so the pan that's allowed in a
+// frame grows with the average.
+fn has_no_jumps(views: [View]) -> Bool {
+  steps = pans(views)
+  average = steps.sum() / F64(steps.size)
+  steps.all(pixels => pixels < 60.0 + 2.5 * average) and every i in 1..views.size {
+    0.7 < views[i].scale / views[i - 1].scale < 1.4
+      and (views[i].rotation - views[i - 1].rotation).cos() > 0.99
+  }
+}
+
+test "no frame is far from the one before, whatever limits are in the way" (seed: u32) {
+  var rng = random.new(seed), viewport = cramped_viewer(edit rng)
+  for _ in 0..5 {
+    _ = viewport.fly_to(view_near(edit rng, viewport))
+    expect has_no_jumps(frames(edit viewport, frame))
+  }
+}
+
 test "a farther flight takes longer, but not in proportion" {
   times = [1e3, 1e5, 1e6].map(x => {
     var viewport = open_world(roomy)
@@ -125,6 +201,16 @@ test "a flight turns the short way around, unless that's out of bounds" {
   _ = viewport.fly_to(View { ..far, rotation: -3.0 }, 1s)
   viewport.advance(500ms)
   expect viewport.view.rotation.abs().is_near(midway, 1e-9)
+}
+
+test "a whole turn takes longer than half a turn" {
+  times = [pi, 2.0 * pi].map(rotation => {
+    var viewport = open_world(Limits { rotation: :between(-7.0, 7.0) })
+    _ = viewport.fly_to(View { ..viewport.view, rotation })
+    frames(edit viewport, 100ms).size - 1
+  })
+
+  expect times == [19, 26]
 }
 
 test "a touch stops a flight where it is, and drags from there" {
