@@ -55,7 +55,6 @@ pub type Viewport {
 }
   claim @limits.is_valid()
   claim is_settled(@view, @content, @window, @limits)
-  claim if @flight is some(flight) { is_settled(flight.destination(), @content, @window, @limits) }
   // A flight never pulls the content from under a finger.
   claim @flight is none or @gesture.finger_count() == 0
 
@@ -146,6 +145,7 @@ pub fn Viewport.is_touched(self) -> Bool { @gesture.finger_count() > 0 }
 pub fn Viewport.resize(edit self, window: Extent) fails Invalid {
   claim succeeds == window.is_valid()
   claim if succeeds { identical(@window, window) } else { identical(self, old self) }
+  claim identical(@flight_target(), (old self).flight_target())
 
   if not window.is_valid() { fail Invalid.window }
   @surround(@content, window, @limits)
@@ -154,6 +154,7 @@ pub fn Viewport.resize(edit self, window: Extent) fails Invalid {
 pub fn Viewport.set_content(edit self, content: Rect) fails Invalid {
   claim succeeds == content.is_valid()
   claim if succeeds { identical(@content, content) } else { identical(self, old self) }
+  claim identical(@flight_target(), (old self).flight_target())
 
   if not content.is_valid() { fail Invalid.content }
   @surround(content, @window, @limits)
@@ -162,6 +163,7 @@ pub fn Viewport.set_content(edit self, content: Rect) fails Invalid {
 pub fn Viewport.set_limits(edit self, limits: Limits) fails Invalid {
   claim succeeds == limits.is_valid()
   claim if succeeds { identical(@limits, limits) } else { identical(self, old self) }
+  claim identical(@flight_target(), (old self).flight_target())
 
   if not limits.is_valid() { fail Invalid.limits }
   @surround(@content, @window, limits)
@@ -175,7 +177,7 @@ fn Viewport.surround(edit self, content: Rect, window: Extent, take limits: Limi
   view = nearest_view(@view, content, window, limits)
   var flight = @flight
   if is_change and @flight is some(underway) {
-    flight = underway.rerouted(Route(view, underway.destination(), content, window, limits))
+    flight = underway.rerouted(Route(view, underway.target(), content, window, limits))
   }
 
   self = Viewport { ..self, content, window, limits, view, flight }
@@ -187,7 +189,7 @@ fn Viewport.surround(edit self, content: Rect, window: Extent, take limits: Limi
 // Jumps to the nearest view that the limits allow.
 pub fn Viewport.set_view(edit self, view: View) fails Invalid {
   claim succeeds == is_view(view)
-  claim if fails { identical(self, old self) }
+  claim if succeeds { identical(@view, @bounded(view)) } else { identical(self, old self) }
 
   if not is_view(view) { fail Invalid.view }
   @jump(@bounded(view))
@@ -289,7 +291,11 @@ pub fn Viewport.fly_to(edit self, view: View, duration: Duration? = none) -> Boo
   claim succeeds == (is_view(view) and (duration else 0s) >= 0s)
   claim identical(@view, old @view)
   claim if succeeds { result == not (old self).is_touched() }
-  claim if succeeds and result { @is_flying() } else { identical(self, old self) }
+  claim if succeeds and result {
+    identical(@flight_target(), view)
+  } else {
+    identical(self, old self)
+  }
 
   if not is_view(view) { fail Invalid.view }
   if duration is some(time) and time < 0s { fail Invalid.time }
@@ -303,18 +309,18 @@ pub fn Viewport.advance(edit self, elapsed: Duration) fails Invalid {
   claim fails == (elapsed < 0s)
   claim if fails or not (old self).is_flying() { identical(self, old self) }
   claim if succeeds and old @flight is some(flight) and elapsed >= flight.time_left {
-    identical(@view, flight.destination()) and not @is_flying()
+    identical(@view, @bounded(flight.target())) and not @is_flying()
   }
 
   claim if succeeds and old @flight is some(flight) and elapsed < flight.time_left {
     @flight is some(later)
       and later.time_left == flight.time_left - elapsed
-      and identical(later.destination(), flight.destination())
+      and identical(later.target(), flight.target())
   }
 
   if elapsed < 0s { fail Invalid.time }
   edit flight = @flight else return
-  if elapsed >= flight.time_left { return @jump(flight.destination()) }
+  if elapsed >= flight.time_left { return @jump(@bounded(flight.target())) }
   view = flight.advance(elapsed)
   @view = @bounded(view)
 }
@@ -327,6 +333,11 @@ pub fn Viewport.stop(edit self) {
 }
 
 pub fn Viewport.is_flying(self) -> Bool { @flight is not none }
+
+// Where the flight that's under way was sent.
+pub spec fn Viewport.flight_target(self) -> View? {
+  if @flight is some(flight) { flight.target() } else { none }
+}
 
 // Helpers
 

@@ -4,7 +4,7 @@
 import ./camera/geometry { direction, rotate_back }
 import ./camera/levels { is_level }
 import ./camera/view { offset_in_world, pinned, to_screen, to_world }
-import ./panzoom { Extent, Point, View, Viewport }
+import ./panzoom { Extent, Limits, Point, Rect, View, Viewport }
 
 // From a preset level, a step in and a step out return to exactly that level, wherever each one is
 // aimed. At the top level there's no step in to undo.
@@ -38,6 +38,35 @@ pub fn fly_or_jump(take viewport: Viewport, view: View, duration: Duration) -> (
   jumped.set_view(view)
   (flown.view, jumped.view)
 }
+
+// Whatever the surroundings become on the way, a flight lands on exactly the view that a jump would
+// then give. So if they change back, it lands where it would have without them.
+pub fn fly_through(take viewport: Viewport, view: View, events: [Event]) -> ProofOnly<Bool> {
+  claim if succeeds { result }
+
+  var flown = viewport
+  if not flown.fly_to(view) { return proof_only(true) }
+  for event in events {
+    invariant identical(flown.flight_target(), view)
+
+    match event {
+      :frame(elapsed) => flown.advance(elapsed)
+      :resize(window) => flown.resize(window)
+      :content(content) => flown.set_content(content)
+      :limits(limits) => flown.set_limits(limits)
+    }
+
+    if not flown.is_flying() {
+      var jumped = copy flown
+      jumped.set_view(view)
+      return proof_only(identical(flown.view, jumped.view))
+    }
+  }
+
+  proof_only(true)
+}
+
+pub type Event = frame(Duration) | resize(Extent) | content(Rect) | limits(Limits)
 
 // At any rotation, a pinned point lands within a hundredth of a pixel of where it should. Rounding
 // grows with the numbers, so this is for those of a real viewer, such as the Earth in meters.

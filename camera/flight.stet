@@ -8,6 +8,9 @@ import ./view { View }
 const least_seconds = 0.25
 const seconds_per_length = 0.5
 
+// A flight starts and ends at rest, so halfway through it's this much faster than its average.
+const top_speed = 1.5
+
 pub type Flight {
   route: Route,
   duration: Duration,
@@ -16,32 +19,51 @@ pub type Flight {
   // How much of the easing curve was left when this route began. A new route carries on along that
   // curve. If it started from rest, a flight would stall for as long as a window is being resized.
   easing: F64 = 1.0,
+
+  // The seconds that a new route is given for each unit of its length, if it would otherwise have
+  // less. That's the flight's own top speed, or the usual pace if that's faster.
+  pace: F64,
 }
 
 pub fn Flight.new(take route: Route, duration: Duration?) -> Flight {
-  time = duration else natural_duration(route)
-  Flight { route, duration: time, time_left: time }
+  claim identical(result.target(), (old route).target)
+  claim if duration is some(given) { result.time_left == given }
+
+  time = duration else seconds(natural_seconds(route))
+  pace = min(time.float_seconds() / (top_speed * route.length), seconds_per_length)
+  Flight { route, duration: time, time_left: time, pace }
 }
 
-pub fn Flight.destination(self) -> View { @route.path.destination }
+// Where the flight was sent, which may be out of bounds.
+pub fn Flight.target(self) -> View { @route.target }
 
-// The rest of the flight, by a route from the view that it has reached.
+// The rest of the flight, by a route from the view that it has reached. It keeps its time, unless
+// its average speed would then be above `pace`. What's left of the curve peaks at under twice that.
 pub fn Flight.rerouted(self, take route: Route) -> Flight {
+  claim identical(result.target(), (old route).target) and result.time_left >= @time_left
+
+  needed = seconds(min(route.length * @pace, natural_seconds(route)))
+  time = max(@time_left, needed)
   Flight {
     route,
-    duration: @time_left,
-    time_left: @time_left,
+    duration: time,
+    time_left: time,
     easing: @easing * @share_of_time_left(),
+    pace: @pace,
   }
 }
 
 // What the limits add to a path counts by its logarithm, as distance does. Otherwise a flight that
 // can't zoom out could take hours.
-fn natural_duration(route: Route) -> Duration {
+fn natural_seconds(route: Route) -> F64 {
   length = route.path.travel().hypot(min(route.path.turn.abs(), pi))
   detour = max(route.length - length, 0.0)
-  Duration.from_float_seconds(least_seconds + seconds_per_length * (length + (1.0 + detour).ln()))
-    else panic("these lengths are logarithms, so they're never more than a few hundred")
+  least_seconds + seconds_per_length * (length + (1.0 + detour).ln())
+}
+
+fn seconds(count: F64) -> Duration {
+  Duration.from_float_seconds(count)
+    else panic("a flight's own time is a sum of logarithms, so it's never more than a few minutes")
 }
 
 // Lets some time pass that's less than what's left, and returns the view that's been reached.

@@ -24,7 +24,12 @@ const least_length = 1e-6
 // `distance` is how far along the route a mark is, where the path's own length is 1.
 data Mark { progress: F64, distance: F64 }
 
-pub type Route { pub readonly path: Path, marks: List<Mark>, pub readonly length: F64 }
+pub type Route {
+  pub readonly target: View,  // This is what was asked for, and may be out of bounds.
+  pub readonly path: Path,
+  marks: List<Mark>,
+  pub readonly length: F64,
+}
 
 // What the limits make of the path at one point.
 data Sample { progress: F64, rotation: F64, shown: View, is_bent: Bool }
@@ -37,6 +42,8 @@ pub fn Route.new(
   window: Extent,
   limits: Limits,
 ) -> Route {
+  claim identical(result.target, target)
+
   path = Path(origin, nearest_view(target, content, window, limits), window, limits)
   var samples: List<Sample> = [
     sample(path, 0.0, content, window, limits),
@@ -59,7 +66,7 @@ pub fn Route.new(
     }
 
     if finer.size == samples.size or finer.size > most_marks {
-      return Route { path, marks, length: total * length_of(path) }
+      return Route { target, path, marks, length: total * length_of(path) }
     }
 
     samples = finer

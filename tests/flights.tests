@@ -1,7 +1,7 @@
 import math { pi }
 import panzoom { Extent, Invalid, Limits, Rect, RotationLimit, View, Viewport, point }
 import random
-import ./samples { angle, is_near, magnitude, open_world, point_in, screen }
+import ./samples { angle, between, is_near, magnitude, open_world, point_in, screen }
 
 const far = View { center: point(40_000.0, 30_000.0) }
 const roomy = Limits { min_scale: 1e-6, max_scale: 1e6, rotation: :free }
@@ -149,22 +149,32 @@ fn view_near(edit rng: random.Rng, viewport: Viewport) -> View {
   }
 }
 
-// A flight that can't zoom out has to cover its distance somehow, so the pan that's allowed in a
-// frame grows with the average.
-fn has_no_jumps(views: [View]) -> Bool {
-  steps = pans(views)
-  average = steps.sum() / F64(steps.size)
-  steps.all(pixels => pixels < 60.0 + 2.5 * average) and every i in 1..views.size {
-    0.7 < views[i].scale / views[i - 1].scale < 1.4
-      and (views[i].rotation - views[i - 1].rotation).cos() > 0.99
-  }
+// How far each frame moves, in pixels of an 800 pixel window. A zoom or a turn counts for about as
+// much as it moves the window's edge.
+fn motions(views: [View]) -> List<F64> {
+  List.filled_by(views.size - 1, i => {
+    (before, after) = (views[i], views[i + 1])
+    pan = (after.center - before.center).length() * (before.scale * after.scale).sqrt()
+    turn = (after.rotation - before.rotation).cos().acos()
+    pan.hypot(400.0 * (after.scale / before.scale).ln()).hypot(566.0 * turn)
+  })
 }
+
+// A flight that can't zoom out has to cover its distance somehow, so this goes by the average.
+fn fastest_allowed(steps: [F64]) -> F64 { 60.0 + 2.5 * steps.sum() / F64(steps.size) }
 
 test "no frame is far from the one before, whatever limits are in the way" (seed: u32) {
   var rng = random.new(seed), viewport = cramped_viewer(edit rng)
   for _ in 0..5 {
     _ = viewport.fly_to(view_near(edit rng, viewport))
-    expect has_no_jumps(frames(edit viewport, frame))
+    views = frames(edit viewport, frame)
+    steps = pans(views)
+    limit = fastest_allowed(steps)
+    expect steps.all(pixels => pixels < limit)
+    for i in 1..views.size {
+      expect 0.7 < views[i].scale / views[i - 1].scale < 1.4
+      expect (views[i].rotation - views[i - 1].rotation).cos() > 0.99
+    }
   }
 }
 
@@ -272,6 +282,66 @@ test "a flight keeps to its course while the surroundings change on every frame"
   }
 
   expect disturbed.view == target and not disturbed.is_flying()
+}
+
+test "a flight ends where it was sent if the surroundings change and change back" {
+  target = View { center: point(3900.0, 1500.0), scale: 4.0 }
+  var viewport = viewer(4000.0, 3000.0, Limits {}, View { ..target, center: point(100.0, 1500.0) })
+  (content, window, limits) = (viewport.content, viewport.window, viewport.limits)
+  _ = viewport.fly_to(target, 1s)
+  viewport.advance(300ms)
+  match each(0..3) {
+    0 => viewport.resize(Extent { width: 1600.0, height: 1200.0 })
+    1 => viewport.set_content(Rect { ..content, width: 3500.0 })
+    else => viewport.set_limits(Limits { max_scale: 2.0 })
+  }
+
+  viewport.advance(100ms)
+  viewport.resize(window)
+  viewport.set_content(content)
+  viewport.set_limits(limits)
+  viewport.advance(600ms)
+  expect viewport.view == target and not viewport.is_flying()
+}
+
+test "a flight whose destination moves far at the last moment takes longer, and doesn't jump" {
+  target = View { center: point(90_000.0, 1500.0) }
+  var viewport = viewer(5000.0, 3000.0, Limits {}, View { center: point(400.0, 1500.0) })
+  _ = viewport.fly_to(target, 2s)
+  viewport.advance(1999ms)
+  viewport.set_content(Rect { ..viewport.content, width: 100_000.0 })
+  views = frames(edit viewport, frame)
+  expect views.last() == target and pans(views).all(pixels => pixels < 70.0)
+  expect views.size < 200
+}
+
+test "however the surroundings change, a flight goes on smoothly to where a jump would go" (
+  seed: u32,
+) {
+  var rng = random.new(seed), viewport = cramped_viewer(edit rng)
+  target = view_near(edit rng, viewport)
+  _ = viewport.fly_to(target)
+  var undisturbed = copy viewport
+  top_speed = motions(frames(edit undisturbed, frame)).max() else panic("no frames")
+  for _ in 0..4 {
+    viewport.advance(rng.below(800) * 1ms)
+    if not viewport.is_flying() { break }
+    other = cramped_viewer(edit rng)
+    match rng.below(3) {
+      0 => viewport.resize(Extent { ..viewport.window, height: between(edit rng, 100.0, 800.0) })
+      1 => viewport.set_content(other.content)
+      else => viewport.set_limits(other.limits)
+    }
+
+    var flown = copy viewport, jumped = copy viewport
+    jumped.set_view(target)
+    steps = motions(frames(edit flown, frame))
+    expect flown.view == jumped.view
+
+    // To keep its time, it may go twice as fast as it would have. The marks add a little to that.
+    limit = max(2.2 * top_speed, fastest_allowed(steps))
+    expect steps.all(pixels => pixels < limit)
+  }
 }
 
 test "a new flight starts from where the old one had got to" {
