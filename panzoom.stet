@@ -15,6 +15,7 @@ import ./camera/limits as limiting {
   allows_rotation, allows_scale, nearest_rotation, nearest_scale,
 }
 import ./camera/route { Route }
+import ./camera/rules { scene_of }
 import ./camera/view as views { Move }
 
 pub type Point = geometry.Point
@@ -55,6 +56,8 @@ pub type Viewport {
 }
   claim @limits.is_valid()
   claim is_settled(@view, @content, @window, @limits)
+  // The content is never lost, and along each axis it fills the window or is centered in it.
+  claim scene_of(@view, @content, @window).is_over_content()
   // A flight never pulls the content from under a finger.
   claim @flight is none or @gesture.finger_count() == 0
 
@@ -88,9 +91,17 @@ pub fn Viewport.transform(self) -> Transform { views.transform(@view, @window) }
 // Takes the screen to the world.
 pub fn Viewport.inverse(self) -> Transform { views.inverse(@view, @window) }
 
-pub fn Viewport.to_screen(self, world: Point) -> Point { views.to_screen(@view, @window, world) }
+pub fn Viewport.to_screen(self, world: Point) -> Point {
+  claim identical(result, scene_of(@view, @content, @window).to_screen(world))
 
-pub fn Viewport.to_world(self, screen: Point) -> Point { views.to_world(@view, @window, screen) }
+  views.to_screen(@view, @window, world)
+}
+
+pub fn Viewport.to_world(self, screen: Point) -> Point {
+  claim identical(result, scene_of(@view, @content, @window).to_world(screen))
+
+  views.to_world(@view, @window, screen)
+}
 
 // The points of the world that are at the window's corners, clockwise from its top left.
 pub fn Viewport.visible_corners(self) -> [Point; 4] { views.visible_corners(@view, @window) }
@@ -344,6 +355,7 @@ pub spec fn Viewport.flight_target(self) -> View? {
 // Ends any flight. Any fingers that are down carry on from the new view.
 fn Viewport.jump(edit self, view: View) {
   proved require is_settled(view, @content, @window, @limits)
+  proved require scene_of(view, @content, @window).is_over_content()
 
   @stop()
   @view = view

@@ -1,7 +1,7 @@
 // Rules about several calls, each as a function that makes them. This file is only here for its
 // proofs, and the package's users can't import it.
 
-import ./camera/geometry { direction, rotate_back }
+import ./camera/geometry { direction, is_within, rotate_back }
 import ./camera/levels { is_level }
 import ./camera/view { offset_in_world, pinned, to_screen, to_world }
 import ./panzoom { Extent, Limits, Point, Rect, View, Viewport }
@@ -104,8 +104,4 @@ proof fn round_trip(center: Point, held: Point, middle: Point, to: Point, turn: 
   spec new_center = center + (held - rotate_back(to - middle, turn) / scale)
 
   claim is_within(middle + (center + held - new_center).rotate(turn) * scale - to, 0.01)
-}
-
-fn is_within(offset: Point, limit: F64) -> Bool {
-  offset.x.abs() <= limit and offset.y.abs() <= limit
 }

@@ -12,11 +12,18 @@
 // The points here are offsets from the content's center, along the screen's axes and in the world's
 // units.
 
-import ./geometry { Extent, Point, Rect, direction, point, rotated_extent }
+part offset_proofs, scene_proofs
+
+import ./geometry {
+  Extent, Point, Rect, direction, is_within, point, rotate_back, rotated_extent, turned_extent,
+}
 import ./limits { Limits, nearest_rotation, nearest_scale }
+import ./rules { Scene, Span, meets, scene_of, span_of, spans_or_is_centered }
 import ./view { View }
 
 pub fn nearest_view(wanted: View, content: Rect, window: Extent, limits: Limits) -> View {
+  claim scene_of(result, content, window).is_over_content()
+
   view = View {
     center: wanted.center,
     scale: nearest_scale(limits, wanted.scale),
@@ -28,33 +35,73 @@ pub fn nearest_view(wanted: View, content: Rect, window: Extent, limits: Limits)
 
 // The center that's allowed at the view's scale and rotation, and is nearest to the one it has.
 pub fn nearest_center(view: View, content: Rect, window: Extent) -> Point {
+  // The longest drag at the smallest scale comes to about 1e49.
+  require is_within(view.center, 1e50)
   claim if shows_all(view, content, window) { identical(result, content.center()) }
+  claim scene_of(View { ..view, center: result }, content, window).is_over_content()
+  claim if scene_of(view, content, window).is_clear_of_edges() { identical(result, view.center) }
 
-  if shows_all(view, content, window) { return content.center() }
-
-  // These are the content's axes, and its half sides along them.
   across = direction(view.rotation)
-  down = across.perpendicular()
-  half = content.extent().center()
+  spec scene = Scene { center: view.center, scale: view.scale, turn: across, content, window }
+  proof if scene.is_clear_of_edges() { clear_view_is_allowed(scene) }
+  if shows_all(view, content, window) {
+    proof middle_is_over_content(Scene { ..scene, center: content.center() })
+    return content.center()
+  }
 
-  box = slack(view, content, window)
-  reach = [point(half.x, half.y), point(half.x, -half.y)].map(corner => {
-    into_box(corner.rotate(across), box)
-  })
+  box = slack(content, window, view.scale, across)
+  wanted = (view.center - content.center()).rotate(across)
+  offset = nearest_offset(wanted, across, box, bands(content.extent().center(), across, box))
+  prove if scene.is_everyday() { allows(scene, offset, 1e-4) } by { sizes_are_bounded(scene) }
 
-  half_across = max(half.x, max(reach[0].dot(across).abs(), reach[1].dot(across).abs()))
-  half_down = max(half.y, max(reach[0].dot(down).abs(), reach[1].dot(down).abs()))
+  // A center that was allowed is returned untouched, since rotating it back would round it.
+  if offset == wanted {
+    proof if scene.is_everyday() { kept_center_is_over_content(scene, offset) }
+    return view.center
+  }
+
+  center = content.center() + rotate_back(offset, across)
+  proof if scene.is_everyday() {
+    moved_center_is_over_content(Scene { ..scene, center }, offset)
+  }
+
+  center
+}
+
+// `across` is the content's first axis, and `half_widths` are those of the band along each.
+fn nearest_offset(wanted: Point, across: Point, box: Point, half_widths: Point) -> Point {
+  spec is_in_range =
+    is_within(wanted, 1e51) and is_unit(across) and is_size(box, 1e8) and is_size(half_widths, 3e8)
+
+  claim if is_in_range { is_allowed(result, across, box, half_widths, 1e-4) }
+  claim if is_in_range and is_allowed(wanted, across, box, half_widths, 0.0) { result == wanted }
 
   // Each step gives the nearest offset that keeps to one more limit. The first band's edge can be
   // followed to the ends of the box, and the second's only as far as the first band reaches.
-  wanted = (view.center - content.center()).rotate(across)
   in_box = into_box(wanted, box)
-  in_one_band = into_band(in_box, wanted, across, half_across, box.x + box.y, box)
-  offset = into_band(in_one_band, wanted, down, half_down, half_across, box)
+  in_one_band = into_band(in_box, wanted, across, half_widths.x, box.x + box.y, box)
+  in_both =
+    into_band(in_one_band, wanted, across.perpendicular(), half_widths.y, half_widths.x, box)
+  proof if is_in_range {
+    prove is_in_box(in_box, box) and is_axis(across) and is_axis(across.perpendicular())
+    prove is_in_box(in_one_band, box) and is_in_band(in_one_band, across, half_widths.x, 2.5e-5)
+    band_is_symmetric(in_one_band, across, half_widths.x)
+    prove is_in_box(in_both, box)
+    band_is_symmetric(in_both, across, half_widths.x)
+  }
 
-  // A center that was allowed is returned untouched, since rotating it back would round it.
-  if offset == wanted { return view.center }
-  content.center() + offset.rotate(direction(-view.rotation))
+  in_both
+}
+
+// Half the width of each band, where `half` is half the content's size.
+fn bands(half: Point, across: Point, box: Point) -> Point {
+  one = into_box(half.rotate(across), box)
+  other = into_box(point(half.x, -half.y).rotate(across), box)
+  down = across.perpendicular()
+  point(
+    max(half.x, max(one.dot(across).abs(), other.dot(across).abs())),
+    max(half.y, max(one.dot(down).abs(), other.dot(down).abs())),
+  )
 }
 
 // Whether the content is no larger than the window, at the view's scale and rotation.
@@ -64,8 +111,8 @@ pub fn shows_all(view: View, content: Rect, window: Extent) -> Bool {
 }
 
 // How far the center can go each way before the window's edge passes the content's.
-fn slack(view: View, content: Rect, window: Extent) -> Point {
-  spare = rotated_extent(content.extent(), view.rotation).center() - window.center() / view.scale
+fn slack(content: Rect, window: Extent, scale: F64, across: Point) -> Point {
+  spare = turned_extent(content.extent(), across).center() - window.center() / scale
   spare.max(Point.zero())
 }
 
@@ -83,6 +130,22 @@ fn into_band(
   half_length: F64,
   box: Point,
 ) -> Point {
+  spec is_in_range = is_axis(axis)
+    and is_size(box, 1e8)
+    and is_in_box(offset, box)
+    and is_within(wanted, 1e51)
+    and 0.0 <= half_width <= 3e8
+    and 0.0 <= half_length <= 3e8
+
+  claim if is_in_band(offset, axis, half_width, 0.0) { identical(result, offset) }
+  claim if is_in_range {
+    is_in_box(result, box) and is_in_band(result, axis, half_width, 2.5e-5)
+  }
+
+  claim if is_in_range and is_in_band(offset, axis.perpendicular(), half_length, 3e-5) {
+    is_in_band(result, axis.perpendicular(), half_length, 9e-5)
+  }
+
   distance = offset.dot(axis).abs()
   if distance <= half_width { return offset }
 
@@ -90,13 +153,29 @@ fn into_band(
   // as far as the box allows.
   inside = offset * (half_width / distance)
   edge = axis.perpendicular()
-  slide = edge * (wanted.dot(edge).clamp(-half_length, half_length) - inside.dot(edge))
+  goal = wanted.dot(edge).clamp(-half_length, half_length)
+  slide = edge * (goal - inside.dot(edge))
   share = min(share_within(inside.x, slide.x, box.x), share_within(inside.y, slide.y, box.y))
-  inside + slide * share
+
+  // This only takes off rounding, which would leave the next band with less than no room.
+  end = into_box(inside + slide * share, box)
+  proof if is_in_range {
+    prove wanted.dot(edge).abs() <= 1e52
+    prove goal.abs() <= half_length
+    shrinks(offset, axis, half_width, box)
+    slides(inside, axis, goal, box)
+    reaches_band(offset, inside, end, axis, goal, half_width, half_length)
+  }
+
+  end
 }
 
 // How much of a step from `from` stays within `limit` of zero, given that `from` is.
 fn share_within(from: F64, step: F64, limit: F64) -> F64 {
+  claim if from.abs() <= limit <= 1e8 and step.abs() <= 1e9 {
+    0.0 <= result <= 1.0 and (from + step * result).abs() <= limit + 5e-7
+  }
+
   room = if step < 0.0 { limit + from } else { limit - from }
   if step.abs() <= room { 1.0 } else { room / step.abs() }
 }

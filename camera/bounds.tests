@@ -27,10 +27,10 @@ test "a rotated view can't wander into the empty space beside the content" {
   expect is_near(nearest_center(view, photo, window), point(2100.0, 200.0))
 }
 
-data Scene { content: Rect, window: Extent, view: View }
+data Sample { content: Rect, window: Extent, view: View }
 
 // The content may be a thin strip or a line, and the center may be far outside it.
-fn scene(edit rng: random.Rng) -> Scene {
+fn any_sample(edit rng: random.Rng) -> Sample {
   content = Rect {
     x: between(edit rng, -1e3, 1e3),
     y: between(edit rng, -1e3, 1e3),
@@ -39,7 +39,7 @@ fn scene(edit rng: random.Rng) -> Scene {
   }
 
   away = direction(between(edit rng, -pi, pi)) * magnitude(edit rng, 1.0, 2e4)
-  Scene {
+  Sample {
     content,
     window: Extent { width: between(edit rng, 50.0, 2e3), height: between(edit rng, 50.0, 2e3) },
     view: View {
@@ -50,11 +50,11 @@ fn scene(edit rng: random.Rng) -> Scene {
   }
 }
 
-fn Scene.aimed_at(self, center: Point) -> View {
+fn Sample.aimed_at(self, center: Point) -> View {
   View { ..@view, center: nearest_center(View { ..@view, center }, @content, @window) }
 }
 
-fn Scene.corners_on_screen(self, view: View) -> List<Point> {
+fn Sample.corners_on_screen(self, view: View) -> List<Point> {
   [(0.0, 0.0), (1.0, 0.0), (1.0, 1.0), (0.0, 1.0)].map(((right, lower)) => {
     corner = point(@content.x + right * @content.width, @content.y + lower * @content.height)
     to_screen(view, @window, corner)
@@ -74,7 +74,7 @@ fn covers_or_is_centered(edges: [F64], window_side: F64) -> Bool {
 test "along each axis of the screen, the content spans the window or is centered" (seed: u32) {
   var rng = random.new(seed)
   for _ in 0..50 {
-    sample = scene(edit rng)
+    sample = any_sample(edit rng)
     corners = sample.corners_on_screen(sample.aimed_at(sample.view.center))
     expect covers_or_is_centered(corners.map(corner => corner.x), sample.window.width)
     expect covers_or_is_centered(corners.map(corner => corner.y), sample.window.height)
@@ -86,7 +86,7 @@ test "along each axis of the screen, the content spans the window or is centered
 test "some of the content is always in the window" (seed: u32) {
   var rng = random.new(seed)
   for _ in 0..50 {
-    sample = scene(edit rng)
+    sample = any_sample(edit rng)
     content = sample.content
     corners = visible_corners(sample.aimed_at(sample.view.center), sample.window)
     (left, right) = span(corners.map(corner => corner.x))
@@ -99,7 +99,7 @@ test "some of the content is always in the window" (seed: u32) {
 test "aiming at any point of the content brings it into the window" (seed: u32) {
   var rng = random.new(seed)
   for _ in 0..50 {
-    sample = scene(edit rng)
+    sample = any_sample(edit rng)
     content = sample.content
     inner = point_in(edit rng, content)
     target = point(
@@ -116,7 +116,7 @@ test "aiming at any point of the content brings it into the window" (seed: u32) 
 test "a view that's been bounded stays put, and a small push never makes it jump" (seed: u32) {
   var rng = random.new(seed)
   for _ in 0..50 {
-    sample = scene(edit rng)
+    sample = any_sample(edit rng)
     center = sample.aimed_at(sample.view.center).center
     expect is_near(sample.aimed_at(center).center, center, 1e-9)
 
@@ -130,7 +130,7 @@ test "a view that's been bounded stays put, and a small push never makes it jump
 test "no allowed center is nearer than the one that's chosen" (seed: u32) {
   var rng = random.new(seed)
   for _ in 0..50 {
-    sample = scene(edit rng)
+    sample = any_sample(edit rng)
     chosen = sample.aimed_at(sample.view.center).center
     missed = sample.view.center - chosen
     for _ in 0..10 {

@@ -26,6 +26,10 @@ pub fn is_length(number: F64) -> Bool { 0.0 <= number <= largest_number }
 
 pub fn is_position(at: Point) -> Bool { is_in_range(at.x) and is_in_range(at.y) }
 
+pub fn is_within(offset: Point, limit: F64) -> Bool {
+  offset.x.abs() <= limit and offset.y.abs() <= limit
+}
+
 pub fn Extent.is_valid(self) -> Bool { is_length(@width) and is_length(@height) }
 
 pub fn Extent.center(self) -> Point { point(@width / 2.0, @height / 2.0) }
@@ -53,9 +57,13 @@ pub fn rotate_back(vector: Point, turn: Point) -> Point { vector.rotate(point(tu
 
 // The size of the smallest upright box that holds a rectangle after it's rotated.
 pub fn rotated_extent(extent: Extent, angle: F64) -> Extent {
-  turn = direction(angle).abs()
+  turned_extent(extent, direction(angle))
+}
+
+// The same, for an angle whose direction is known.
+pub fn turned_extent(extent: Extent, turn: Point) -> Extent {
   Extent {
-    width: extent.width * turn.x + extent.height * turn.y,
-    height: extent.width * turn.y + extent.height * turn.x,
+    width: extent.width * turn.x.abs() + extent.height * turn.y.abs(),
+    height: extent.width * turn.y.abs() + extent.height * turn.x.abs(),
   }
 }

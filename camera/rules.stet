@@ -1,0 +1,108 @@
+// What the claims mean by a view that's over its content. These look at where the corners end up,
+// and use none of the code in bounds.stet, so a slip there can't change them too.
+
+import ./geometry { Extent, Point, Rect, direction, point, rotate_back }
+import ./view { View }
+
+// `turn` is the cosine and the sine of the view's rotation.
+pub data Scene { center: Point, scale: F64, turn: Point, content: Rect, window: Extent }
+
+pub fn scene_of(view: View, content: Rect, window: Extent) -> Scene {
+  Scene { center: view.center, scale: view.scale, turn: direction(view.rotation), content, window }
+}
+
+// Rounding grows with the numbers, so a claim about pixels is for those of a real viewer, such as
+// the Earth in meters.
+pub spec fn Scene.is_everyday(self) -> Bool {
+  @content.x.abs() <= 1e8
+    and 0.0 <= @content.width <= 1e8
+    and @content.y.abs() <= 1e8
+    and 0.0 <= @content.height <= 1e8
+    and 0.0 <= @window.width <= 1e4
+    and 0.0 <= @window.height <= 1e4
+    and 1e-4 <= @scale <= 1e3
+}
+
+// The content and the window meet along each of the screen's axes, and along each of the world's.
+// Two rectangles that meet along all four have a point in common.
+pub spec fn Scene.is_over_content(self) -> Bool {
+  opaque
+
+  not @is_everyday()
+    or (spans_or_is_centered(@content_on_screen().x, @window.width)
+      and spans_or_is_centered(@content_on_screen().y, @window.height)
+      and meets(@window_in_world().x, @content.x, @content.width)
+      and meets(@window_in_world().y, @content.y, @content.height))
+}
+
+// Whether the bounds have no reason to move a view. The content reaches at least a pixel past each
+// of the window's edges, and the window's middle is inside it.
+pub spec fn Scene.is_clear_of_edges(self) -> Bool {
+  opaque
+
+  seen = @content_on_screen()
+  @is_everyday()
+    and seen.x.low <= -1.0
+    and seen.x.high >= @window.width + 1.0
+    and seen.y.low <= -1.0
+    and seen.y.high >= @window.height + 1.0
+    and @content.x + 1e-3 <= @center.x <= @content.x + @content.width - 1e-3
+    and @content.y + 1e-3 <= @center.y <= @content.y + @content.height - 1e-3
+}
+
+// This is to a tenth of a pixel.
+pub spec fn spans_or_is_centered(span: Span, side: F64) -> Bool {
+  if span.high - span.low <= side {
+    ((span.low + span.high - side) / 2.0).abs() <= 0.1
+  } else {
+    span.low <= 0.1 and span.high >= side - 0.1
+  }
+}
+
+// This is to a thousandth of a unit, which is a pixel at the largest everyday scale.
+pub spec fn meets(span: Span, start: F64, length: F64) -> Bool {
+  span.low <= start + length + 1e-3 and span.high >= start - 1e-3
+}
+
+pub data Span { low: F64, high: F64 }
+pub data Spans { x: Span, y: Span }
+
+pub spec fn Scene.content_on_screen(self) -> Spans {
+  opaque
+
+  (right, bottom) = (@content.x + @content.width, @content.y + @content.height)
+  spans_of(
+    @to_screen(point(@content.x, @content.y)),
+    @to_screen(point(right, @content.y)),
+    @to_screen(point(@content.x, bottom)),
+    @to_screen(point(right, bottom)),
+  )
+}
+
+pub spec fn Scene.window_in_world(self) -> Spans {
+  opaque
+
+  spans_of(
+    @to_world(point(0.0, 0.0)),
+    @to_world(point(@window.width, 0.0)),
+    @to_world(point(0.0, @window.height)),
+    @to_world(point(@window.width, @window.height)),
+  )
+}
+
+pub spec fn spans_of(a: Point, b: Point, c: Point, d: Point) -> Spans {
+  Spans { x: span_of(a.x, b.x, c.x, d.x), y: span_of(a.y, b.y, c.y, d.y) }
+}
+
+pub spec fn span_of(a: F64, b: F64, c: F64, d: F64) -> Span {
+  Span { low: min(min(a, b), min(c, d)), high: max(max(a, b), max(c, d)) }
+}
+
+// A Viewport's own methods claim to give just what these two do.
+pub spec fn Scene.to_screen(self, world: Point) -> Point {
+  point(@window.width / 2.0, @window.height / 2.0) + (world - @center).rotate(@turn) * @scale
+}
+
+pub spec fn Scene.to_world(self, screen: Point) -> Point {
+  @center + rotate_back(screen - point(@window.width / 2.0, @window.height / 2.0), @turn) / @scale
+}
