@@ -15,6 +15,7 @@ import ./camera/limits as limiting {
   allows_rotation, allows_scale, nearest_rotation, nearest_scale,
 }
 import ./camera/route { Route }
+import ./camera/pinning { Pin, pin_of, pinned_view }
 import ./camera/rules { scene_of }
 import ./camera/view as views { Move }
 
@@ -208,6 +209,11 @@ pub fn Viewport.set_view(edit self, view: View) fails Invalid {
 
 // Slides the content across the screen by some pixels.
 pub fn Viewport.pan_by(edit self, pixels: Point) fails Invalid {
+  claim succeeds == is_position(pixels)
+  claim if succeeds {
+    @pin(old @view, @window.center(), @window.center() + pixels).holds()
+  }
+
   claim if fails { identical(self, old self) }
 
   middle = @window.center()
@@ -216,6 +222,11 @@ pub fn Viewport.pan_by(edit self, pixels: Point) fails Invalid {
 
 // Multiplies the scale, and holds still the point of the screen `at`, or else the window's middle.
 pub fn Viewport.zoom_by(edit self, factor: F64, at: Point? = none) fails Invalid {
+  claim succeeds == (factor > 0.0 and is_in_range(factor) and is_position(at else Point.zero()))
+  claim if succeeds {
+    @pin(old @view, at else @window.center(), at else @window.center()).holds()
+  }
+
   claim if fails { identical(self, old self) }
 
   if not (factor > 0.0 and is_in_range(factor)) { fail Invalid.zoom }
@@ -225,6 +236,11 @@ pub fn Viewport.zoom_by(edit self, factor: F64, at: Point? = none) fails Invalid
 
 // Turns the content around the point of the screen `at`, or else the window's middle.
 pub fn Viewport.rotate_by(edit self, angle: F64, at: Point? = none) fails Invalid {
+  claim succeeds == (is_in_range(angle) and is_position(at else Point.zero()))
+  claim if succeeds {
+    @pin(old @view, at else @window.center(), at else @window.center()).holds()
+  }
+
   claim if fails { identical(self, old self) }
 
   if not is_in_range(angle) { fail Invalid.angle }
@@ -234,6 +250,8 @@ pub fn Viewport.rotate_by(edit self, angle: F64, at: Point? = none) fails Invali
 
 // Zooms in at the pointer, or out if `notches` is negative. A touchpad can give fractions of one.
 pub fn Viewport.wheel(edit self, at: Point, notches: F64) fails Invalid {
+  claim succeeds == (is_in_range(notches) and is_position(at))
+  claim if succeeds { @pin(old @view, at, at).holds() }
   claim if fails { identical(self, old self) }
 
   if not is_in_range(notches) { fail Invalid.zoom }
@@ -253,6 +271,10 @@ pub fn Viewport.zoom_in(edit self, at: Point? = none) fails Invalid {
     @view.scale == ((old self).next_level_in() else old @view.scale)
   }
 
+  claim if succeeds and (old self).next_level_in() is not none {
+    @pin(old @view, at else @window.center(), at else @window.center()).holds()
+  }
+
   @step_to(@next_level_in(), @pivot(at))
 }
 
@@ -261,6 +283,10 @@ pub fn Viewport.zoom_out(edit self, at: Point? = none) fails Invalid {
   claim if fails { identical(self, old self) }
   claim if succeeds {
     @view.scale == ((old self).next_level_out() else old @view.scale)
+  }
+
+  claim if succeeds and (old self).next_level_out() is not none {
+    @pin(old @view, at else @window.center(), at else @window.center()).holds()
   }
 
   @step_to(@next_level_out(), @pivot(at))
@@ -367,8 +393,10 @@ fn Viewport.pivot(self, at: Point?) -> Point {
 }
 
 fn Viewport.step_to(edit self, level: F64?, pivot: Point) {
+  proved require if level is some(next) { allows_scale(@limits, next) }
+
   scale = level else return
-  @jump(@bounded(views.pinned(@view, @window, pivot, pivot, scale, @view.rotation)))
+  @jump(pinned_view(@view, pivot, pivot, scale, @view.rotation, @content, @window))
 }
 
 fn Viewport.moved(self, start: View, move: Move) -> View {
@@ -376,7 +404,12 @@ fn Viewport.moved(self, start: View, move: Move) -> View {
   // limit would slide the content sideways.
   scale = nearest_scale(@limits, start.scale * move.zoom)
   rotation = nearest_rotation(@limits, start.rotation + move.twist)
-  @bounded(views.pinned(start, @window, move.from, move.to, scale, rotation))
+  pinned_view(start, move.from, move.to, scale, rotation, @content, @window)
+}
+
+// For claims. This is the change from `start` to the present view.
+fn Viewport.pin(self, start: View, from: Point, to: Point) -> Pin {
+  pin_of(start, from, @view, to, @content, @window)
 }
 
 fn Viewport.bounded(self, view: View) -> View { nearest_view(view, @content, @window, @limits) }

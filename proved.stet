@@ -1,8 +1,9 @@
 // Rules about several calls, each as a function that makes them. This file is only here for its
 // proofs, and the package's users can't import it.
 
-import ./camera/geometry { direction, is_within, rotate_back }
+import ./camera/geometry { direction, is_within }
 import ./camera/levels { is_level }
+import ./camera/pinning { round_trip }
 import ./camera/view { offset_in_world, pinned, to_screen, to_world }
 import ./panzoom { Extent, Limits, Point, Rect, View, Viewport }
 
@@ -94,14 +95,4 @@ pub fn pin_error(
     scale,
   )
   landed - to
-}
-
-// The arithmetic of `pin_error`, where `held` is how far the point is from the old center.
-proof fn round_trip(center: Point, held: Point, middle: Point, to: Point, turn: Point, scale: F64) {
-  require is_within(center, 1e8), is_within(held, 4e8), is_within(middle, 1e4), is_within(to, 1e4)
-  require is_within(turn, 1.0), (turn.length_squared() - 1.0).abs() <= 1e-15, 1e-4 <= scale <= 1e3
-
-  spec new_center = center + (held - rotate_back(to - middle, turn) / scale)
-
-  claim is_within(middle + (center + held - new_center).rotate(turn) * scale - to, 0.01)
 }
