@@ -117,6 +117,9 @@ pub fn Viewport.pointer_down(edit self, id: Int, at: Point) fails Invalid {
   claim succeeds == is_position(at)
   claim identical(@view, old @view)
   claim if succeeds { @is_touched() and not @is_flying() } else { identical(self, old self) }
+  claim if succeeds {
+    @gesture.grips(@view) and identical(@gesture.position(id), at)
+  }
 
   position = checked_position(at)
   @stop()
@@ -130,6 +133,15 @@ pub fn Viewport.pointer_move(edit self, id: Int, at: Point) fails Invalid {
   claim if fails { identical(self, old self) }
   claim if not (old @gesture).has(id) { identical(@view, old @view) }
 
+  // What was at the fingers' middle when they took their grip is at their middle now.
+  claim if succeeds and (old @gesture).position(id) is some(before) and before != at {
+    identical(@gesture.position(id), at)
+      and @pin(old @gesture.start, (old @gesture).grip_middle(), @gesture.middle()).holds()
+  }
+
+  // They keep that grip, unless they take a new one on the view that they've reached.
+  claim @gesture.has_grip_of(old @gesture) or @gesture.grips(@view)
+
   move = @gesture.follow(id, checked_position(at)) else return
   @view = @moved(@gesture.start, move)
   if @gesture.has_opened() { @gesture.regrip(@view) }
@@ -137,7 +149,8 @@ pub fn Viewport.pointer_move(edit self, id: Int, at: Point) fails Invalid {
 
 // A pointer is lifted, or the system cancels it.
 pub fn Viewport.pointer_up(edit self, id: Int) {
-  claim identical(@view, old @view)
+  claim identical(@view, old @view) and not @gesture.has(id)
+  claim if (old @gesture).has(id) { @gesture.grips(@view) } else { identical(self, old self) }
 
   @gesture.remove(id, @view)
 }
@@ -157,6 +170,7 @@ pub fn Viewport.is_touched(self) -> Bool { @gesture.finger_count() > 0 }
 pub fn Viewport.resize(edit self, window: Extent) fails Invalid {
   claim succeeds == window.is_valid()
   claim if succeeds { identical(@window, window) } else { identical(self, old self) }
+  claim if succeeds and window != old @window { @gesture.grips(@view) }
   claim identical(@flight_target(), (old self).flight_target())
 
   if not window.is_valid() { fail Invalid.window }
@@ -166,6 +180,7 @@ pub fn Viewport.resize(edit self, window: Extent) fails Invalid {
 pub fn Viewport.set_content(edit self, content: Rect) fails Invalid {
   claim succeeds == content.is_valid()
   claim if succeeds { identical(@content, content) } else { identical(self, old self) }
+  claim if succeeds and content != old @content { @gesture.grips(@view) }
   claim identical(@flight_target(), (old self).flight_target())
 
   if not content.is_valid() { fail Invalid.content }
@@ -175,6 +190,7 @@ pub fn Viewport.set_content(edit self, content: Rect) fails Invalid {
 pub fn Viewport.set_limits(edit self, limits: Limits) fails Invalid {
   claim succeeds == limits.is_valid()
   claim if succeeds { identical(@limits, limits) } else { identical(self, old self) }
+  claim if succeeds and limits != old @limits { @gesture.grips(@view) }
   claim identical(@flight_target(), (old self).flight_target())
 
   if not limits.is_valid() { fail Invalid.limits }
@@ -382,6 +398,7 @@ pub spec fn Viewport.flight_target(self) -> View? {
 fn Viewport.jump(edit self, view: View) {
   proved require is_settled(view, @content, @window, @limits)
   proved require scene_of(view, @content, @window).is_over_content()
+  claim identical(@view, view) and @gesture.grips(view) and not @is_flying()
 
   @stop()
   @view = view

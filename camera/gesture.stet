@@ -26,18 +26,59 @@ pub fn Gesture.finger_count(self) -> Size { @fingers.size }
 
 pub spec fn Gesture.has(self, id: Int) -> Bool { @fingers.has(id) }
 
+// Where a finger is, if it's down.
+pub spec fn Gesture.position(self, id: Int) -> Point? { @fingers.get(id)?.now }
+
+// The mean of where the fingers are, and of where they were when they took their grip.
+pub spec fn Gesture.middle(self) -> Point { total_of(@positions()) / F64(@fingers.size) }
+
+pub spec fn Gesture.grip_middle(self) -> Point { total_of(@grip_positions()) / F64(@fingers.size) }
+
+spec fn Gesture.positions(self) -> [Point] { @fingers.values().map(finger => finger.now) }
+
+spec fn Gesture.grip_positions(self) -> [Point] { @fingers.values().map(finger => finger.grip) }
+
+spec fn total_of(points: [Point]) -> Point {
+  last = points.last() else return Point.zero()
+  total_of(points[..points.size - 1]) + last
+}
+
+// Whether each finger has just taken hold of what `view` shows under it.
+pub spec fn Gesture.grips(self, view: View) -> Bool {
+  identical(@start, view)
+    and @twist == 0.0
+    and every _, finger in @fingers { identical(finger.grip, finger.now) }
+}
+
+// Whether the fingers still hold what they held in `earlier`, wherever they've moved to.
+pub spec fn Gesture.has_grip_of(self, earlier: Gesture) -> Bool {
+  identical(@start, earlier.start) and identical(@grip_positions(), earlier.grip_positions())
+}
+
 pub fn Gesture.add(edit self, id: Int, at: Point, view: View) {
+  claim @grips(view) and identical(@position(id), at)
+  claim every other: Int {
+    other == id or identical(@position(other), (old self).position(other))
+  }
+
   @fingers[id] = Finger { grip: at, now: at }
   @regrip(view)
 }
 
 pub fn Gesture.remove(edit self, id: Int, view: View) {
+  claim if (old self).has(id) { @grips(view) and not @has(id) } else { identical(self, old self) }
+  claim every other: Int {
+    other == id or identical(@position(other), (old self).position(other))
+  }
+
   if @fingers.swap_remove(id) is not none { @regrip(view) }
 }
 
 // Has each finger take hold of what `view` shows under it.
 pub fn Gesture.regrip(edit self, view: View) {
-  claim @finger_count() == (old self).finger_count()
+  claim @finger_count() == (old self).finger_count() and @grips(view)
+  claim every id: Int { identical(@position(id), (old self).position(id)) }
+  claim identical(@positions(), (old self).positions())
 
   @start = view
   @twist = 0.0
@@ -47,7 +88,17 @@ pub fn Gesture.regrip(edit self, view: View) {
 // Moves one finger, and returns what all of them have done since they took their grip. Returns none
 // if that finger isn't down, or hasn't moved.
 pub fn Gesture.follow(edit self, id: Int, at: Point) -> Move? {
-  claim @finger_count() == (old self).finger_count()
+  claim @finger_count() == (old self).finger_count() and @has_grip_of(old self)
+  claim (result is not none) == ((old self).position(id) is some(before) and before != at)
+  claim every other: Int {
+    other == id or identical(@position(other), (old self).position(other))
+  }
+
+  claim if result is some(move) {
+    identical(@position(id), at)
+      and identical(move.from, @grip_middle())
+      and identical(move.to, @middle())
+  }
 
   edit finger = try @fingers.get(id)
   if finger.now == at { return none }
@@ -71,9 +122,15 @@ pub fn Gesture.has_opened(self) -> Bool {
 data Shape { grip_middle: Point, grip_spread: F64, middle: Point, spread: F64, angle: F64 }
 
 fn Gesture.shape(self) -> Shape {
+  claim identical(result.grip_middle, @grip_middle()) and identical(result.middle, @middle())
+
   count = F64(@fingers.size)
   var grip_total = Point.zero(), total = Point.zero()
-  for _, finger in @fingers {
+  for i in 0..@fingers.size {
+    invariant identical(grip_total, total_of(@grip_positions()[..i]))
+    invariant identical(total, total_of(@positions()[..i]))
+
+    finger = @fingers.value_at(i)
     grip_total += finger.grip
     total += finger.now
   }
