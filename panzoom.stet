@@ -105,7 +105,14 @@ pub fn Viewport.to_world(self, screen: Point) -> Point {
 }
 
 // The points of the world that are at the window's corners, clockwise from its top left.
-pub fn Viewport.visible_corners(self) -> [Point; 4] { views.visible_corners(@view, @window) }
+pub fn Viewport.visible_corners(self) -> [Point; 4] {
+  claim identical(result[0], @to_world(point(0.0, 0.0)))
+  claim identical(result[1], @to_world(point(@window.width, 0.0)))
+  claim identical(result[2], @to_world(point(@window.width, @window.height)))
+  claim identical(result[3], @to_world(point(0.0, @window.height)))
+
+  views.visible_corners(@view, @window)
+}
 
 // The smallest rectangle of the world that holds all that's visible. It may reach past the content.
 pub fn Viewport.visible_bounds(self) -> Rect { views.visible_bounds(@view, @window) }

@@ -1,10 +1,10 @@
 // Rules about several calls, each as a function that makes them. This file is only here for its
 // proofs, and the package's users can't import it.
 
-import ./camera/geometry { direction, is_within }
+import ./camera/geometry { direction, is_within, point, rotate_back }
 import ./camera/levels { is_level }
 import ./camera/pinning { round_trip }
-import ./camera/view { offset_in_world, pinned, to_screen, to_world }
+import ./camera/view { offset_in_world, pinned, similarity, to_screen, to_world }
 import ./panzoom { Extent, Limits, Point, Rect, View, Viewport }
 
 // From a preset level, a step in and a step out return to exactly that level, wherever each one is
@@ -95,4 +95,60 @@ pub fn pin_error(
     scale,
   )
   landed - to
+}
+
+// The next three say that a position on the screen comes back to within a hundredth of a pixel. So
+// `to_screen` undoes `to_world`, and each matrix can stand in for one of them.
+pub fn round_trip_error(viewport: Viewport, at: Point) -> Point {
+  require is_everyday(viewport, at)
+  claim is_within(result, 0.01)
+
+  spec view = viewport.view
+  landed = viewport.to_screen(viewport.to_world(at))
+  proof comes_back(view.center, viewport.window.center(), at, direction(view.rotation), view.scale)
+  landed - at
+}
+
+pub fn transform_error(viewport: Viewport, at: Point) -> Point {
+  require is_everyday(viewport, at)
+  claim is_within(result, 0.01)
+
+  spec view = viewport.view
+  landed = viewport.transform().apply(viewport.to_world(at))
+  proof comes_back(view.center, viewport.window.center(), at, direction(view.rotation), view.scale)
+  landed - at
+}
+
+pub fn inverse_error(viewport: Viewport, at: Point) -> Point {
+  require is_everyday(viewport, at)
+  claim is_within(result, 0.01)
+
+  spec view = viewport.view
+  landed = viewport.to_screen(viewport.inverse().apply(at))
+  proof comes_back(view.center, viewport.window.center(), at, direction(view.rotation), view.scale)
+  landed - at
+}
+
+fn is_everyday(viewport: Viewport, at: Point) -> Bool {
+  is_within(viewport.view.center, 1e8)
+    and 1e-4 <= viewport.view.scale <= 1e3
+    and is_within(viewport.window.center(), 5e3)
+    and is_within(at, 1e4)
+}
+
+// The arithmetic of those three.
+proof fn comes_back(center: Point, middle: Point, at: Point, turn: Point, scale: F64) {
+  require is_within(center, 1e8), is_within(middle, 1e4), is_within(at, 1e4), 1e-4 <= scale <= 1e3
+  require is_within(turn, 1.0), (turn.length_squared() - 1.0).abs() <= 1e-15
+
+  spec forward = similarity(turn * scale, middle + (Point.zero() - center).rotate(turn) * scale)
+  spec back = similarity(
+    point(turn.x, -turn.y) / scale,
+    center + rotate_back(Point.zero() - middle, turn) / scale,
+  )
+  spec world = center + rotate_back(at - middle, turn) / scale
+
+  claim is_within(middle + (world - center).rotate(turn) * scale - at, 0.01)
+  claim is_within(forward.apply(world) - at, 0.01)
+  claim is_within(middle + (back.apply(at) - center).rotate(turn) * scale - at, 0.01)
 }

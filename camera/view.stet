@@ -48,10 +48,11 @@ pub fn transform(view: View, window: Extent) -> Transform {
 }
 
 pub fn inverse(view: View, window: Extent) -> Transform {
-  similarity(direction(-view.rotation) / view.scale, to_world(view, window, Point.zero()))
+  turn = direction(view.rotation)
+  similarity(point(turn.x, -turn.y) / view.scale, to_world(view, window, Point.zero()))
 }
 
-fn similarity(x_axis: Point, origin: Point) -> Transform {
+pub fn similarity(x_axis: Point, origin: Point) -> Transform {
   Transform { a: x_axis.x, b: x_axis.y, c: -x_axis.y, d: x_axis.x, e: origin.x, f: origin.y }
 }
 

@@ -3,7 +3,7 @@
 import math { pi }
 import panzoom { Extent, Limits, Point, Rect, RotationLimit, View, Viewport, point }
 import random
-import ./samples { angle, between, magnitude, screen }
+import ./samples { angle, between, is_near, magnitude, screen }
 
 // Everyday numbers are those of a real viewer. Extreme ones run to the ends of what's accepted.
 type Numbers = everyday | extreme
@@ -94,6 +94,28 @@ test "whatever happens, the content spans the window or is centered in it" (seed
       (near_gap, far_gap) = (low.component(axis), side - high.component(axis))
       expect max(near_gap, far_gap) <= 1e-6 or near_gap.is_near(far_gap, 1e-6)
     }
+  }
+}
+
+test "whatever happens, the transform, its inverse and the visible region agree" (seed: u32) {
+  var dice = Dice { rng: random.new(seed), numbers: :everyday }
+  var viewport = Viewport(dice.rect(), screen.extent(), dice.limits())
+  for _ in 0..100 {
+    dice.act_on(edit viewport)
+    (width, height) = (viewport.window.width, viewport.window.height)
+    corners = viewport.visible_corners()
+    for i, at in [point(0.0, 0.0), point(width, 0.0), point(width, height), point(0.0, height)] {
+      expect is_near(viewport.transform().apply(corners[i]), at)
+      expect is_near(viewport.inverse().apply(at), corners[i])
+    }
+
+    bounds = viewport.visible_bounds()
+    low = point(bounds.x, bounds.y)
+    expect low == corners[0].min(corners[1]).min(corners[2]).min(corners[3])
+    expect is_near(
+      low + point(bounds.width, bounds.height),
+      corners[0].max(corners[1]).max(corners[2]).max(corners[3]),
+    )
   }
 }
 
