@@ -17,6 +17,8 @@ test "an area fills the window, less its padding" {
   expect viewport.view == View { center: point(1050.0, 1100.0), scale: 3.0 }
   viewport.fit(area, padding: 100.0)
   expect viewport.view == View { center: point(1050.0, 1100.0), scale: 2.0 }
+  viewport.fit(Rect { ..area, width: 600.0 }, padding: 100.0)
+  expect viewport.view == View { center: point(1300.0, 1100.0), scale: 1.0 }
 }
 
 test "an area is fitted at the rotation that the limits allow" {
@@ -49,7 +51,7 @@ test "with no room, the scale is the smallest" {
 test "a bad area is refused" {
   var viewport = Viewport(content, window)
   expect viewport.fit(Rect { ..area, width: -1.0 }) fails Invalid.area
-  expect viewport.fit(area, padding: F64.nan()) fails Invalid.area
+  expect viewport.fit(area, padding: each(F64.nan(), -1.0)) fails Invalid.area
   expect viewport.view_of(area, rotation: F64.nan()) fails Invalid.angle
 }
 

@@ -123,6 +123,16 @@ test "a flight that turns through upright at the content's edge isn't thrown asi
   expect pans(frames(edit viewport, 16ms)).all(pixels => pixels < 60.0)
 }
 
+test "a flight that turns through upright on a long strip isn't thrown aside" {
+  start = View { center: point(75_000.0, 0.5), scale: 100.0, rotation: -0.3 }
+  var viewport = viewer(100_000.0, 1.0, roomy, start)
+  _ = viewport.fly_to(View { ..start, rotation: 0.3 })
+
+  // These frames are short, so that some land in the sliver of the turn where the strip is
+  // centered.
+  expect pans(frames(edit viewport, 50us)).all(pixels => pixels < 10.0)
+}
+
 // Content of any shape, and limits that are often in the way.
 fn cramped_viewer(edit rng: random.Rng) -> Viewport {
   min_scale = magnitude(edit rng, 0.01, 2.0)
@@ -186,6 +196,14 @@ test "a farther flight takes longer, but not in proportion" {
   })
 
   expect times == [10, 42, 58]
+}
+
+test "a flight goes by the window's longer side, whichever that is" {
+  var viewport = open_world(roomy)
+  viewport.resize(Extent { width: 600.0, height: 800.0 })
+  _ = viewport.fly_to(far, 1s)
+  viewport.advance(500ms)
+  expect viewport.view == halfway().view
 }
 
 test "a zoom on the spot goes evenly" {
@@ -252,9 +270,20 @@ test "a flight carries on through hovering, a resize and new limits" {
   var viewport = halfway()
   viewport.pointer_move(1, point(5.0, 5.0))
   viewport.pointer_up(1)
+  viewport.release_pointers()
   viewport.resize(Extent { width: 0.0, height: 0.0 })
   viewport.set_limits(Limits { max_scale: 0.5 })
   expect frames(edit viewport).last() == View { ..far, scale: 0.5 }
+}
+
+test "a step with no level to go to, or a resize to the same size, leaves a flight as it was" {
+  limits = Limits { min_scale: 0.5, zoom_levels: [] }
+  var steady = viewer(20_000.0, 20_000.0, limits, View { center: point(0.0, 0.0) })
+  _ = steady.fly_to(far)
+  steady.advance(500ms)
+  var disturbed = copy steady
+  if each(false, true) { disturbed.zoom_in() } else { disturbed.resize(disturbed.window) }
+  expect frames(edit disturbed) == frames(edit steady)
 }
 
 test "a flight whose destination moves goes on from where it is, and lands on time" {
@@ -305,14 +334,39 @@ test "a flight ends where it was sent if the surroundings change and change back
 }
 
 test "a flight whose destination moves far at the last moment takes longer, and doesn't jump" {
+  // A slow flight isn't held to its own pace, which would take minutes here.
+  duration = each(2s, 60s)
   target = View { center: point(90_000.0, 1500.0) }
   var viewport = viewer(5000.0, 3000.0, Limits {}, View { center: point(400.0, 1500.0) })
-  _ = viewport.fly_to(target, 2s)
-  viewport.advance(1999ms)
+  _ = viewport.fly_to(target, duration)
+  viewport.advance(duration - 1ms)
   viewport.set_content(Rect { ..viewport.content, width: 100_000.0 })
+  var fresh = copy viewport
+  _ = fresh.fly_to(target)
   views = frames(edit viewport, frame)
   expect views.last() == target and pans(views).all(pixels => pixels < 70.0)
-  expect views.size < 200
+  expect views.size <= if duration == 2s { 199 } else { frames(edit fresh, frame).size }
+}
+
+test "a slow flight whose destination moves speeds up, and lands on time" {
+  (time_left, width) = each((6s, 100_000.0), (100ms, 1020.0))
+  target = View { center: point(90_000.0, 1500.0) }
+  var viewport = viewer(1000.0, 3000.0, Limits {}, View { center: point(400.0, 1500.0) })
+  _ = viewport.fly_to(target, 10s)
+  viewport.advance(10s - time_left)
+  viewport.set_content(Rect { ..viewport.content, width })
+  viewport.advance(time_left)
+  expect viewport.view.center.x == min(90_000.0, width - 400.0) and not viewport.is_flying()
+}
+
+test "a new route never takes longer than a new flight would" {
+  var viewport = open_world(roomy)
+  target = View { center: point(9e6, 0.0) }
+  _ = viewport.fly_to(target, 1s)
+  viewport.set_limits(Limits { min_scale: 1.0 })
+  var fresh = copy viewport
+  _ = fresh.fly_to(target)
+  expect frames(edit viewport).size == frames(edit fresh).size
 }
 
 test "however the surroundings change, a flight goes on smoothly to where a jump would go" (

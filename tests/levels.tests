@@ -16,6 +16,13 @@ test "the default levels double, and stop at the limits" {
   }
 }
 
+test "a step keeps the rotation" {
+  var viewport = open_world()
+  viewport.rotate_by(1.0)
+  if each(false, true) { viewport.zoom_in() } else { viewport.zoom_out() }
+  expect viewport.view.rotation == 1.0
+}
+
 test "levels may be unsorted, repeated or missing" {
   var viewport = open_world(Limits { zoom_levels: [3.0, 0.1, 1.1, 3.0, 900.0, 0.7] })
   expect viewport.next_level_in() == 1.1 and viewport.next_level_out() == 0.7

@@ -49,6 +49,7 @@ test "a number that can't be used is refused" {
   var viewport = Viewport(content, window)
   before = viewport.view
   expect Viewport(Rect { ..content, x: bad }, window) fails Invalid.content
+  expect viewport.set_content(Rect { ..content, y: bad }) fails Invalid.content
   expect viewport.set_content(Rect { ..content, height: bad }) fails Invalid.content
   expect viewport.resize(Extent { ..window, width: bad }) fails Invalid.window
   expect viewport.set_limits(Limits { max_scale: bad }) fails Invalid.limits
@@ -62,7 +63,7 @@ test "a number that can't be used is refused" {
 test "negative sizes and backward limits are refused" {
   expect Viewport(Rect { ..content, width: -1.0 }, window) fails Invalid.content
   expect Viewport(content, Extent { ..window, height: -1.0 }) fails Invalid.window
-  expect Viewport(content, window, Limits { min_scale: 0.0 }) fails Invalid.limits
+  expect Viewport(content, window, Limits { min_scale: each(0.0, 0.9e-24) }) fails Invalid.limits
   expect Viewport(content, window, Limits { min_scale: 2.0, max_scale: 1.0 }) fails Invalid.limits
   expect Viewport(content, window, Limits { rotation: :between(1.0, 0.0) }) fails Invalid.limits
 }

@@ -31,6 +31,16 @@ test "a pan follows the screen's axes at any rotation" {
   expect is_near(viewport.to_screen(point(0.0, 0.0)), point(430.0, 290.0))
 }
 
+test "turns add up, and zooms multiply" {
+  var viewport = open_world()
+  for _ in 0..2 {
+    viewport.rotate_by(0.25)
+    viewport.zoom_by(3.0)
+  }
+
+  expect viewport.view == View { center: point(0.0, 0.0), scale: 9.0, rotation: 0.5 }
+}
+
 test "the point under the pointer stays there" (seed: u32) {
   var rng = random.new(seed), viewport = open_world()
   for _ in 0..20 {
