@@ -160,7 +160,6 @@ fn into_band(
   // This only takes off rounding, which would leave the next band with less than no room.
   end = into_box(inside + slide * share, box)
   proof if is_in_range {
-    prove wanted.dot(edge).abs() <= 1e52
     prove goal.abs() <= half_length
     shrinks(offset, axis, half_width, box)
     slides(inside, axis, goal, box)

@@ -51,8 +51,6 @@ proof fn shrinks(offset: Point, axis: Point, half_width: F64, box: Point) {
 proof fn scales(offset: Point, axis: Point, factor: F64) {
   require is_within(offset, 1e8), is_within(axis, 1.0), 0.0 <= factor <= 1.0
   claim (offset * factor).dot(axis).abs() <= offset.dot(axis).abs() * factor + 1e-6
-
-  prove ((offset * factor).dot(axis) - offset.dot(axis) * factor).abs() <= 5e-7
 }
 
 // Sliding along a band's edge stays on it, and ends between where it started and its goal.
@@ -120,21 +118,11 @@ proof fn dots_are_near(one: Point, other: Point, axis: Point) {
     is_within(axis, 1.0),
     is_within(one - other, 3.1e-6)
   claim (one.dot(axis) - other.dot(axis)).abs() <= 1e-5
-
-  spec gap = one - other
-  prove gap.dot(axis).abs() <= 6.3e-6
-  prove (one.dot(axis) - other.dot(axis) - gap.dot(axis)).abs() <= 3.5e-6
 }
 
 proof fn stays_between(start: F64, goal: F64, share: F64) {
   require start.abs() <= 3e8, goal.abs() <= 3e8, 0.0 <= share <= 1.0
   claim (start + (goal - start) * share).abs() <= max(start.abs(), goal.abs()) + 1e-6
-
-  if goal >= start {
-    prove 0.0 <= (goal - start) * share <= goal - start
-  } else {
-    prove 0.0 >= (goal - start) * share >= goal - start
-  }
 }
 
 // The two moves of `into_band`, one after the other.
@@ -186,6 +174,4 @@ proof fn band_is_symmetric(offset: Point, axis: Point, half_width: F64) {
   claim if is_in_band(offset, opposite, half_width, 9e-5) {
     is_in_band(offset, axis, half_width, 1e-4)
   }
-
-  prove (offset.dot(axis) + offset.dot(opposite)).abs() <= 1e-6
 }

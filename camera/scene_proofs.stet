@@ -43,9 +43,6 @@ proof fn sizes_are_bounded(scene: Scene) {
   claim bands_of(scene).x >= scene.content.width / 2.0
     and bands_of(scene).y >= scene.content.height / 2.0
 
-  prove is_size(half_box(scene), 1e8)
-  prove is_size(box_of(scene), 1e8)
-
   bands_are_bounded(scene.content.extent().center(), scene.turn, box_of(scene))
 }
 
@@ -459,7 +456,7 @@ proof fn product_within(value: F64, limit: F64, factor: F64, margin: F64) {
     0.0 <= margin <= 4e-6,
     value.abs() <= limit + margin,
     factor.abs() <= 1.0
-  claim (value * factor).abs() <= limit * factor.abs() + margin + 4e-7 by { cases factor >= 0.0 }
+  claim (value * factor).abs() <= limit * factor.abs() + margin + 4e-7
 }
 
 // A view that's clear of the edges
