@@ -4,6 +4,8 @@
 - **What does "bounded" mean once the view is rotated?** Keeping the window wholly inside the content would put the content's corners out of reach. So the content's upright box on the screen is what has to cover the window, or be centered in it, and the view is also kept out of that box's empty corners. A rotated view can therefore show some background.
 - **What happens when fingers go past a limit and come back?** They keep their grip, so the view waits at the limit until they return to the points that they took hold of. If it responded at once, a two-finger drag at the largest scale would creep outward, since the fingers' moves arrive one at a time.
 - **May a flight start while a finger is down?** No. It would have to yield at once, so `fly_to` returns false and changes nothing.
+- **What if a flight's destination moves far when it has almost landed?** It takes longer than it was told to, since keeping its time would be a jump. It keeps its time if it can do that at an average speed no higher than its own top speed, or than the usual pace. It never takes longer than a new flight would by default, unless it had that long left.
+- **How long should a flight take if the smallest scale stops it from zooming out?** Only a little longer than if it could, so it pans fast and evenly. At the usual pace it could take hours.
 
 ## Rules that must always hold
 1. The scale and the rotation never leave my limits, and I can't lose the content off the screen.
@@ -25,6 +27,7 @@
 - A pointer that goes down twice starts again from its new position. Lifting one that isn't down does nothing.
 - If a wheel or a call changes the view during a gesture, the fingers carry on from the new view.
 - A step from between two levels goes to the next one in its direction. A scale within a billionth of a level counts as being at it. With no level left inside the limits, a step does nothing.
-- A wheel turn or a call that moves the view ends a flight, as a touch does. Hovering doesn't. After a resize, new content or new limits, it carries on to the nearest view that's still allowed.
+- A wheel turn or a call that moves the view ends a flight, as a touch does. Hovering doesn't. After a resize, new content or new limits, it carries on from where it is, to the allowed view that's nearest to the one it was sent to.
 - Every frame of a flight is within the limits, so it zooms out no farther than the smallest scale. A free rotation turns the short way around.
+- A flight that turns through upright near the content's edge is pushed aside by the bounds and comes back. It slows its turn for that, so that it doesn't jump.
 - `set_view` and `fly_to` take an angle as it's given, so with `:between(-1.0, 1.0)` an angle of 6.0 becomes 1.0, and not the equivalent -0.28.

@@ -55,19 +55,29 @@ Screen positions are in pixels from the window's top left corner. A `View` is th
 A call that moves or changes the viewport fails with `Invalid`, and changes nothing, if it's given a NaN, a negative size or time, a number beyond 1e24 or a scale below 1e-24. Those bounds keep the arithmetic from overflowing.
 
 ## What's proved
+For every number that's accepted:
 - After any call, the scale is within your limits, and so is a locked or ranged rotation.
-- Adding or lifting a finger leaves the view exactly as it was. That the next move carries on without a jump is only tested.
-- Content that's no larger than the window both ways is exactly centered. Working out its size on the screen is only tested, and so is centering along just one axis.
+- Adding or lifting a finger leaves the view exactly as it was, and the fingers take their grip again on that view. So they do after a new window, content or limits. Lifting a pointer that isn't down changes nothing.
 - From a preset level, a step in and a step out return to exactly that level, in either order, if there was a level to step to.
-- The formula that keeps a point under a pinch or a wheel is right to a hundredth of a pixel at any rotation, for centers up to 1e8, scales from 1e-4 to 1e3, and windows and positions up to 10,000 pixels. It relies on a sine and a cosine making a unit vector, which is checked on every call. Finding the pinch from the fingers, and passing it to that formula, is only tested.
-- No flight is under way while a finger is down. A flight that's given its whole duration in one frame ends on exactly the view that `set_view` would give, and any flight whose time is up ends on its destination.
+- No flight is under way while a finger is down. A flight whose time is up lands on exactly the view that `set_view` would then give, however the window, the content and the limits changed on the way.
+- The visible corners are exactly what `to_world` gives for the window's corners.
 - A call that fails changes nothing.
 
+Rounding grows with the numbers, so the rest is proved for those of a real viewer, at any rotation. That means coordinates, centers and content sizes up to 1e8, scales from 1e-4 to 1e3, and windows and screen positions up to 10,000 pixels.
+- After any call, and on every frame of a flight, the content is centered along each axis of the screen where it's smaller than the window, and reaches both edges along any other. That's to a tenth of a pixel.
+- The content is never lost. It also meets the window along its own two axes, to a thousandth of a unit. The proof stops there, and it's a standard fact of geometry that two rectangles which meet along all four axes touch.
+- A point stays where it should to a hundredth of a pixel. That's the one under a wheel, a zoom, a turn or a step, the one that's panned, and the one that was at the middle of any number of fingers when they took their grip. It holds even if the scale or the rotation meets a limit. It doesn't cover a move that would end within a pixel of the content's edge or beyond it, or content that's smaller than the window either way.
+- `to_screen` undoes `to_world`, `transform()` undoes `to_world`, and `to_screen` undoes `inverse()`, each to a hundredth of a pixel.
+
+The proofs are about calls that return. They rely on three things that are checked on every call, and would panic if they failed: that a sine and a cosine make a unit vector, that no scale or angle is NaN, and that no center passes 1e50 before it's bounded.
+
 ## What's only tested
-On generated scenes and long runs of mixed calls, at all rotations:
-- Some of the content is always in the window, and all of it can be reached.
-- Both points of a two-finger pinch stay under their fingers.
-- A fitted area is all visible, and as large as it can be.
-- A flight follows van Wijk and Nuij's path, with no jumps between frames.
-- The transform, its inverse and the visible region agree.
+By examples, generated scenes and long runs of mixed calls, at all rotations:
+- How far a pinch, a twist or a wheel zooms and turns, and that both points of a two-finger pinch stay under their fingers.
+- Fingers keep their grip past a limit, don't twist when they're close, and carry on from a wheel or a call that moves the view.
+- A view that's out of bounds goes to the nearest one that's allowed, and all of the content can be reached.
+- A fitted area is all visible, as large as it can be, and at the present rotation.
+- A scale within a billionth of a level counts as being at it, and a free rotation stays within half a turn.
+- A flight follows van Wijk and Nuij's path where no limit is in the way. It has no jumps between frames, even with limits in the way or after the surroundings change. That means that no frame moves much more than the rest. A long flight that can't zoom out is fast on every frame, and new surroundings that don't allow the present view move it at once.
+- `visible_bounds()` is the rectangle around the visible corners.
 - No accepted number leads to a panic, a NaN or an infinity.
