@@ -313,6 +313,18 @@ test "a flight keeps to its course while the surroundings change on every frame"
   expect disturbed.view == target and not disturbed.is_flying()
 }
 
+test "a flight across a photo lands on time while its window is being resized" {
+  limits = Limits { min_scale: each(0.01, 0.2, 2.0) }
+  var viewport = viewer(4000.0, 3000.0, limits, View { center: point(0.0, 0.0), scale: 4.0 })
+  _ = viewport.fly_to(View { center: point(4000.0, 3000.0), scale: 4.0 }, 3s)
+  for i in 0..300 {
+    viewport.resize(Extent { width: 800.0, height: 600.0 - F64(i % 2) })
+    viewport.advance(10ms)
+  }
+
+  expect not viewport.is_flying()
+}
+
 test "a flight ends where it was sent if the surroundings change and change back" {
   target = View { center: point(3900.0, 1500.0), scale: 4.0 }
   var viewport = viewer(4000.0, 3000.0, Limits {}, View { ..target, center: point(100.0, 1500.0) })
