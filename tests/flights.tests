@@ -325,6 +325,37 @@ test "a flight across a photo lands on time while its window is being resized" {
   expect not viewport.is_flying()
 }
 
+// Makes one of the surroundings differ from those of `first`, by up to a thousandth.
+fn nudge(edit viewport: Viewport, first: Viewport, edit rng: random.Rng) {
+  factor = 1.0 - magnitude(edit rng, 1e-9, 1e-3)
+  (window, content, limits) = (first.window, first.content, first.limits)
+  match rng.below(4) {
+    0 => viewport.resize(Extent { ..window, width: window.width * factor })
+    1 => viewport.set_content(Rect { ..content, x: (1.0 - factor) * 800.0 / limits.max_scale })
+    2 => viewport.set_limits(Limits { ..limits, min_scale: limits.min_scale * factor })
+    else => viewport.set_limits(Limits { ..limits, zoom_levels: [factor] })
+  }
+}
+
+test "slight changes on every frame neither delay a flight nor make it jump" (seed: u32) {
+  var rng = random.new(seed), steady = cramped_viewer(edit rng)
+  _ = steady.fly_to(view_near(edit rng, steady))
+  var disturbed = copy steady
+  planned = motions(frames(edit steady, 100ms))
+  var views: List<View> = [disturbed.view]
+
+  // It has one frame to spare, since a change in the last can move where it has to land.
+  for _ in 0..=planned.size {
+    nudge(edit disturbed, steady, edit rng)
+    disturbed.advance(100ms)
+    views.push(disturbed.view)
+  }
+
+  expect not disturbed.is_flying()
+  top_speed = planned.max() else panic("no frames")
+  expect motions(views).all(pixels => pixels < 1.2 * top_speed + 30.0)
+}
+
 test "a flight ends where it was sent if the surroundings change and change back" {
   target = View { center: point(3900.0, 1500.0), scale: 4.0 }
   var viewport = viewer(4000.0, 3000.0, Limits {}, View { ..target, center: point(100.0, 1500.0) })
