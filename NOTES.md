@@ -4,7 +4,7 @@
 - **What does "bounded" mean once the view is rotated?** Keeping the window wholly inside the content would put the content's corners out of reach. So the content's upright box on the screen is what has to cover the window, or be centered in it, and the view is also kept out of that box's empty corners. A rotated view can therefore show some background.
 - **What happens when fingers go past a limit and come back?** They keep their grip, so the view waits at the limit until they return to the points that they took hold of. If it responded at once, a two-finger drag at the largest scale would creep outward, since the fingers' moves arrive one at a time.
 - **May a flight start while a finger is down?** No. It would have to yield at once, so `fly_to` returns false and changes nothing.
-- **What if a flight's destination moves far when it has almost landed?** It takes longer than it was told to, since keeping its time would be a jump. It keeps its time if it can do that at an average speed no higher than its own top speed, or than the usual pace. It never takes longer than a new flight would by default, unless it had that long left.
+- **What if a flight's destination moves far when it has almost landed?** It takes longer than it was told to, since keeping its time would be a jump. It keeps its time if it can do that at an average speed no higher than its own top speed, or than the usual pace. It never takes longer than a new flight would by default, unless it had that long left. So it doesn't land while its destination keeps moving far on every frame.
 - **How long should a flight take if the smallest scale stops it from zooming out?** Only a little longer than if it could, so it pans fast and evenly. At the usual pace it could take hours.
 
 ## Rules that must always hold

@@ -79,5 +79,6 @@ By examples, generated scenes and long runs of mixed calls, at all rotations:
 - A fitted area is all visible, as large as it can be, and at the present rotation.
 - A scale within a billionth of a level counts as being at it, and a free rotation stays within half a turn.
 - A flight follows van Wijk and Nuij's path where no limit is in the way. It has no jumps between frames, even with limits in the way or after the surroundings change. That means that no frame moves much more than the rest. A long flight that can't zoom out is fast on every frame, and new surroundings that don't allow the present view move it at once.
+- A flight's time does run out. It lands on time through slight changes of the surroundings, even on every frame.
 - `visible_bounds()` is the rectangle around the visible corners.
 - No accepted number leads to a panic, a NaN or an infinity.

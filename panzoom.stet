@@ -212,7 +212,7 @@ fn Viewport.surround(edit self, content: Rect, window: Extent, take limits: Limi
   view = nearest_view(@view, content, window, limits)
   var flight = @flight
   if is_change and @flight is some(underway) {
-    flight = underway.rerouted(Route(view, underway.target(), content, window, limits))
+    flight = underway.rerouted(@view, content, window, limits)
   }
 
   self = Viewport { ..self, content, window, limits, view, flight }

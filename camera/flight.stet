@@ -1,6 +1,10 @@
 // Flies along a route in a given time, and takes a new route if the surroundings change.
 
 import math { pi }
+import ./bounds { nearest_view }
+import ./geometry { Extent, Rect }
+import ./limits { Limits }
+import ./path { travel_between }
 import ./route { Route }
 import ./view { View }
 
@@ -10,6 +14,9 @@ const seconds_per_length = 0.5
 
 // A flight starts and ends at rest, so halfway through it's this much faster than its average.
 const top_speed = 1.5
+
+// A step of this length passes for one frame of a flight. It's a pan of a thirtieth of the window.
+const slight_travel = 0.05
 
 pub type Flight {
   route: Route,
@@ -37,11 +44,13 @@ pub fn Flight.new(take route: Route, duration: Duration?) -> Flight {
 // Where the flight was sent, which may be out of bounds.
 pub fn Flight.target(self) -> View { @route.target }
 
-// The rest of the flight, by a route from the view that it has reached. It keeps its time, unless
-// its average speed would then be above `pace`. What's left of the curve peaks at under twice that.
-pub fn Flight.rerouted(self, take route: Route) -> Flight {
-  claim identical(result.target(), (old route).target) and result.time_left >= @time_left
+// The rest of the flight in new surroundings, where `shown` is the view that the old ones gave. It
+// keeps its time, unless its average speed would then be above `pace`. What's left of the curve
+// peaks at under twice that.
+pub fn Flight.rerouted(self, shown: View, content: Rect, window: Extent, limits: Limits) -> Flight {
+  claim identical(result.target(), @target()) and result.time_left >= @time_left
 
+  route = Route(@new_origin(shown, content, window, limits), @target(), content, window, limits)
   needed = seconds(min(route.length * @pace, natural_seconds(route)))
   time = max(@time_left, needed)
   Flight {
@@ -50,6 +59,20 @@ pub fn Flight.rerouted(self, take route: Route) -> Flight {
     time_left: time,
     easing: @easing * @share_of_time_left(),
     pace: @pace,
+  }
+}
+
+// Part of a flight's progress may be out of sight, as when its path has zoomed out past the
+// smallest scale. A route from the view that's shown would have to make that progress again, and
+// with a change on every frame it would never land. So it starts from the path, unless that's now a
+// jump.
+fn Flight.new_origin(self, shown: View, content: Rect, window: Extent, limits: Limits) -> View {
+  planned = View { ..@planned_view(), rotation: shown.rotation }
+  seen = nearest_view(planned, content, window, limits)
+  if travel_between(shown, seen, window) <= slight_travel {
+    View { ..planned, rotation: seen.rotation }
+  } else {
+    nearest_view(shown, content, window, limits)
   }
 }
 
@@ -71,7 +94,11 @@ pub fn Flight.advance(edit self, time: Duration) -> View {
   proved require 0s <= time < @time_left
 
   @time_left -= time
+  @planned_view()
+}
 
+// Where the flight is on its path, which may be out of bounds.
+fn Flight.planned_view(self) -> View {
   // With t of the curve left, t^2 (3 - 2 t) of the way is left, which starts and ends at rest. This
   // is that, as a share of what was left when the path began.
   share = @share_of_time_left()

@@ -34,7 +34,7 @@ pub type Route {
 // What the limits make of the path at one point.
 data Sample { progress: F64, rotation: F64, shown: View, is_bent: Bool }
 
-// Goes from a view that's allowed to the nearest one to `target` that's allowed.
+// Goes from `origin`, which may be out of bounds, to the allowed view that's nearest to `target`.
 pub fn Route.new(
   origin: View,
   target: View,
