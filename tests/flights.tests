@@ -276,6 +276,16 @@ test "a flight carries on through hovering, a resize and new limits" {
   expect frames(edit viewport).last() == View { ..far, scale: 0.5 }
 }
 
+test "a short flight stays short if its window is minimized and restored" {
+  var viewport = open_world()
+  _ = viewport.fly_to(View { center: point(500.0, 0.0) }, 300ms)
+  viewport.advance(100ms)
+  viewport.resize(Extent { width: 0.0, height: 0.0 })
+  viewport.resize(screen.extent())
+  viewport.advance(200ms)
+  expect not viewport.is_flying()
+}
+
 test "a step with no level to go to, or a resize to the same size, leaves a flight as it was" {
   limits = Limits { min_scale: 0.5, zoom_levels: [] }
   var steady = viewer(20_000.0, 20_000.0, limits, View { center: point(0.0, 0.0) })
