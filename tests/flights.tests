@@ -286,6 +286,19 @@ test "a short flight stays short if its window is minimized and restored" {
   expect not viewport.is_flying()
 }
 
+test "a flight keeps its course and its time while its window shows nothing" (seed: u32) {
+  var rng = random.new(seed), steady = cramped_viewer(edit rng)
+  _ = steady.fly_to(view_near(edit rng, steady), 1s)
+  steady.advance(rng.below(1000) * 1ms)
+  var hidden = copy steady
+  (width, height) = [(0.0, 0.0), (0.0, 30.0), (160.0, 0.0)][rng.below(3)]
+  hidden.resize(Extent { width, height })
+
+  // The centers may differ, since the content's edges don't hold back an empty window as they did.
+  expect frames(edit hidden, frame).map(view => (view.scale, view.rotation))
+    == frames(edit steady, frame).map(view => (view.scale, view.rotation))
+}
+
 test "a step with no level to go to, or a resize to the same size, leaves a flight as it was" {
   limits = Limits { min_scale: 0.5, zoom_levels: [] }
   var steady = viewer(20_000.0, 20_000.0, limits, View { center: point(0.0, 0.0) })
