@@ -19,7 +19,7 @@
 ## Other rules
 - Centering goes by each axis of the screen, so a wide, short picture is centered vertically and still pans sideways.
 - Every point of the content can be brought into the window, at any scale and rotation.
-- The window and the content may have no width or no height, as a minimized window or an empty diagram does.
+- The window and the content may have no width or no height, as a minimized window or an empty diagram does. A flight that's under way keeps its course and its time while the window is empty.
 - Near the content's edge, the bounds win over a fit's padding. A part of the content that's fitted is still all visible, if the smallest scale allows.
 - A single point is fitted at the largest scale. If the window or the padding leaves no room, an area is fitted at the smallest.
 - Three or more fingers can't all keep their points. The point at their middle stays under it, and the scale and rotation follow their overall shape. The same goes for two when rotation is locked.

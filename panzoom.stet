@@ -210,8 +210,11 @@ fn Viewport.surround(edit self, content: Rect, window: Extent, take limits: Limi
   // Some toolkits report the window's size on every frame, which mustn't loosen the fingers' grip.
   is_change = content != @content or window != @window or limits != @limits
   view = nearest_view(@view, content, window, limits)
+
+  // A route is measured in windows, so a minimized one would make it long. Nobody sees those
+  // frames, and the flight keeps its route until the window is back.
   var flight = @flight
-  if is_change and @flight is some(underway) {
+  if is_change and not window.is_empty() and @flight is some(underway) {
     flight = underway.rerouted(@view, content, window, limits)
   }
 

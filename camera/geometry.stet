@@ -32,6 +32,8 @@ pub fn is_within(offset: Point, limit: F64) -> Bool {
 
 pub fn Extent.is_valid(self) -> Bool { is_length(@width) and is_length(@height) }
 
+pub fn Extent.is_empty(self) -> Bool { @width == 0.0 or @height == 0.0 }
+
 pub fn Extent.center(self) -> Point { point(@width / 2.0, @height / 2.0) }
 
 pub fn Rect.is_valid(self) -> Bool { is_position(point(@x, @y)) and @extent().is_valid() }
