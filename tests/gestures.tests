@@ -147,6 +147,17 @@ test "a twist past half a turn stays at its limit" {
   }
 }
 
+test "a swipe in which one finger overtakes the other leaves the view upright" {
+  var viewport = open_world(Limits { rotation: :between(-0.5, 0.5) })
+  viewport.pointer_down(1, point(100.0, 300.0))
+  viewport.pointer_down(2, point(160.0, 300.0))
+
+  // These are one frame's moves. Between the two, the fingers seem to have swapped sides.
+  viewport.pointer_move(1, point(190.0, 299.0))
+  viewport.pointer_move(2, point(250.0, 296.0))
+  expect viewport.view.rotation.abs() < 0.1
+}
+
 test "fingers that land on one spot start to pinch once they're apart" {
   var viewport = open_world()
   viewport.pointer_down(1, middle)
