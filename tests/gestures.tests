@@ -1,7 +1,7 @@
 import math { pi }
 import panzoom { Extent, Invalid, Limits, Point, Rect, View, Viewport, point }
 import random
-import ./samples { is_near, open_world, point_in, screen }
+import ./samples { between, is_near, open_world, point_in, screen }
 
 const middle = point(400.0, 300.0)
 
@@ -156,6 +156,31 @@ test "a swipe in which one finger overtakes the other leaves the view upright" {
   viewport.pointer_move(1, point(190.0, 299.0))
   viewport.pointer_move(2, point(250.0, 296.0))
   expect viewport.view.rotation.abs() < 0.1
+}
+
+// Passes on one frame's moves, one finger at a time, in any order.
+fn move_all(edit viewport: Viewport, positions: [Point], edit rng: random.Rng) {
+  var ids = List.filled_by(positions.size, id => id)
+  rng.shuffle(edit ids)
+  for id in ids { viewport.pointer_move(id, positions[id]) }
+}
+
+test "the view turns as the hand does, however fast the hand moves" (seed: u32) {
+  var rng = random.new(seed)
+  var viewport = open_world(Limits { rotation: :between(-100.0, 100.0) })
+  hand = List.filled_by(2 + rng.below(4), id => point(40.0 * F64(id), between(edit rng, -9.0, 9.0)))
+  for id, finger in hand { viewport.pointer_down(id, middle + finger) }
+
+  // It may turn many times in all. Each swipe is five frames, along the line of the fingers.
+  var wrist = middle, turned = 0.0
+  for frame in 0..200 {
+    turned += between(edit rng, -0.1, 0.2)
+    along = point(turned.cos(), turned.sin())
+    speed = if frame % 10 < 5 { 300.0 } else { 3.0 }
+    wrist += point(between(edit rng, -speed, speed), between(edit rng, -9.0, 9.0)).rotate(along)
+    move_all(edit viewport, hand.map(finger => wrist + finger.rotate(along)), edit rng)
+    expect viewport.view.rotation.is_near(turned, 1e-9)
+  }
 }
 
 test "fingers that land on one spot start to pinch once they're apart" {
