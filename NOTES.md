@@ -24,6 +24,7 @@
 - A single point is fitted at the largest scale. If the window or the padding leaves no room, an area is fitted at the smallest.
 - Three or more fingers can't all keep their points. The point at their middle stays under it, and the scale and rotation follow their overall shape. The same goes for two when rotation is locked.
 - Fingers that land within two pixels of each other only pan until they part, and fingers that come that close don't twist.
+- With a ranged rotation, whole turns of the fingers count. They can be miscounted if the fingers twist by a quarter turn or more in one move, or during a swipe so fast that one overtakes another on every frame.
 - A pointer that goes down twice starts again from its new position. Lifting one that isn't down does nothing.
 - If a wheel or a call changes the view during a gesture, the fingers carry on from the new view.
 - A step from between two levels goes to the next one in its direction. A scale within a billionth of a level counts as being at it. With no level left inside the limits, a step does nothing.

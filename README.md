@@ -74,6 +74,7 @@ The proofs are about calls that return. They rely on three things that are check
 ## What's only tested
 By examples, generated scenes and long runs of mixed calls, at all rotations:
 - How far a pinch, a twist or a wheel zooms and turns, and that both points of a two-finger pinch stay under their fingers.
+- The view turns as the hand does, however fast it swipes, and in whatever order a frame's moves arrive.
 - Fingers keep their grip past a limit, don't twist when they're close, and carry on from a wheel or a call that moves the view.
 - A view that's out of bounds goes to the nearest one that's allowed, and all of the content can be reached.
 - A fitted area is all visible, as large as it can be, and at the present rotation.

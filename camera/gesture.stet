@@ -5,7 +5,7 @@
 // The grip is taken again whenever a finger joins or leaves, which is what keeps the view steady.
 
 import ./geometry { Point }
-import ./limits { within_half_turn }
+import ./twist { Twist }
 import ./view { Move, View }
 
 // Fingers that are within a pixel of their middle only pan. The distance and the angle between them
@@ -17,7 +17,7 @@ data Finger { grip: Point, now: Point }
 pub type Gesture {
   pub readonly start: View,  // The view when the grip was taken.
   fingers: Map<Int, Finger> = Map(),
-  twist: F64 = 0.0,  // This counts whole turns too, so that it doesn't flip from pi to -pi.
+  twist: Twist = Twist {},
 }
 
 pub fn Gesture.new(view: View) -> Gesture { Gesture { start: view } }
@@ -46,7 +46,7 @@ spec fn total_of(points: [Point]) -> Point {
 // Whether each finger has just taken hold of what `view` shows under it.
 pub spec fn Gesture.grips(self, view: View) -> Bool {
   identical(@start, view)
-    and @twist == 0.0
+    and @twist == Twist {}
     and every _, finger in @fingers { identical(finger.grip, finger.now) }
 }
 
@@ -81,7 +81,7 @@ pub fn Gesture.regrip(edit self, view: View) {
   claim identical(@positions(), (old self).positions())
 
   @start = view
-  @twist = 0.0
+  @twist = Twist {}
   for _, edit finger in @fingers { finger.grip = finger.now }
 }
 
@@ -106,9 +106,9 @@ pub fn Gesture.follow(edit self, id: Int, at: Point) -> Move? {
 
   shape = @shape()
   if shape.grip_spread < least_spread { return Move { from: shape.grip_middle, to: shape.middle } }
-  if shape.spread >= least_spread { @twist += within_half_turn(shape.angle - @twist) }
+  if shape.spread >= least_spread { @twist.follow(shape.angle, @fingers.size) }
   zoom = shape.spread / shape.grip_spread
-  Move { from: shape.grip_middle, to: shape.middle, zoom, twist: @twist }
+  Move { from: shape.grip_middle, to: shape.middle, zoom, twist: @twist.angle }
 }
 
 // Whether fingers that took their grip on one spot are now far enough apart to pinch.
