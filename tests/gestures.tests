@@ -193,6 +193,13 @@ test "fingers that land on one spot start to pinch once they're apart" {
   expect viewport.view.scale == 2.0
 }
 
+test "a drag with two mouse buttons down only pans" {
+  var viewport = open_world()
+  for id in 0..2 { viewport.pointer_down(id, middle) }
+  for id in 0..2 { viewport.pointer_move(id, point(405.0, 300.0)) }
+  expect viewport.view == View { center: point(-5.0, 0.0) }
+}
+
 test "fingers that meet and part again leave the view as it was" {
   var viewport = open_world()
   put_two_down(edit viewport)
