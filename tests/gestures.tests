@@ -200,6 +200,27 @@ test "a drag with two mouse buttons down only pans" {
   expect viewport.view == View { center: point(-5.0, 0.0) }
 }
 
+test "the order of a frame's moves makes no difference, wherever the fingers land" (seed: u32) {
+  var rng = random.new(seed), one = open_world(), other = open_world()
+
+  // They land together, travel together for a while, and then spread.
+  hand = List.filled_by(2 + rng.below(3), id => point(0.1 * F64(id), between(edit rng, -0.1, 0.1)))
+  for id, finger in hand {
+    one.pointer_down(id, middle + finger)
+    other.pointer_down(id, middle + finger)
+  }
+
+  for frame in 0..20 {
+    wrist = point_in(edit rng, screen)
+    spread = if frame < 10 { 1.0 } else { 50.0 * F64(frame) }
+    positions = hand.map(finger => wrist + finger * spread)
+    move_all(edit one, positions, edit rng)
+    move_all(edit other, positions, edit rng)
+    expect is_near(one.view.center, other.view.center)
+    expect one.view.scale.is_near(max(spread / 500.0, 1.0), 1e-9) and one.view.rotation.abs() < 1e-9
+  }
+}
+
 test "fingers that meet and part again leave the view as it was" {
   var viewport = open_world()
   put_two_down(edit viewport)
