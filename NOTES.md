@@ -23,7 +23,7 @@
 - Near the content's edge, the bounds win over a fit's padding. A part of the content that's fitted is still all visible, if the smallest scale allows.
 - A single point is fitted at the largest scale. If the window or the padding leaves no room, an area is fitted at the smallest.
 - Three or more fingers can't all keep their points. The point at their middle stays under it, and the scale and rotation follow their overall shape. The same goes for two when rotation is locked.
-- Fingers that land within two pixels of each other only pan until they part, and fingers that come that close don't twist.
+- Fingers that land within two pixels of each other only pan until they part, and fingers that come that close don't twist. They've parted if they're still apart when one of them moves again, so pass on each pointer's move once a frame.
 - With a ranged rotation, whole turns of the fingers count. They can be miscounted if the fingers twist by a quarter turn or more in one move, or during a swipe so fast that one overtakes another on every frame.
 - A pointer that goes down twice starts again from its new position. Lifting one that isn't down does nothing.
 - If a wheel or a call changes the view during a gesture, the fingers carry on from the new view.

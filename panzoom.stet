@@ -143,15 +143,14 @@ pub fn Viewport.pointer_move(edit self, id: Int, at: Point) fails Invalid {
   // What was at the fingers' middle when they took their grip is at their middle now.
   claim if succeeds and (old @gesture).position(id) is some(before) and before != at {
     identical(@gesture.position(id), at)
-      and @pin(old @gesture.start, (old @gesture).grip_middle(), @gesture.middle()).holds()
+      and @pin(@gesture.start, @gesture.grip_middle(), @gesture.middle()).holds()
   }
 
-  // They keep that grip, unless they take a new one on the view that they've reached.
-  claim @gesture.has_grip_of(old @gesture) or @gesture.grips(@view)
+  // That's the grip that they had, or a new one on the view that they had reached.
+  claim @gesture.has_grip_of(old @gesture) or @gesture.has_new_grip(old @gesture, old @view)
 
-  move = @gesture.follow(id, checked_position(at)) else return
+  move = @gesture.follow(id, checked_position(at), @view) else return
   @view = @moved(@gesture.start, move)
-  if @gesture.has_opened() { @gesture.regrip(@view) }
 }
 
 // A pointer is lifted, or the system cancels it.

@@ -18,6 +18,10 @@ pub type Gesture {
   pub readonly start: View,  // The view when the grip was taken.
   fingers: Map<Int, Finger> = Map(),
   twist: Twist = Twist {},
+
+  // If the grip was taken on one spot, these are the fingers whose moves have since left them
+  // apart.
+  parted: Set<Int> = Set(),
 }
 
 pub fn Gesture.new(view: View) -> Gesture { Gesture { start: view } }
@@ -55,6 +59,11 @@ pub spec fn Gesture.has_grip_of(self, earlier: Gesture) -> Bool {
   identical(@start, earlier.start) and identical(@grip_positions(), earlier.grip_positions())
 }
 
+// Whether they hold what `view` showed under them, at the positions that they had in `earlier`.
+pub spec fn Gesture.has_new_grip(self, earlier: Gesture, view: View) -> Bool {
+  identical(@start, view) and identical(@grip_positions(), earlier.positions())
+}
+
 pub fn Gesture.add(edit self, id: Int, at: Point, view: View) {
   claim @grips(view) and identical(@position(id), at)
   claim every other: Int {
@@ -78,17 +87,19 @@ pub fn Gesture.remove(edit self, id: Int, view: View) {
 pub fn Gesture.regrip(edit self, view: View) {
   claim @finger_count() == (old self).finger_count() and @grips(view)
   claim every id: Int { identical(@position(id), (old self).position(id)) }
-  claim identical(@positions(), (old self).positions())
+  claim identical(@positions(), (old self).positions()) and @has_new_grip(old self, view)
 
   @start = view
   @twist = Twist {}
+  @parted.clear()
   for _, edit finger in @fingers { finger.grip = finger.now }
 }
 
 // Moves one finger, and returns what all of them have done since they took their grip. Returns none
-// if that finger isn't down, or hasn't moved.
-pub fn Gesture.follow(edit self, id: Int, at: Point) -> Move? {
-  claim @finger_count() == (old self).finger_count() and @has_grip_of(old self)
+// if that finger isn't down, or hasn't moved. `view` is the one from before the move.
+pub fn Gesture.follow(edit self, id: Int, at: Point, view: View) -> Move? {
+  claim @finger_count() == (old self).finger_count()
+  claim @has_grip_of(old self) or @has_new_grip(old self, view)
   claim (result is not none) == ((old self).position(id) is some(before) and before != at)
   claim every other: Int {
     other == id or identical(@position(other), (old self).position(other))
@@ -100,21 +111,22 @@ pub fn Gesture.follow(edit self, id: Int, at: Point) -> Move? {
       and identical(move.to, @middle())
   }
 
-  edit finger = try @fingers.get(id)
-  if finger.now == at { return none }
-  finger.now = at
+  if (try @fingers.get(id)).now == at { return none }
+
+  // Fingers on one spot seem to part whenever one's move arrives before the others'. They really
+  // have if they're still apart when one moves again, and then they take a grip that can pinch.
+  if @parted.has(id) { @regrip(view) }
+  @fingers[id].now = at
 
   shape = @shape()
-  if shape.grip_spread < least_spread { return Move { from: shape.grip_middle, to: shape.middle } }
+  if shape.grip_spread < least_spread {
+    if shape.spread < least_spread { @parted.clear() } else { @parted.add(id) }
+    return Move { from: shape.grip_middle, to: shape.middle }
+  }
+
   if shape.spread >= least_spread { @twist.follow(shape.angle, @fingers.size) }
   zoom = shape.spread / shape.grip_spread
   Move { from: shape.grip_middle, to: shape.middle, zoom, twist: @twist.angle }
-}
-
-// Whether fingers that took their grip on one spot are now far enough apart to pinch.
-pub fn Gesture.has_opened(self) -> Bool {
-  shape = @shape()
-  shape.grip_spread < least_spread <= shape.spread
 }
 
 // A spread is the root mean square of the fingers' distances from their middle. The angle is the
