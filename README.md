@@ -74,12 +74,13 @@ The proofs are about calls that return. They rely on three things that are check
 ## What's only tested
 By examples, generated scenes and long runs of mixed calls, at all rotations:
 - How far a pinch, a twist or a wheel zooms and turns, and that both points of a two-finger pinch stay under their fingers.
+- A wheel holds its point along content that's centered the other way, and at scales beyond the proved range. A map of the whole Earth has those, whether it's in meters or on a unit square.
 - The view turns as the hand does, however fast it swipes, and in whatever order a frame's moves arrive.
-- Fingers keep their grip past a limit, don't twist when they're close, and carry on from a wheel or a call that moves the view.
+- Fingers keep their grip past a limit, only pan while they're on one spot, don't twist when they're close, and carry on from a wheel or a call that moves the view.
 - A view that's out of bounds goes to the nearest one that's allowed, and all of the content can be reached.
 - A fitted area is all visible, as large as it can be, and at the present rotation.
 - A scale within a billionth of a level counts as being at it, and a free rotation stays within half a turn.
 - A flight follows van Wijk and Nuij's path where no limit is in the way. It has no jumps between frames, even with limits in the way or after the surroundings change. That means that no frame moves much more than the rest. A long flight that can't zoom out is fast on every frame, and new surroundings that don't allow the present view move it at once.
-- A flight's time does run out. It lands on time through slight changes of the surroundings, even on every frame.
+- A flight's time does run out. It lands on time through slight changes of the surroundings, even on every frame, and while the window is minimized.
 - `visible_bounds()` is the rectangle around the visible corners.
 - No accepted number leads to a panic, a NaN or an infinity.

@@ -1,5 +1,5 @@
 import math { pi }
-import panzoom { Invalid, Limits, View, point }
+import panzoom { Invalid, Limits, Rect, View, Viewport, point }
 import random
 import ./samples { angle, between, is_near, magnitude, open_world, point_in, screen }
 
@@ -50,6 +50,21 @@ test "the point under the pointer stays there" (seed: u32) {
     viewport.zoom_by(magnitude(edit rng, 0.1, 10.0), at)
     viewport.rotate_by(angle(edit rng), at)
     expect is_near(viewport.to_screen(world), at)
+  }
+}
+
+// The proofs leave out content that's centered along one axis, and scales beyond 1e-4 to 1e3.
+test "a wheel holds its point along a panorama, whatever the world's unit" (seed: u32) {
+  var rng = random.new(seed)
+  unit = magnitude(edit rng, 1e-9, 1e9)
+  panorama = Rect { x: 0.0, y: 0.0, width: 40_000.0 * unit, height: 1000.0 * unit }
+  limits = Limits { min_scale: 0.01 / unit, max_scale: 100.0 / unit }
+  var viewport = Viewport(panorama, screen.extent(), limits)
+  for _ in 0..20 {
+    at = point_in(edit rng, screen)
+    world = viewport.to_world(at)
+    viewport.wheel(at, between(edit rng, 0.0, 4.0))
+    expect viewport.to_screen(world).x.is_near(at.x, 1e-6)
   }
 }
 
