@@ -2,10 +2,14 @@
 
 ## Open questions about the spec
 - **What does "bounded" mean once the view is rotated?** Keeping the window wholly inside the content would put the content's corners out of reach. So the content's upright box on the screen is what has to cover the window, or be centered in it, and the view is also kept out of that box's empty corners. A rotated view can therefore show some background.
+- **May the content's edge wobble under two fingers?** It does when rotation is allowed, because that box grows as soon as the content tilts. If two fingers 200 pixels apart pull past the edge of a 4000 by 3000 photo at scale 8, a tremor of one pixel moves it by 80. Letting the window's middle reach the edge when upright too would end that, but would show background there.
 - **What happens when fingers go past a limit and come back?** They keep their grip, so the view waits at the limit until they return to the points that they took hold of. If it responded at once, a two-finger drag at the largest scale would creep outward, since the fingers' moves arrive one at a time.
 - **May a flight start while a finger is down?** No. It would have to yield at once, so `fly_to` returns false and changes nothing.
 - **What if a flight's destination moves far when it has almost landed?** It takes longer than it was told to, since keeping its time would be a jump. It keeps its time if it can do that at an average speed no higher than its own top speed, or than the usual pace. It never takes longer than a new flight would by default, unless it had that long left. So it doesn't land while its destination keeps moving far on every frame.
 - **How long should a flight take if the smallest scale stops it from zooming out?** Only a little longer than if it could, so it pans fast and evenly. At the usual pace it could take hours.
+- **Should a flight pause at its top?** If the smallest scale shows all of the content, a flight across it can rest there for up to about half a second. It could skip that part, and would then turn around abruptly.
+- **Should a viewport that's made in an empty window fit its content once the window has a size?** It doesn't. It stays at the smallest scale until the caller calls `fit`, and a flight that starts in an empty window takes seconds longer by default.
+- **Should a move by nothing end a flight?** It does, and it renews the fingers' grip. That includes a wheel of 0 notches, which a sideways scroll gives, and a `pan_by` of no pixels on every frame. They could be ignored, as a resize to the same size is.
 
 ## Rules that must always hold
 1. The scale and the rotation never leave my limits, and I can't lose the content off the screen.
