@@ -231,6 +231,17 @@ test "a flight turns the short way around, unless that's out of bounds" {
   expect viewport.view.rotation.abs().is_near(midway, 1e-9)
 }
 
+test "a flight that has turned past half a turn goes on from the angle that's shown" {
+  var viewport = open_world()
+  viewport.rotate_by(3.0)
+  _ = viewport.fly_to(View { ..viewport.view, rotation: -2.0 }, 1s)
+  viewport.advance(500ms)
+  shown = viewport.view.rotation
+  viewport.set_limits(Limits { rotation: :between(-3.0, 3.0) })
+  viewport.advance(1ms)
+  expect shown < -2.0 and viewport.view.rotation.is_near(shown, 0.01)
+}
+
 test "a whole turn takes longer than half a turn" {
   times = [pi, 2.0 * pi].map(rotation => {
     var viewport = open_world(Limits { rotation: :between(-7.0, 7.0) })
