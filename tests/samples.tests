@@ -16,6 +16,17 @@ pub fn open_world(limits: Limits = Limits { rotation: :free }) -> Viewport {
 
 pub fn is_near(a: Point, b: Point, tolerance: F64 = 1e-6) -> Bool { (a - b).length() <= tolerance }
 
+// Clockwise from the top left.
+pub fn corners_of(rect: Rect) -> [Point; 4] {
+  (right, bottom) = (rect.x + rect.width, rect.y + rect.height)
+  [point(rect.x, rect.y), point(right, rect.y), point(right, bottom), point(rect.x, bottom)]
+}
+
+pub fn is_in_window(viewport: Viewport, world: Point) -> Bool {
+  at = viewport.to_screen(world)
+  -1e-6 <= at.x <= viewport.window.width + 1e-6 and -1e-6 <= at.y <= viewport.window.height + 1e-6
+}
+
 pub fn between(edit rng: random.Rng, low: F64, high: F64) -> F64 {
   low + (high - low) * rng.float()
 }
