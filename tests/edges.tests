@@ -1,8 +1,9 @@
 // What rotated views do at the content's edges.
 
 import math { pi }
-import panzoom { Limits, Rect, View, Viewport, point }
-import ./samples { corners_of, is_in_window, is_near, screen }
+import panzoom { Extent, Limits, Point, Rect, View, Viewport, point }
+import random
+import ./samples { angle, between, corners_of, is_in_window, is_near, magnitude, point_in, screen }
 
 const photo = Rect { x: 0.0, y: 0.0, width: 4000.0, height: 3000.0 }
 const free = Limits { rotation: :free }
@@ -44,4 +45,67 @@ test "an area at the edge of a tilted photo is fitted whole, and fills the windo
   (cos, sin) = (rotation.cos().abs(), rotation.sin().abs())
   scale = min(800.0 / (width * cos + height * sin), 600.0 / (width * sin + height * cos))
   expect viewport.view.scale.is_near(scale, 1e-12)
+}
+
+fn any_direction(edit rng: random.Rng) -> Point {
+  turn = between(edit rng, -pi, pi)
+  point(turn.cos(), turn.sin())
+}
+
+// A view at an edge, and often near a corner, of content whose shorter side on the screen is at
+// least the window's diagonal.
+fn at_an_edge(edit rng: random.Rng, window: Extent) -> Viewport {
+  scale = magnitude(edit rng, 0.02, 60.0)
+  diagonal = window.width.hypot(window.height) / scale
+  width = diagonal * (1.0 + magnitude(edit rng, 1e-3, 1e4))
+  height = diagonal * (1.0 + magnitude(edit rng, 1e-3, 1e4))
+  var viewport = Viewport(Rect { ..photo, width, height }, window, free)
+  (corners, first) = (corners_of(viewport.content), rng.below(4))
+  next = corners[(first + 1 + 2 * rng.below(2)) % 4]
+  center = corners[first].mix(next, magnitude(edit rng, 1e-5, 1.0))
+  viewport.set_view(View { center, scale, rotation: angle(edit rng) })
+  viewport
+}
+
+// The most pixels by which anything that was in the window has moved.
+fn motion(before: Viewport, after: Viewport) -> F64 {
+  before.visible_corners()
+      .map(world => (after.to_screen(world) - before.to_screen(world)).length())
+      .max()
+    else panic("no corners")
+}
+
+test "no tremor makes the picture leap, at any edge, corner, rotation or scale" (seed: u32) {
+  var rng = random.new(seed)
+  for _ in 0..100 {
+    var viewport = at_an_edge(edit rng, screen.extent())
+    first = point_in(edit rng, screen)
+    fingers = [first, first + any_direction(edit rng) * 200.0]
+    pull = point(between(edit rng, -300.0, 300.0), between(edit rng, -300.0, 300.0))
+    for id, at in fingers { viewport.pointer_down(id, at) }
+    for id, at in fingers { viewport.pointer_move(id, at + pull) }
+    before = copy viewport
+    viewport.pointer_move(1, fingers[1] + pull + any_direction(edit rng))
+    expect motion(before, viewport) <= 10.0
+  }
+}
+
+test "a slight tilt moves the view by what the window and the pull allow, not the content" (
+  seed: u32,
+) {
+  var rng = random.new(seed)
+  for _ in 0..100 {
+    (width, height) = (between(edit rng, 50.0, 2e3), between(edit rng, 50.0, 2e3))
+    var viewport = at_an_edge(edit rng, Extent { width, height })
+    (view, pull) = (viewport.view, magnitude(edit rng, 1.0, 1e4))
+    pulled = View { ..view, center: view.center + any_direction(edit rng) * pull / view.scale }
+    viewport.set_view(pulled)
+    before = copy viewport
+    tilt = magnitude(edit rng, 1e-6, 0.01)
+    viewport.set_view(View { ..pulled, rotation: view.rotation + tilt })
+
+    // A narrow window has to slide a long way to keep a tilted corner in sight.
+    reach = width.hypot(height).powi(3) / min(width, height).powi(2)
+    expect motion(before, viewport) <= tilt * (reach + pull)
+  }
 }
