@@ -1,7 +1,7 @@
 # Notes
 
 ## Open questions about the spec
-- **May the content's edge wobble under two fingers?** It does when rotation is allowed, because that box grows as soon as the content tilts. If two fingers 200 pixels apart pull past the edge of a 4000 by 3000 photo at scale 8, a tremor of one pixel moves it by 80. Letting the window's middle reach the edge when upright too would end that, but would show background there.
+- **May a long, thin strip still move under a tremor?** It does, because centering wins over rule 8. A strip that's thinner than the window is centered as a whole, so a tilt swings its ends. With fingers 200 pixels apart, a tremor of one pixel moves the end of a panorama that's 40,000 by 400 on the screen by about 100. To end that, the part of the strip that's in view would have to be centered instead.
 - **Should a viewport that's made in an empty window fit its content once the window has a size?** It doesn't. It stays at the smallest scale until the caller calls `fit`.
 - **Should a move by nothing end a flight?** It does, and it renews the fingers' grip. That includes a wheel of 0 notches, which a sideways scroll gives, and a `pan_by` of no pixels on every frame. They could be ignored, as a resize to the same size is.
 
@@ -13,13 +13,15 @@
 5. Stepping up and down the preset zoom levels returns to exactly the same level.
 6. A flight ends exactly where I sent it, unless I touch it, and then it stops where it is.
 7. The transform, its inverse and the visible region agree with each other.
+8. A tremor of my fingers never makes the picture leap at its edge, however far I've zoomed in. That's wherever the content's shorter side, on the screen, is at least the window's diagonal.
 
 ## Other rules
 - Centering goes by each axis of the screen, so a wide, short picture is centered vertically and still pans sideways.
 - A rotated view may show background, since the content's corners would otherwise be out of reach. The content's upright box on the screen has to cover the window or be centered in it, and the view is kept out of that box's empty corners.
+- A view whose window lies wholly on the content is always allowed. The more the content is tilted from a quarter turn, the farther its edge can be pulled into the window, up to the window's middle.
 - Every point of the content can be brought into the window, at any scale and rotation.
 - The window and the content may have no width or no height, as a minimized window or an empty diagram does. A flight that's under way keeps its course and its time while the window is empty.
-- Near the content's edge, the bounds win over a fit's padding. A part of the content that's fitted is still all visible, if the smallest scale allows.
+- Near the content's edge, the bounds win over a fit's padding. A part of the content that's fitted is still all visible, if the smallest scale allows, though it may sit off the middle.
 - A single point is fitted at the largest scale. If the window or the padding leaves no room, an area is fitted at the smallest.
 - Fingers keep their grip past a limit, so the view waits there until they return to the points that they took hold of.
 - Three or more fingers can't all keep their points. The point at their middle stays under it, and the scale and rotation follow their overall shape. The same goes for two when rotation is locked.

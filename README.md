@@ -66,7 +66,7 @@ For every number that's accepted:
 Rounding grows with the numbers, so the rest is proved for those of a real viewer, at any rotation. That means coordinates, centers and content sizes up to 1e8, scales from 1e-4 to 1e3, and windows and screen positions up to 10,000 pixels.
 - After any call, and on every frame of a flight, the content is centered along each axis of the screen where it's smaller than the window, and reaches both edges along any other. That's to a tenth of a pixel.
 - The content is never lost. It also meets the window along its own two axes, to a thousandth of a unit. The proof stops there, and it's a standard fact of geometry that two rectangles which meet along all four axes touch.
-- A point stays where it should to a hundredth of a pixel. That's the one under a wheel, a zoom, a turn or a step, the one that's panned, and the one that was at the middle of any number of fingers when they took their grip. It holds even if the scale or the rotation meets a limit. It doesn't cover a move that would end within a pixel of the content's edge or beyond it, or content that's smaller than the window either way.
+- A point stays where it should to a hundredth of a pixel. That's the one under a wheel, a zoom, a turn or a step, the one that's panned, and the one that was at the middle of any number of fingers when they took their grip. It holds even if the scale or the rotation meets a limit. It only covers a move that leaves the whole window on the content, with a pixel to spare.
 - `to_screen` undoes `to_world`, `transform()` undoes `to_world`, and `to_screen` undoes `inverse()`, each to a hundredth of a pixel.
 
 The proofs are about calls that return. They rely on three things that are checked on every call, and would panic if they failed: that a sine and a cosine make a unit vector, that no scale or angle is NaN, and that no center passes 1e50 before it's bounded.
@@ -77,6 +77,7 @@ By examples, generated scenes and long runs of mixed calls, at all rotations:
 - A wheel holds its point along content that's centered the other way, and at scales beyond the proved range. A map of the whole Earth has those, whether it's in meters or on a unit square.
 - The view turns as the hand does, however fast it swipes, and in whatever order a frame's moves arrive.
 - Fingers keep their grip past a limit, only pan while they're on one spot, don't twist when they're close, and carry on from a wheel or a call that moves the view.
+- A tremor of one pixel, with fingers 200 apart and up to 300 past an edge or a corner, moves what's in an 800 by 600 window by 10 pixels at most. In any window, a slight tilt moves the view by an amount that doesn't grow with the content. Both are for content whose shorter side, on the screen, is at least the window's diagonal. The ends of a thinner strip can swing farther.
 - A view that's out of bounds goes to the nearest one that's allowed, and all of the content can be reached.
 - A fitted area is all visible, as large as it can be, and at the present rotation.
 - A scale within a billionth of a level counts as being at it, and a free rotation stays within half a turn.

@@ -6,7 +6,7 @@
 
 pub module
 
-import ./camera/bounds { nearest_view, shows_all }
+import ./camera/bounds { fitting_center, nearest_view, shows_all }
 import ./camera/flight { Flight }
 import ./camera/geometry { is_in_range, is_length, is_position }
 import ./camera/gesture { Gesture }
@@ -79,7 +79,7 @@ pub fn Viewport.new(content: Rect, window: Extent, take limits: Limits = Limits 
   if not content.is_valid() { fail Invalid.content }
   if not window.is_valid() { fail Invalid.window }
   if not limits.is_valid() { fail Invalid.limits }
-  fitted = fitted_view(content, 0.0, 0.0, window, limits)
+  fitted = fitted_view(content, 0.0, 0.0, content, window, limits)
   view = nearest_view(fitted, content, window, limits)
   Viewport { content, window, limits, view, gesture: Gesture(view) }
 }
@@ -335,13 +335,21 @@ pub fn Viewport.view_of(self, area: Rect, padding: F64 = 0.0, rotation: F64? = n
   angle = rotation else @view.rotation
   if not (area.is_valid() and is_length(padding)) { fail Invalid.area }
   if not is_in_range(angle) { fail Invalid.angle }
-  @bounded(fitted_view(area, padding, angle, @window, @limits))
+  @bounded(fitted_view(area, padding, angle, @content, @window, @limits))
 }
 
-fn fitted_view(area: Rect, padding: F64, angle: F64, window: Extent, limits: Limits) -> View {
+fn fitted_view(
+  area: Rect,
+  padding: F64,
+  angle: F64,
+  content: Rect,
+  window: Extent,
+  limits: Limits,
+) -> View {
   rotation = nearest_rotation(limits, angle)
-  scale = views.fitting_scale(area.extent(), rotation, window, padding)
-  View { center: area.center(), scale, rotation }
+  scale = nearest_scale(limits, views.fitting_scale(area.extent(), rotation, window, padding))
+  centered = View { center: area.center(), scale, rotation }
+  View { ..centered, center: fitting_center(centered, content, window) }
 }
 
 // Flying

@@ -6,7 +6,7 @@
 //   from the window's edges. Along an axis where the content is smaller than the window, the box
 //   has no width, and that's what centers the content.
 // - Two bands, one along each of the content's own axes, keep a rotated view out of the box's empty
-//   corners. They're as wide as the content, or wider if that's needed to see its corners.
+//   corners. They hold the content's core, and are wider if that's needed to see its corners.
 // Without rotation the box lies inside the bands, and this is the usual clamp on x and on y.
 //
 // The points here are offsets from the content's center, along the screen's axes and in the world's
@@ -18,7 +18,7 @@ import ./geometry {
   Extent, Point, Rect, direction, is_within, point, rotate_back, rotated_extent, turned_extent,
 }
 import ./limits { Limits, nearest_rotation, nearest_scale }
-import ./rules { Scene, Span, meets, scene_of, span_of, spans_or_is_centered }
+import ./rules { Scene, Span, is_inside, meets, scene_of, span_of, spans_or_is_centered }
 import ./view { View }
 
 pub fn nearest_view(wanted: View, content: Rect, window: Extent, limits: Limits) -> View {
@@ -51,7 +51,8 @@ pub fn nearest_center(view: View, content: Rect, window: Extent) -> Point {
 
   box = slack(content, window, view.scale, across)
   wanted = (view.center - content.center()).rotate(across)
-  offset = nearest_offset(wanted, across, box, bands(content.extent().center(), across, box))
+  half_widths = bands(core(content, window, view.scale, across), across, box)
+  offset = nearest_offset(wanted, across, box, half_widths)
   prove if scene.is_everyday() { allows(scene, offset, 1e-4) } by { sizes_are_bounded(scene) }
 
   // A center that was allowed is returned untouched, since rotating it back would round it.
@@ -66,6 +67,24 @@ pub fn nearest_center(view: View, content: Rect, window: Extent) -> Point {
   }
 
   center
+}
+
+// Where to aim a view that fits an area around its center, so that the bounds don't hide any of it.
+// They'd push it straight in from a tilted edge, and so partly along the axis that the area fills.
+// This moves it into the core along the screen's own axes, where it has room.
+pub fn fitting_center(view: View, content: Rect, window: Extent) -> Point {
+  across = direction(view.rotation)
+  half_core = core(content, window, view.scale, across)
+
+  // These offsets are along the content's axes. Any distance beyond the content is left to the
+  // bounds.
+  wanted = view.center - content.center()
+  on_content = into_box(wanted, content.extent().center())
+  push = into_box(on_content, half_core) - on_content
+  if push == Point.zero() { return view.center }
+  axis = level_axis(across)
+  in_core = into_box(on_content - push.perpendicular() * (axis.y / axis.x), half_core)
+  content.center() + in_core + (wanted - on_content)
 }
 
 // `across` is the content's first axis, and `half_widths` are those of the band along each.
@@ -93,7 +112,41 @@ fn nearest_offset(wanted: Point, across: Point, box: Point, half_widths: Point) 
   in_both
 }
 
-// Half the width of each band, where `half` is half the content's size.
+// Half the size of the core, which is the content less a margin at each edge. Upright, the margins
+// are half the window, so the core is the box. A tilt grows the box by the content's size, but the
+// core only by the window's, and that's what keeps an edge steady under trembling fingers.
+fn core(content: Rect, window: Extent, scale: F64, across: Point) -> Point {
+  (content.extent().center() - margins(window.center() / scale, across)).max(Point.zero())
+}
+
+// `reach` is half the window's size. The margins shrink as the content tilts, so that a window on
+// the core's edge still shows the content's from side to side, as a fit along it needs. They're
+// gone once that edge lies along the window's diagonal.
+fn margins(reach: Point, across: Point) -> Point {
+  spec is_in_range = is_size(reach, 1e8) and is_within(across, 1.0)
+
+  // They're never more than the window reaches along the content's axes.
+  claim if is_in_range {
+    is_size(result, 1e8) and is_in_box(result, turned(reach, across) + 1e-6)
+  }
+
+  (short, long) = (min(reach.x, reach.y), max(reach.x, reach.y))
+  tilt = level_axis(across).abs()
+  rise = long * tilt.y
+  if rise >= short { return Point.zero() }
+  share = max(tilt.x - rise / short, 0.0)
+  proof if is_in_range { margins_are_within_reach(reach, across, share) }
+  if is_sideways(across) { point(reach.y, reach.x) * share } else { reach * share }
+}
+
+fn is_sideways(across: Point) -> Bool { across.y.abs() > across.x.abs() }
+
+// The direction of whichever of the content's axes is nearer to level on the screen.
+fn level_axis(across: Point) -> Point {
+  if is_sideways(across) { across.perpendicular() } else { across }
+}
+
+// Half the width of each band, where `half` is half the core's size.
 fn bands(half: Point, across: Point, box: Point) -> Point {
   one = into_box(half.rotate(across), box)
   other = into_box(point(half.x, -half.y).rotate(across), box)

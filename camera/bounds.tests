@@ -1,7 +1,7 @@
 import math { pi }
 import random
 import ../tests/samples { angle, between, is_near, magnitude, point_in }
-import ./view { to_screen, visible_corners }
+import ./view { to_screen, visible_bounds, visible_corners }
 
 const photo = Rect { x: 100.0, y: 200.0, width: 4000.0, height: 1000.0 }
 const window = Extent { width: 800.0, height: 600.0 }
@@ -110,6 +110,36 @@ test "aiming at any point of the content brings it into the window" (seed: u32) 
     on_screen = to_screen(sample.aimed_at(target), sample.window, target)
     expect -1e-6 <= on_screen.x <= sample.window.width + 1e-6
     expect -1e-6 <= on_screen.y <= sample.window.height + 1e-6
+  }
+}
+
+test "an upright view is clamped on x and on y, exactly" (seed: u32) {
+  var rng = random.new(seed)
+  for _ in 0..50 {
+    sample = any_sample(edit rng)
+    (view, content) = (View { ..sample.view, rotation: 0.0 }, sample.content)
+    room = (content.extent().center() - sample.window.center() / view.scale).max(Point.zero())
+    away = view.center - content.center()
+    clamped = away.min(room).max(-room)
+    expect nearest_center(view, content, sample.window)
+      == if clamped == away { view.center } else { content.center() + clamped }
+  }
+}
+
+test "a view is allowed if the content only just holds its window" (seed: u32) {
+  var rng = random.new(seed)
+  for _ in 0..50 {
+    sample = any_sample(edit rng)
+    seen = visible_bounds(sample.view, sample.window)
+    (wider, taller) = (sample.content.width, sample.content.height)
+    content = Rect {
+      x: seen.x - wider * F64(rng.below(2)),
+      y: seen.y - taller * F64(rng.below(2)),
+      width: seen.width + wider,
+      height: seen.height + taller,
+    }
+
+    expect is_near(nearest_center(sample.view, content, sample.window), sample.view.center, 1e-9)
   }
 }
 

@@ -102,7 +102,7 @@ fn measure(samples: [Sample], path: Path, window: Extent) -> List<Mark> {
 
 fn length_of(path: Path) -> F64 { max(path.travel().hypot(path.turn), least_length) }
 
-// Near each quarter turn, the bounds of large content can push the view aside and let it go again
+// Near each quarter turn, the bounds of a long strip can push the view aside and let it go again
 // within a tiny angle. So the samples close in on one, until the content's corners move by less
 // than a pixel from each to the next.
 fn may_hide_swerve(before: Sample, after: Sample, content: Rect) -> Bool {

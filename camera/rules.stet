@@ -36,7 +36,7 @@ pub spec fn Scene.is_over_content(self) -> Bool {
 }
 
 // Whether the bounds have no reason to move a view. The content reaches at least a pixel past each
-// of the window's edges, and the window's middle is inside it.
+// of the window's edges, and the window's middle and all of its corners are on it.
 pub spec fn Scene.is_clear_of_edges(self) -> Bool {
   opaque
 
@@ -46,8 +46,10 @@ pub spec fn Scene.is_clear_of_edges(self) -> Bool {
     and seen.x.high >= @window.width + 1.0
     and seen.y.low <= -1.0
     and seen.y.high >= @window.height + 1.0
-    and @content.x + 1e-3 <= @center.x <= @content.x + @content.width - 1e-3
-    and @content.y + 1e-3 <= @center.y <= @content.y + @content.height - 1e-3
+    and @content.x <= @center.x <= @content.x + @content.width
+    and @content.y <= @center.y <= @content.y + @content.height
+    and is_inside(@window_in_world().x, @content.x, @content.width)
+    and is_inside(@window_in_world().y, @content.y, @content.height)
 }
 
 // This is to a tenth of a pixel.
@@ -62,6 +64,11 @@ pub spec fn spans_or_is_centered(span: Span, side: F64) -> Bool {
 // This is to a thousandth of a unit, which is a pixel at the largest everyday scale.
 pub spec fn meets(span: Span, start: F64, length: F64) -> Bool {
   span.low <= start + length + 1e-3 and span.high >= start - 1e-3
+}
+
+// This is with a thousandth of a unit to spare.
+pub spec fn is_inside(span: Span, start: F64, length: F64) -> Bool {
+  span.low >= start + 1e-3 and span.high <= start + length - 1e-3
 }
 
 pub data Span { low: F64, high: F64 }

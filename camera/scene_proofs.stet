@@ -15,10 +15,19 @@ spec fn box_of(scene: Scene) -> Point {
   slack(scene.content, scene.window, scene.scale, scene.turn)
 }
 
+spec fn core_of(scene: Scene) -> Point {
+  opaque
+
+  core(scene.content, scene.window, scene.scale, scene.turn)
+}
+
+// How far the window reaches from its middle, along the content's axes.
+spec fn reach_of(scene: Scene) -> Point { turned(scene.window.center() / scene.scale, scene.turn) }
+
 spec fn bands_of(scene: Scene) -> Point {
   opaque
 
-  bands(scene.content.extent().center(), scene.turn, box_of(scene))
+  bands(core_of(scene), scene.turn, box_of(scene))
 }
 
 spec fn allows(scene: Scene, offset: Point, margin: F64) -> Bool {
@@ -40,10 +49,32 @@ proof fn sizes_are_bounded(scene: Scene) {
   claim is_size(half_box(scene), 1e8)
     and is_size(box_of(scene), 1e8)
     and is_size(bands_of(scene), 3e8)
-  claim bands_of(scene).x >= scene.content.width / 2.0
-    and bands_of(scene).y >= scene.content.height / 2.0
+  claim bands_of(scene).x >= core_of(scene).x and bands_of(scene).y >= core_of(scene).y
 
-  bands_are_bounded(scene.content.extent().center(), scene.turn, box_of(scene))
+  core_is_bounded(scene)
+  bands_are_bounded(core_of(scene), scene.turn, box_of(scene))
+}
+
+// The core is inside the content, and holds every center whose window is.
+proof fn core_is_bounded(scene: Scene) {
+  require is_usual(scene)
+
+  spec half = scene.content.extent().center()
+
+  claim is_size(core_of(scene), 1e8) and is_in_box(core_of(scene), half)
+  claim core_of(scene).x >= half.x - reach_of(scene).x - 1e-5
+  claim core_of(scene).y >= half.y - reach_of(scene).y - 1e-5
+
+  prove is_size(scene.window.center() / scene.scale, 1e8)
+}
+
+proof fn margins_are_within_reach(reach: Point, turn: Point, share: F64) {
+  require is_size(reach, 1e8), is_within(turn, 1.0), 0.0 <= share <= 1.0
+
+  spec limit = turned(reach, turn) + 1e-6
+
+  claim if share <= turn.x.abs() { is_in_box(reach * share, limit) }
+  claim if share <= turn.y.abs() { is_in_box(point(reach.y, reach.x) * share, limit) }
 }
 
 proof fn bands_are_bounded(half: Point, turn: Point, box: Point) {
@@ -278,7 +309,14 @@ proof fn in_bands_meets(scene: Scene, offset: Point) {
   spec away = scene.center - content.center()
   spec seen = scene.window_in_world()
   sizes_are_bounded(scene)
-  bands_are_within_reach(content.extent().center(), scene.turn, half_box(scene), reach)
+  core_is_bounded(scene)
+  bands_are_within_reach(
+    core_of(scene),
+    content.extent().center(),
+    scene.turn,
+    half_box(scene),
+    reach,
+  )
   along_the_bands(away, scene.turn, offset)
   window_reaches(scene)
   in_band_meets(
@@ -357,20 +395,27 @@ proof fn along_the_bands(away: Point, turn: Point, offset: Point) {
 }
 
 // A band is wider than the content by no more than the window reaches in that direction.
-proof fn bands_are_within_reach(half: Point, turn: Point, outer: Point, reach: Point) {
+proof fn bands_are_within_reach(
+  half_core: Point,
+  half: Point,
+  turn: Point,
+  outer: Point,
+  reach: Point,
+) {
   require is_size(half, 1e8),
     is_size(outer, 1e8),
     is_size(reach, 1e8),
     is_unit(turn),
     is_within(outer - turned(half, turn), 1e-6)
+  require is_in_box(half_core, half)
 
   spec box = (outer - reach).max(Point.zero())
 
-  claim bands(half, turn, box).x <= half.x + turned(reach, turn).x + 1e-4
-  claim bands(half, turn, box).y <= half.y + turned(reach, turn).y + 1e-4
+  claim bands(half_core, turn, box).x <= half.x + turned(reach, turn).x + 1e-4
+  claim bands(half_core, turn, box).y <= half.y + turned(reach, turn).y + 1e-4
 
-  corner_is_within_reach(half, half, turn, outer, reach)
-  corner_is_within_reach(point(half.x, -half.y), half, turn, outer, reach)
+  corner_is_within_reach(half_core, half, turn, outer, reach)
+  corner_is_within_reach(point(half_core.x, -half_core.y), half, turn, outer, reach)
 }
 
 proof fn corner_is_within_reach(
@@ -474,25 +519,58 @@ proof fn clear_view_is_allowed(scene: Scene) {
   clear_of_slack(seen.x, scene.window.width, offset.x, half_box(scene).x, scene.scale)
   clear_of_slack(seen.y, scene.window.height, offset.y, half_box(scene).y, scene.scale)
   prove is_in_box(offset, box_of(scene))
-  inside_is_in_bands(scene.center, scene.content, scene.turn, bands_of(scene))
+  inside_is_in_bands(scene)
 }
 
-proof fn inside_is_in_bands(center: Point, content: Rect, turn: Point, half_widths: Point) {
-  spec offset = (center - content.center()).rotate(turn)
+proof fn inside_is_in_bands(scene: Scene) {
+  spec content = scene.content
+  spec seen = scene.window_in_world()
+  spec offset = offset_of(scene)
 
-  require is_within(point(content.x, content.y), 1e8),
-    is_size(point(content.width, content.height), 1e8),
-    is_unit(turn)
-  require content.x + 1e-3 <= center.x <= content.x + content.width - 1e-3,
-    content.width / 2.0 <= half_widths.x <= 3e8
-  require content.y + 1e-3 <= center.y <= content.y + content.height - 1e-3,
-    content.height / 2.0 <= half_widths.y <= 3e8
-  require is_within(offset, 1e8)
+  require is_usual(scene), is_within(scene.center, 5e8), is_within(offset, 1e8)
+  require is_inside(seen.x, content.x, content.width), is_inside(seen.y, content.y, content.height)
 
-  claim is_in_band(offset, turn, half_widths.x, 0.0)
-    and is_in_band(offset, turn.perpendicular(), half_widths.y, 0.0)
+  claim is_in_band(offset, scene.turn, bands_of(scene).x, 0.0)
+    and is_in_band(offset, scene.turn.perpendicular(), bands_of(scene).y, 0.0)
 
-  along_the_bands(center - content.center(), turn, offset)
+  sizes_are_bounded(scene)
+  core_is_bounded(scene)
+  window_reaches(scene)
+  along_the_bands(scene.center - content.center(), scene.turn, offset)
+  inside_is_in_core(
+    seen.x,
+    content.x,
+    content.width,
+    scene.center.x,
+    reach_of(scene).x,
+    core_of(scene).x,
+    offset.dot(scene.turn),
+  )
+  inside_is_in_core(
+    seen.y,
+    content.y,
+    content.height,
+    scene.center.y,
+    reach_of(scene).y,
+    core_of(scene).y,
+    offset.dot(scene.turn.perpendicular()),
+  )
+}
+
+proof fn inside_is_in_core(
+  span: Span,
+  start: F64,
+  length: F64,
+  center: F64,
+  reach: F64,
+  half_core: F64,
+  distance: F64,
+) {
+  require start.abs() <= 1e8, 0.0 <= length <= 1e8, center.abs() <= 5e8, 0.0 <= half_core <= 1e8
+  require reaches(span, center, reach), is_inside(span, start, length)
+  require half_core >= length / 2.0 - reach - 1e-5,
+    (center - (start + length / 2.0) - distance).abs() <= 5e-5
+  claim distance.abs() <= half_core
 }
 
 proof fn clear_of_slack(span: Span, side: F64, offset: F64, half: F64, scale: F64) {

@@ -1,7 +1,7 @@
 import math { pi }
 import panzoom { Extent, Invalid, Limits, Rect, View, Viewport, point }
 import random
-import ./samples { angle, between, magnitude }
+import ./samples { angle, between, corners_of, is_in_window, magnitude }
 
 const content = Rect { x: 0.0, y: 0.0, width: 4000.0, height: 2000.0 }
 const window = Extent { width: 800.0, height: 600.0 }
@@ -78,5 +78,32 @@ test "a fitted part of the content is all visible, and as large as it can be" (s
 
     expect corners.all(at => -1e-6 <= at.x <= 800.000001 and -1e-6 <= at.y <= 600.000001)
     expect corners.any(a => corners.any(b => a.x - b.x > 799.999999 or a.y - b.y > 599.999999))
+  }
+}
+
+test "an area near an edge is all visible, whatever the window, padding and largest scale" (
+  seed: u32,
+) {
+  var rng = random.new(seed)
+  for _ in 0..50 {
+    (width, height) = (magnitude(edit rng, 0.1, 1e3), magnitude(edit rng, 0.1, 1e3))
+    part = Rect { ..area, width, height }
+    [left, top, right, bottom] = List.filled_by(
+      4,
+      _ => magnitude(edit rng, 0.01, 1e5) * F64(rng.below(3)),
+    ) else panic("four sides")
+    whole = Rect {
+      x: part.x - left,
+      y: part.y - top,
+      width: left + width + right,
+      height: top + height + bottom,
+    }
+
+    size = Extent { width: between(edit rng, 50.0, 2e3), height: between(edit rng, 50.0, 2e3) }
+    limits = Limits { min_scale: 1e-4, max_scale: magnitude(edit rng, 1.0, 1e4), rotation: :free }
+    var viewport = Viewport(whole, size, limits)
+    viewport.rotate_by(angle(edit rng))
+    viewport.fit(part, padding: between(edit rng, 0.0, 20.0) * F64(rng.below(2)))
+    expect corners_of(part).all(corner => is_in_window(viewport, corner))
   }
 }

@@ -1,6 +1,5 @@
 import math { pi }
 import panzoom { Extent, Invalid, Limits, Rect, View, Viewport, point }
-import ./samples { is_near }
 
 const content = Rect { x: 0.0, y: 0.0, width: 4000.0, height: 3000.0 }
 const window = Extent { width: 800.0, height: 600.0 }
@@ -20,7 +19,10 @@ test "a view is brought within the limits" {
 test "a rotated view that's out of bounds goes to the nearest one that's allowed" {
   var viewport = Viewport(content, window, Limits { rotation: :free })
   viewport.set_view(View { center: point(2000.0, each(-3000.0, -1e9)), scale: 2.0, rotation: 0.5 })
-  expect is_near(viewport.view.center, point(2000.0, 0.0))
+
+  // It comes straight in, until the content's top edge passes through a corner of the window.
+  expect viewport.view.center.x.is_near(2000.0, 1e-6)
+  expect viewport.to_world(point(0.0, 0.0)).y.is_near(0.0, 1e-6)
 }
 
 test "new limits apply at once" {
