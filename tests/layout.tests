@@ -1,6 +1,8 @@
 // Viewports that are made or fitted before their window has a size.
 
-import panzoom { Extent, Rect, View, Viewport, point }
+import panzoom { Extent, Invalid, Limits, Rect, RotationLimit, View, Viewport, point }
+import random
+import ./samples { angle, between, magnitude, point_in }
 
 const photo = Rect { x: 0.0, y: 0.0, width: 4000.0, height: 3000.0 }
 const face = Rect { x: 3000.0, y: 600.0, width: 400.0, height: 300.0 }
@@ -34,4 +36,116 @@ test "a fit in an empty window is made again, unless the view is set first" {
   moved.set_view(saved)
   moved.resize(window)
   expect moved.view == saved
+}
+
+fn any_rect(edit rng: random.Rng) -> Rect {
+  corner = point_in(edit rng, photo)
+  (width, height) = (magnitude(edit rng, 10.0, 1e4), magnitude(edit rng, 10.0, 1e4))
+  Rect { x: corner.x, y: corner.y, width, height }
+}
+
+fn any_window(edit rng: random.Rng) -> Extent {
+  Extent { width: between(edit rng, 1.0, 2e3), height: between(edit rng, 1.0, 2e3) }
+}
+
+fn any_empty_window(edit rng: random.Rng) -> Extent {
+  [empty, Extent { ..window, width: 0.0 }, Extent { ..window, height: 0.0 }][rng.below(3)]
+}
+
+fn any_limits(edit rng: random.Rng) -> Limits {
+  Limits {
+    min_scale: magnitude(edit rng, 0.001, 1.0),
+    max_scale: magnitude(edit rng, 1.0, 100.0),
+    rotation: [RotationLimit.locked, :free, :between(0.2, 1.0)][rng.below(3)],
+  }
+}
+
+// Makes some calls that leave the window empty, and don't ask for the view to move.
+fn wait(edit viewport: Viewport, edit rng: random.Rng) {
+  for _ in 0..rng.below(6) {
+    match rng.below(11) {
+      0 => viewport.resize(any_empty_window(edit rng))
+      1 => viewport.set_content(any_rect(edit rng))
+      2 => viewport.set_limits(any_limits(edit rng))
+      3 => viewport.pointer_move(1, point(5.0, 5.0))
+      4 => viewport.pointer_up(1)
+      5 => viewport.release_pointers()
+      6 => viewport.advance(1s)
+      7 => viewport.stop()
+      8 => { expect viewport.fit(face, padding: -1.0) fails Invalid.area }
+      9 => {
+        expect viewport.fly_to(viewport.view, -1s) fails Invalid.time
+      }
+      else => {
+        expect viewport.pointer_down(1, point(F64.nan(), 0.0)) fails Invalid.position
+      }
+    }
+  }
+}
+
+test "the first view is the same whether the viewport or its window's size comes first" (
+  seed: u32,
+) {
+  var rng = random.new(seed)
+  var early = Viewport(any_rect(edit rng), any_empty_window(edit rng), any_limits(edit rng))
+  wait(edit early, edit rng)
+  early.resize(any_window(edit rng))
+  expect early.view == Viewport(early.content, early.window, early.limits).view
+}
+
+test "the latest fit is the same whether it or the window's size comes first" (seed: u32) {
+  var rng = random.new(seed)
+  var early = Viewport(any_rect(edit rng), each(empty, window), any_limits(edit rng))
+  for _ in 0..5 {
+    early.resize(any_empty_window(edit rng))
+    if rng.below(2) == 0 { early.fit(any_rect(edit rng)) } else { early.rotate_by(angle(edit rng)) }
+    (area, padding) = (any_rect(edit rng), between(edit rng, 0.0, 100.0))
+    early.fit(area, padding)
+    wait(edit early, edit rng)
+
+    var late = Viewport(early.content, any_window(edit rng), early.limits)
+    late.set_view(early.view)
+    late.fit(area, padding)
+    early.resize(late.window)
+    expect early.view == late.view
+
+    // It isn't made a third time, even if the window is minimized and restored.
+    for size in [any_window(edit rng), empty, any_window(edit rng)] {
+      early.resize(size)
+      expect early.view.scale == late.view.scale
+    }
+  }
+}
+
+test "a touch, a flight or a move cancels a waiting fit, even if a limit blocks it" {
+  var viewport = Viewport(photo, empty)
+  if each(false, true) { viewport.fit(face) }
+  match each(0..7) {
+    0 => viewport.pointer_down(1, point(0.0, 0.0))
+    1 => { expect viewport.fly_to(View { center: face.center() }) }
+    2 => viewport.wheel(point(0.0, 0.0), -1.0)
+    3 => viewport.pan_by(point(1.0, 0.0))
+    4 => viewport.zoom_by(2.0)
+    5 => viewport.rotate_by(1.0)
+    else => viewport.zoom_in()
+  }
+
+  scale = viewport.view.scale
+  viewport.resize(window)
+  expect viewport.view.scale == scale
+}
+
+test "a finger that was down before a fit only cancels it by moving" {
+  var viewport = Viewport(photo, empty)
+  viewport.pointer_down(1, point(0.0, 0.0))
+  viewport.fit(face)
+  var dragged = copy viewport
+  viewport.pointer_move(1, point(0.0, 0.0))
+  viewport.resize(window)
+  viewport.pointer_move(1, point(20.0, 0.0))
+  expect viewport.view == View { center: point(3190.0, 750.0), scale: 2.0 }
+
+  dragged.pointer_move(1, point(20.0, 0.0))
+  dragged.resize(window)
+  expect dragged.view.scale == 1.0 / 64.0
 }
