@@ -2,7 +2,6 @@
 
 ## Open questions about the spec
 - **May a long, thin strip still move under a tremor?** It does, because centering wins over rule 8. A strip that's thinner than the window is centered as a whole, so a tilt swings its ends. With fingers 200 pixels apart, a tremor of one pixel moves the end of a panorama that's 40,000 by 400 on the screen by about 100. To end that, the part of the strip that's in view would have to be centered instead.
-- **Should a viewport that's made in an empty window fit its content once the window has a size?** It doesn't. It stays at the smallest scale until the caller calls `fit`.
 - **Should a move by nothing end a flight?** It does, and it renews the fingers' grip. That includes a wheel of 0 notches, which a sideways scroll gives, and a `pan_by` of no pixels on every frame. They could be ignored, as a resize to the same size is.
 
 ## Rules that must always hold
@@ -14,6 +13,7 @@
 6. A flight ends exactly where I sent it, unless I touch it, and then it stops where it is.
 7. The transform, its inverse and the visible region agree with each other.
 8. A tremor of my fingers never makes the picture leap at its edge, however far I've zoomed in. That's wherever the content's shorter side, on the screen, is at least the window's diagonal.
+9. A fit gives the same view whether I ask just before the window gets its size or just after.
 
 ## Other rules
 - Centering goes by each axis of the screen, so a wide, short picture is centered vertically and still pans sideways.
@@ -23,6 +23,8 @@
 - The window and the content may have no width or no height, as a minimized window or an empty diagram does. A flight that's under way keeps its course and its time while the window is empty.
 - Near the content's edge, the bounds win over a fit's padding. A part of the content that's fitted is still all visible, if the smallest scale allows, though it may sit off the middle.
 - A single point is fitted at the largest scale. If the window or the padding leaves no room, an area is fitted at the smallest.
+- A viewport that's made in an empty window takes its first view again when the window first has a size, from the content and limits that it has by then. A `fit` in an empty window is made again too, with its area and padding. The latest one wins, and it's redone only once.
+- A touch, a flight or a call that moves the view cancels a waiting fit, even if a limit blocks the move. A finger that was already down cancels it by moving. New content, new limits, `stop()` and refused calls don't.
 - Fingers keep their grip past a limit, so the view waits there until they return to the points that they took hold of.
 - Three or more fingers can't all keep their points. The point at their middle stays under it, and the scale and rotation follow their overall shape. The same goes for two when rotation is locked.
 - Fingers that land within two pixels of each other only pan until they part, and fingers that come that close don't twist. They've parted if they're still apart when one of them moves again, so pass on each pointer's move once a frame.

@@ -52,6 +52,8 @@ Screen positions are in pixels from the window's top left corner. A `View` is th
 | `rotation` | `:locked` | `:free` or `:between(low, high)` lets fingers twist |
 | `zoom_levels` | the powers of two | The presets, in any order. Those outside the scale's range are skipped |
 
+You can make the viewport, or call `fit`, while the window is still empty. That fit is made again when `resize` gives it a size, unless a touch, a flight or another move comes first.
+
 A call that moves or changes the viewport fails with `Invalid`, and changes nothing, if it's given a NaN, a negative size or time, a number beyond 1e24 or a scale below 1e-24. Those bounds keep the arithmetic from overflowing.
 
 ## What's proved
@@ -60,6 +62,7 @@ For every number that's accepted:
 - Adding or lifting a finger leaves the view exactly as it was, and the fingers take their grip again on that view. So they do after a new window, content or limits. Lifting a pointer that isn't down changes nothing.
 - From a preset level, a step in and a step out return to exactly that level, in either order, if there was a level to step to.
 - No flight is under way while a finger is down. A flight whose time is up lands on exactly the view that `set_view` would then give, however the window, the content and the limits changed on the way.
+- A new viewport or a fit gives exactly the same view just before the window gets its size as just after. For a fit, that relies on a free rotation staying within half a turn, which is only tested.
 - The visible corners are exactly what `to_world` gives for the window's corners.
 - A call that fails changes nothing.
 
@@ -80,6 +83,7 @@ By examples, generated scenes and long runs of mixed calls, at all rotations:
 - A tremor of one pixel, with fingers 200 apart and up to 300 past an edge or a corner, moves what's in an 800 by 600 window by 10 pixels at most. In any window, a slight tilt moves the view by an amount that doesn't grow with the content. Both are for content whose shorter side, on the screen, is at least the window's diagonal. The ends of a thinner strip can swing farther.
 - A view that's out of bounds goes to the nearest one that's allowed, and all of the content can be reached.
 - A fitted area is all visible, as large as it can be, and at the present rotation.
+- A fit that's waiting for a size outlasts new content, new limits and refused calls, is canceled by a touch, a flight or a move, and is redone only once.
 - A scale within a billionth of a level counts as being at it, and a free rotation stays within half a turn.
 - A flight follows van Wijk and Nuij's path where no limit is in the way. It has no jumps between frames, even with limits in the way or after the surroundings change. That means that no frame moves much more than the rest. A long flight that can't zoom out is fast on every frame, and new surroundings that don't allow the present view move it at once.
 - A flight's time does run out. It lands on time through slight changes of the surroundings, even on every frame, and while the window is minimized.

@@ -47,6 +47,9 @@ Invalid is Shown {
   fn text(self) -> Text { "{@reason}, and no number may be NaN or beyond 1e24" }
 }
 
+// A fit that was made in an empty window, and is made again when the window has a size.
+type WaitingFit = first_view | padded_area(Rect, F64)
+
 pub type Viewport {
   pub readonly content: Rect,
   pub readonly window: Extent,
@@ -54,6 +57,7 @@ pub type Viewport {
   pub readonly view: View,
   gesture: Gesture,
   flight: Flight? = none,
+  waiting_fit: WaitingFit?,
 }
   claim @limits.is_valid()
   claim is_settled(@view, @content, @window, @limits)
@@ -61,6 +65,8 @@ pub type Viewport {
   claim scene_of(@view, @content, @window).is_over_content()
   // A flight never pulls the content from under a finger.
   claim @flight is none or @gesture.finger_count() == 0
+  // A fit that has waited never cuts a later flight short.
+  claim @flight is none or @waiting_fit is none
 
 // The scale and the rotation are within the limits, and content that's all in view is centered.
 spec fn is_settled(view: View, content: Rect, window: Extent, limits: Limits) -> Bool {
@@ -71,7 +77,8 @@ spec fn is_settled(view: View, content: Rect, window: Extent, limits: Limits) ->
 
 pub fn point(x: F64, y: F64) -> Point { geometry.point(x, y) }
 
-// The first view shows all of the content, as far as the limits allow.
+// The first view shows all of the content, as far as the limits allow. If the window is empty, that
+// view is taken again when it has a size, as a `fit` is.
 pub fn Viewport.new(content: Rect, window: Extent, take limits: Limits = Limits {}) -> Viewport
     fails Invalid {
   claim succeeds == (content.is_valid() and window.is_valid() and limits.is_valid())
@@ -79,9 +86,13 @@ pub fn Viewport.new(content: Rect, window: Extent, take limits: Limits = Limits 
   if not content.is_valid() { fail Invalid.content }
   if not window.is_valid() { fail Invalid.window }
   if not limits.is_valid() { fail Invalid.limits }
-  fitted = fitted_view(content, 0.0, 0.0, content, window, limits)
-  view = nearest_view(fitted, content, window, limits)
-  Viewport { content, window, limits, view, gesture: Gesture(view) }
+  view = first_view(content, window, limits)
+  waiting_fit: WaitingFit? = if window.is_empty() { :first_view } else { none }
+  Viewport { content, window, limits, view, gesture: Gesture(view), waiting_fit }
+}
+
+fn first_view(content: Rect, window: Extent, limits: Limits) -> View {
+  nearest_view(fitted_view(content, 0.0, 0.0, content, window, limits), content, window, limits)
 }
 
 // What to draw
@@ -130,6 +141,7 @@ pub fn Viewport.pointer_down(edit self, id: Int, at: Point) fails Invalid {
 
   position = checked_position(at)
   @stop()
+  @waiting_fit = none
   @gesture.add(id, position, @view)
 }
 
@@ -150,6 +162,7 @@ pub fn Viewport.pointer_move(edit self, id: Int, at: Point) fails Invalid {
   claim @gesture.has_grip_of(old @gesture) or @gesture.has_new_grip(old @gesture, old @view)
 
   move = @gesture.follow(id, checked_position(at), @view) else return
+  @waiting_fit = none
   @view = @moved(@gesture.start, move)
 }
 
@@ -172,7 +185,8 @@ pub fn Viewport.is_touched(self) -> Bool { @gesture.finger_count() > 0 }
 
 // Changing the surroundings
 
-// Keeps the view's center and scale, as far as the limits allow.
+// Keeps the view's center and scale, as far as the limits allow, unless a fit is waiting for a
+// size.
 pub fn Viewport.resize(edit self, window: Extent) fails Invalid {
   claim succeeds == window.is_valid()
   claim if succeeds { identical(@window, window) } else { identical(self, old self) }
@@ -181,6 +195,12 @@ pub fn Viewport.resize(edit self, window: Extent) fails Invalid {
 
   if not window.is_valid() { fail Invalid.window }
   @surround(@content, window, @limits)
+  if not window.is_empty() and @waiting_fit is some(waiting) {
+    @jump(match waiting {
+      :first_view => first_view(@content, window, @limits)
+      :padded_area(area, padding) => @fitted(area, padding, @view.rotation)
+    })
+  }
 }
 
 pub fn Viewport.set_content(edit self, content: Rect) fails Invalid {
@@ -322,19 +342,35 @@ pub fn Viewport.next_level_in(self) -> F64? { level_above(@limits, snapped(@limi
 
 pub fn Viewport.next_level_out(self) -> F64? { level_below(@limits, snapped(@limits, @view.scale)) }
 
-// Jumps to the closest view of all of `area`, with `padding` pixels around it.
+// Jumps to the closest view of all of `area`, with `padding` pixels around it. If the window is
+// empty, the fit is made again when it has a size, unless a touch, a flight or another move comes
+// first.
 pub fn Viewport.fit(edit self, area: Rect, padding: F64 = 0.0) fails Invalid {
-  claim if fails { identical(self, old self) }
+  claim if succeeds {
+    identical(@view, @fitted(area, padding, (old self).fitting_angle()))
+  } else {
+    identical(self, old self)
+  }
 
   @jump(@view_of(area, padding))
+  if @window.is_empty() { @waiting_fit = :padded_area(area, padding) }
 }
 
 // The view that `fit` would jump to. It keeps the present rotation, unless it's given another.
 pub fn Viewport.view_of(self, area: Rect, padding: F64 = 0.0, rotation: F64? = none) -> View
     fails Invalid {
-  angle = rotation else @view.rotation
+  angle = rotation else @fitting_angle()
   if not (area.is_valid() and is_length(padding)) { fail Invalid.area }
   if not is_in_range(angle) { fail Invalid.angle }
+  @fitted(area, padding, angle)
+}
+
+// A first view that's waiting will be as upright as it can be, whatever earlier limits did to it.
+internal fn Viewport.fitting_angle(self) -> F64 {
+  if @waiting_fit is some(:first_view) { 0.0 } else { @view.rotation }
+}
+
+internal fn Viewport.fitted(self, area: Rect, padding: F64, angle: F64) -> View {
   @bounded(fitted_view(area, padding, angle, @content, @window, @limits))
 }
 
@@ -370,6 +406,7 @@ pub fn Viewport.fly_to(edit self, view: View, duration: Duration? = none) -> Boo
   if not is_view(view) { fail Invalid.view }
   if duration is some(time) and time < 0s { fail Invalid.time }
   if @is_touched() { return false }
+  @waiting_fit = none
   @flight = Flight(Route(@view, view, @content, @window, @limits), duration)
   true
 }
@@ -411,13 +448,15 @@ pub spec fn Viewport.flight_target(self) -> View? {
 
 // Helpers
 
-// Ends any flight. Any fingers that are down carry on from the new view.
+// Ends any flight, and cancels any waiting fit. Any fingers that are down carry on from the new
+// view.
 fn Viewport.jump(edit self, view: View) {
   proved require is_settled(view, @content, @window, @limits)
   proved require scene_of(view, @content, @window).is_over_content()
   claim identical(@view, view) and @gesture.grips(view) and not @is_flying()
 
   @stop()
+  @waiting_fit = none
   @view = view
   @gesture.regrip(view)
 }

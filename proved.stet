@@ -1,8 +1,10 @@
 // Rules about several calls, each as a function that makes them. This file is only here for its
 // proofs, and the package's users can't import it.
 
+import math { pi }
 import ./camera/geometry { direction, is_within, point, rotate_back }
 import ./camera/levels { is_level }
+import ./camera/limits as limiting { nearest_rotation }
 import ./camera/pinning { round_trip }
 import ./camera/view { offset_in_world, pinned, similarity, to_screen, to_world }
 import ./panzoom { Extent, Limits, Point, Rect, View, Viewport }
@@ -68,6 +70,51 @@ pub fn fly_through(take viewport: Viewport, view: View, events: [Event]) -> Proo
 }
 
 pub type Event = frame(Duration) | resize(Extent) | content(Rect) | limits(Limits)
+
+// A viewport that's made in an empty window gets the view that it would have had with a size.
+pub fn make_early_or_late(
+  content: Rect,
+  empty: Extent,
+  window: Extent,
+  limits: Limits,
+) -> (View, View) {
+  require empty.is_empty(), not window.is_empty()
+  claim if succeeds { identical(result.0, result.1) }
+
+  var early = Viewport(content, empty, limits)
+  early.resize(window)
+  (early.view, Viewport(content, window, limits).view)
+}
+
+// A fit gives the same view just before the window gets its size as just after. That a free
+// rotation stays within half a turn is only tested, so it's required here.
+pub fn fit_early_or_late(
+  take viewport: Viewport,
+  window: Extent,
+  area: Rect,
+  padding: F64,
+) -> (View, View) {
+  require viewport.window.is_empty(), not window.is_empty()
+  require viewport.limits.rotation is not :free or viewport.view.rotation.abs() <= pi
+  claim if succeeds { identical(result.0, result.1) }
+
+  spec limits = viewport.limits
+  spec rotation = nearest_rotation(limits, viewport.fitting_angle())
+  prove identical(nearest_rotation(limits, rotation), rotation) by { cases limits.rotation }
+
+  var early = copy viewport, late = viewport
+  early.fit(area, padding)
+  prove identical(early.view.rotation, rotation)
+  early.resize(window)
+  prove identical(early.view, early.fitted(area, padding, rotation))
+  late.resize(window)
+  prove identical(late.view.rotation, rotation)
+  prove identical(late.fitting_angle(), rotation)
+  late.fit(area, padding)
+  prove identical(late.view, late.fitted(area, padding, rotation))
+  prove identical(early.limits, late.limits) and identical(early.content, late.content)
+  (early.view, late.view)
+}
 
 // At any rotation, a pinned point lands within a hundredth of a pixel of where it should. Rounding
 // grows with the numbers, so this is for those of a real viewer, such as the Earth in meters.

@@ -38,6 +38,17 @@ test "a fit in an empty window is made again, unless the view is set first" {
   expect moved.view == saved
 }
 
+test "limits that were dropped before layout tilt neither an early fit nor a late one" {
+  var early = Viewport(photo, empty, Limits { rotation: :between(0.5, 1.0) })
+  early.set_limits(Limits { rotation: :free })
+  var late = copy early
+  early.fit(face)
+  early.resize(window)
+  late.resize(window)
+  late.fit(face)
+  expect early.view == late.view and late.view.rotation == 0.0
+}
+
 fn any_rect(edit rng: random.Rng) -> Rect {
   corner = point_in(edit rng, photo)
   (width, height) = (magnitude(edit rng, 10.0, 1e4), magnitude(edit rng, 10.0, 1e4))
