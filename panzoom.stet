@@ -259,7 +259,7 @@ pub fn Viewport.pan_by(edit self, pixels: Point) fails Invalid {
     @pin(old @view, @window.center(), @window.center() + pixels).holds()
   }
 
-  claim if fails { identical(self, old self) }
+  claim if fails or pixels == Point.zero() { identical(self, old self) }
 
   middle = @window.center()
   @jump(@moved(@view, Move { from: middle, to: middle + checked_position(pixels) }))
@@ -272,7 +272,7 @@ pub fn Viewport.zoom_by(edit self, factor: F64, at: Point? = none) fails Invalid
     @pin(old @view, at else @window.center(), at else @window.center()).holds()
   }
 
-  claim if fails { identical(self, old self) }
+  claim if fails or factor == 1.0 { identical(self, old self) }
 
   if not (factor > 0.0 and is_in_range(factor)) { fail Invalid.zoom }
   pivot = @pivot(at)
@@ -286,7 +286,7 @@ pub fn Viewport.rotate_by(edit self, angle: F64, at: Point? = none) fails Invali
     @pin(old @view, at else @window.center(), at else @window.center()).holds()
   }
 
-  claim if fails { identical(self, old self) }
+  claim if fails or angle == 0.0 { identical(self, old self) }
 
   if not is_in_range(angle) { fail Invalid.angle }
   pivot = @pivot(at)
@@ -297,7 +297,7 @@ pub fn Viewport.rotate_by(edit self, angle: F64, at: Point? = none) fails Invali
 pub fn Viewport.wheel(edit self, at: Point, notches: F64) fails Invalid {
   claim succeeds == (is_in_range(notches) and is_position(at))
   claim if succeeds { @pin(old @view, at, at).holds() }
-  claim if fails { identical(self, old self) }
+  claim if fails or notches == 0.0 { identical(self, old self) }
 
   if not is_in_range(notches) { fail Invalid.zoom }
   pivot = checked_position(at)
