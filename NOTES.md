@@ -2,7 +2,6 @@
 
 ## Open questions about the spec
 - **May a long, thin strip still move under a tremor?** It does, because centering wins over rule 8. A strip that's thinner than the window is centered as a whole, so a tilt swings its ends. With fingers 200 pixels apart, a tremor of one pixel moves the end of a panorama that's 40,000 by 400 on the screen by about 100. To end that, the part of the strip that's in view would have to be centered instead.
-- **Should a move by nothing end a flight?** It does, and it renews the fingers' grip. That includes a wheel of 0 notches, which a sideways scroll gives, and a `pan_by` of no pixels on every frame. They could be ignored, as a resize to the same size is.
 
 ## Rules that must always hold
 1. The scale and the rotation never leave my limits, and I can't lose the content off the screen.
@@ -14,6 +13,7 @@
 7. The transform, its inverse and the visible region agree with each other.
 8. A tremor of my fingers never makes the picture leap at its edge, however far I've zoomed in. That's wherever the content's shorter side, on the screen, is at least the window's diagonal.
 9. A fit gives the same view whether I ask just before the window gets its size or just after.
+10. A move by nothing changes nothing.
 
 ## Other rules
 - Centering goes by each axis of the screen, so a wide, short picture is centered vertically and still pans sideways.
@@ -33,7 +33,7 @@
 - If a wheel or a call changes the view during a gesture, the fingers carry on from the new view.
 - A step from between two levels goes to the next one in its direction. A scale within a billionth of a level counts as being at it. With no level left inside the limits, a step does nothing.
 - No flight starts while a finger is down: `fly_to` returns false and changes nothing.
-- A wheel turn or a call that moves the view ends a flight, as a touch does. Hovering doesn't. After a resize, new content or new limits, it carries on from where it is, to the allowed view that's nearest to the one it was sent to.
+- A wheel turn or a call that moves the view ends a flight, as a touch does, even if a limit blocks the move. Hovering doesn't. After a resize, new content or new limits, it carries on from where it is, to the allowed view that's nearest to the one it was sent to.
 - Every frame of a flight is within the limits, so it zooms out no farther than the smallest scale. A free rotation turns the short way around.
 - A flight takes longer if its destination moves far, and needn't land while that goes on. It keeps its time if it can do that at an average speed no higher than its own top speed, or than the usual pace. It never takes longer than a new flight would by default, unless it had that long left.
 - A flight that can't zoom out pans fast and evenly, and takes only a little longer than if it could. If the smallest scale shows all of the content, a flight may pause at its top for about half a second.

@@ -64,7 +64,7 @@ For every number that's accepted:
 - No flight is under way while a finger is down. A flight whose time is up lands on exactly the view that `set_view` would then give, however the window, the content and the limits changed on the way.
 - A new viewport or a fit gives exactly the same view just before the window gets its size as just after. For a fit, that relies on a free rotation staying within half a turn, which is only tested.
 - The visible corners are exactly what `to_world` gives for the window's corners.
-- A call that fails changes nothing.
+- A call that fails changes nothing. Nor does a wheel of 0 notches, a pan of no pixels, a zoom by 1 or a turn by 0: the view, any flight, the fingers' grip and any waiting fit stay as they were. A bad position is still refused.
 
 Rounding grows with the numbers, so the rest is proved for those of a real viewer, at any rotation. That means coordinates, centers and content sizes up to 1e8, scales from 1e-4 to 1e3, and windows and screen positions up to 10,000 pixels.
 - After any call, and on every frame of a flight, the content is centered along each axis of the screen where it's smaller than the window, and reaches both edges along any other. That's to a tenth of a pixel.

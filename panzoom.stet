@@ -255,12 +255,13 @@ pub fn Viewport.set_view(edit self, view: View) fails Invalid {
 // Slides the content across the screen by some pixels.
 pub fn Viewport.pan_by(edit self, pixels: Point) fails Invalid {
   claim succeeds == is_position(pixels)
-  claim if succeeds {
+  claim if succeeds and pixels != Point.zero() {
     @pin(old @view, @window.center(), @window.center() + pixels).holds()
   }
 
   claim if fails or pixels == Point.zero() { identical(self, old self) }
 
+  if pixels == Point.zero() { return }
   middle = @window.center()
   @jump(@moved(@view, Move { from: middle, to: middle + checked_position(pixels) }))
 }
@@ -268,7 +269,7 @@ pub fn Viewport.pan_by(edit self, pixels: Point) fails Invalid {
 // Multiplies the scale, and holds still the point of the screen `at`, or else the window's middle.
 pub fn Viewport.zoom_by(edit self, factor: F64, at: Point? = none) fails Invalid {
   claim succeeds == (factor > 0.0 and is_in_range(factor) and is_position(at else Point.zero()))
-  claim if succeeds {
+  claim if succeeds and factor != 1.0 {
     @pin(old @view, at else @window.center(), at else @window.center()).holds()
   }
 
@@ -276,13 +277,14 @@ pub fn Viewport.zoom_by(edit self, factor: F64, at: Point? = none) fails Invalid
 
   if not (factor > 0.0 and is_in_range(factor)) { fail Invalid.zoom }
   pivot = @pivot(at)
+  if factor == 1.0 { return }
   @jump(@moved(@view, Move { from: pivot, to: pivot, zoom: factor }))
 }
 
 // Turns the content around the point of the screen `at`, or else the window's middle.
 pub fn Viewport.rotate_by(edit self, angle: F64, at: Point? = none) fails Invalid {
   claim succeeds == (is_in_range(angle) and is_position(at else Point.zero()))
-  claim if succeeds {
+  claim if succeeds and angle != 0.0 {
     @pin(old @view, at else @window.center(), at else @window.center()).holds()
   }
 
@@ -290,17 +292,20 @@ pub fn Viewport.rotate_by(edit self, angle: F64, at: Point? = none) fails Invali
 
   if not is_in_range(angle) { fail Invalid.angle }
   pivot = @pivot(at)
+  if angle == 0.0 { return }
   @jump(@moved(@view, Move { from: pivot, to: pivot, twist: angle }))
 }
 
 // Zooms in at the pointer, or out if `notches` is negative. A touchpad can give fractions of one.
+// A sideways scroll gives 0, which changes nothing, and so doesn't end a flight.
 pub fn Viewport.wheel(edit self, at: Point, notches: F64) fails Invalid {
   claim succeeds == (is_in_range(notches) and is_position(at))
-  claim if succeeds { @pin(old @view, at, at).holds() }
+  claim if succeeds and notches != 0.0 { @pin(old @view, at, at).holds() }
   claim if fails or notches == 0.0 { identical(self, old self) }
 
   if not is_in_range(notches) { fail Invalid.zoom }
   pivot = checked_position(at)
+  if notches == 0.0 { return }
   @jump(@moved(@view, Move {
     from: pivot,
     to: pivot,

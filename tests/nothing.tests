@@ -1,6 +1,6 @@
 // Moves by nothing: a wheel of 0 notches, a pan of no pixels, a zoom by 1 and a turn by 0.
 
-import panzoom { Rect, View, Viewport, point }
+import panzoom { Extent, Invalid, Rect, View, Viewport, point }
 import ./samples { screen }
 
 const photo = Rect { x: 0.0, y: 0.0, width: 4000.0, height: 3000.0 }
@@ -33,4 +33,34 @@ test "a finger that's past a limit keeps its grip through a pan of no pixels" {
   viewport.pan_by(point(0.0, 0.0))
   viewport.pointer_move(1, point(200.0, 300.0))
   expect viewport.view.center == point(400.0, 1500.0)
+}
+
+test "a fit goes on waiting through moves by nothing" {
+  var viewport = Viewport(photo, Extent { width: 0.0, height: 0.0 })
+  zero = each(0.0, -0.0)
+  viewport.wheel(point(100.0, 100.0), zero)
+  viewport.pan_by(point(zero, zero))
+  viewport.zoom_by(1.0)
+  viewport.rotate_by(zero)
+  viewport.resize(screen.extent())
+  expect viewport.view.scale == 0.2
+}
+
+test "a move by nothing is still refused at a bad position" {
+  var viewport = halfway()
+  bad = point(F64.nan(), 0.0)
+  expect viewport.wheel(bad, 0.0) fails Invalid.position
+  expect viewport.zoom_by(1.0, bad) fails Invalid.position
+  expect viewport.rotate_by(0.0, bad) fails Invalid.position
+}
+
+test "a real move ends a flight, even if it's blocked or too small to see" {
+  var viewport = halfway()
+  match each(0..3) {
+    0 => viewport.rotate_by(1.0)
+    1 => viewport.pan_by(point(0.0, 1e-20))
+    else => viewport.wheel(point(100.0, 100.0), 1e-20)
+  }
+
+  expect not viewport.is_flying()
 }
