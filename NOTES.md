@@ -1,7 +1,7 @@
 # Notes
 
 ## Open questions about the spec
-- **May a long, thin strip still move under a tremor?** It does, because centering wins over rule 8. A strip that's thinner than the window is centered as a whole, so a tilt swings its ends. With fingers 200 pixels apart, a tremor of one pixel moves the end of a panorama that's 40,000 by 400 on the screen by about 100. To end that, the part of the strip that's in view would have to be centered instead.
+None.
 
 ## Rules that must always hold
 1. The scale and the rotation never leave my limits, and I can't lose the content off the screen.
@@ -14,9 +14,13 @@
 8. A tremor of my fingers never makes the picture leap at its edge, however far I've zoomed in. That's wherever the content's shorter side, on the screen, is at least the window's diagonal.
 9. A fit gives the same view whether I ask just before the window gets its size or just after.
 10. A move by nothing changes nothing.
+11. Left alone, a glide ends exactly where the viewport said that it would rest, however its time is cut into frames.
+12. A glide is never faster than my flick, and every frame is within my limits.
+13. A touch catches a glide without moving the view.
 
 ## Other rules
 - Centering goes by each axis of the screen, so a wide, short picture is centered vertically and still pans sideways.
+- A strip that's thinner than the window is centered as a whole, so a tilt swings its ends, and the owner accepts that. With fingers 200 pixels apart, a tremor of one pixel moves the end of a panorama that's 40,000 by 400 on the screen by about 100.
 - A rotated view may show background, since the content's corners would otherwise be out of reach. The content's upright box on the screen has to cover the window or be centered in it, and the view is kept out of that box's empty corners.
 - A view whose window lies wholly on the content is always allowed. The more the content is tilted from a quarter turn, the farther its edge can be pulled into the window, up to the window's middle.
 - Every point of the content can be brought into the window, at any scale and rotation.
@@ -29,7 +33,7 @@
 - Three or more fingers can't all keep their points. The point at their middle stays under it, and the scale and rotation follow their overall shape. The same goes for two when rotation is locked.
 - Fingers that land within two pixels of each other only pan until they part, and fingers that come that close don't twist. They've parted if they're still apart when one of them moves again, so pass on each pointer's move once a frame.
 - With a ranged rotation, whole turns of the fingers count. They can be miscounted if the fingers twist by a quarter turn or more in one move, or during a swipe so fast that one overtakes another on every frame.
-- A pointer that goes down twice starts again from its new position. Lifting one that isn't down does nothing.
+- A pointer that goes down twice starts again from its new position, and so does its flick, though its time still can't go back. Once it has lifted, its times are forgotten. Lifting one that isn't down does nothing.
 - If a wheel or a call changes the view during a gesture, the fingers carry on from the new view.
 - A step from between two levels goes to the next one in its direction. A scale within a billionth of a level counts as being at it. With no level left inside the limits, a step does nothing.
 - No flight starts while a finger is down: `fly_to` returns false and changes nothing.
@@ -40,3 +44,9 @@
 - A flight that's started in an empty window may take longer by default.
 - A flight that turns through upright near the content's edge is pushed aside by the bounds and comes back. It slows its turn for that, so that it doesn't jump.
 - `set_view` and `fly_to` take an angle as it's given, so with `:between(-1.0, 1.0)` an angle of 6.0 becomes 1.0, and not the equivalent -0.28.
+- A pointer's move to where it already is moves nothing, but it's still one of its events. Its time counts, and so does its having none.
+- Another finger's lift at the very start of a full 100 ms span is outside it, as a move is. Whatever time that lift has, the finger was down for every event that was passed on before it.
+- A wheel, a call or new surroundings only rule out a glide if they really change the view's center, scale or rotation. One that a limit blocks doesn't, and nor does a resize that keeps all three.
+- For flicks and glides, a millionth of a pixel is rounding. A flick that's so near to 10 pixels counts, and a glide that's so near to its resting place has reached it.
+- A glide's speed and direction are those that it would have with no edge in the way. So if new surroundings take away an edge that it's sliding along, it goes the flick's way again. If they leave it at its resting place, it ends.
+- No glide starts while a fit is waiting for a size, since that fit came after the finger's last move. Until the size comes, the resting place is the present view.
