@@ -420,6 +420,7 @@ pub fn Viewport.fly_to(edit self, view: View, duration: Duration? = none) -> Boo
 pub fn Viewport.advance(edit self, elapsed: Duration) fails Invalid {
   claim fails == (elapsed < 0s)
   claim if fails or not (old self).is_flying() { identical(self, old self) }
+  claim identical(@resting_view(), (old self).resting_view())
   claim if succeeds and old @flight is some(flight) and elapsed >= flight.time_left {
     identical(@view, @bounded(flight.target())) and not @is_flying()
   }
@@ -445,6 +446,13 @@ pub fn Viewport.stop(edit self) {
 }
 
 pub fn Viewport.is_flying(self) -> Bool { @flight is not none }
+
+// Where the view will come to rest if nothing else happens, so that a map can load its tiles early.
+pub fn Viewport.resting_view(self) -> View {
+  claim if not @is_flying() { identical(result, @view) }
+
+  if @flight is some(flight) { @bounded(flight.target()) } else { @view }
+}
 
 // Where the flight that's under way was sent.
 pub spec fn Viewport.flight_target(self) -> View? {

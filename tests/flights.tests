@@ -492,3 +492,17 @@ test "a flight of no time lands on the next frame, and a negative time is refuse
   viewport.advance(0s)
   expect viewport.view == far and not viewport.is_flying()
 }
+
+test "the viewport says where a flight will land, and otherwise where it is" {
+  start = View { center: point(2000.0, 1500.0) }
+  var viewport = viewer(4000.0, 3000.0, Limits {}, start)
+  expect viewport.resting_view() == start
+  _ = viewport.fly_to(View { center: point(0.0, 0.0) })
+  landing = View { center: point(400.0, 300.0) }
+  while viewport.is_flying() {
+    expect viewport.resting_view() == landing
+    viewport.advance(frame)
+  }
+
+  expect viewport.view == landing and viewport.resting_view() == landing
+}
