@@ -2,6 +2,10 @@
 
 import ./geometry { Extent, Point, Rect, Transform, direction, point, rotate_back, rotated_extent }
 
+// Less than this many pixels is taken for rounding. Bounding a tilted view again can shift it by
+// its last digits, so exact comparisons would see moves that nobody made.
+pub const pixel_rounding = 1e-6
+
 pub data View {
   center: Point,        // The point of the world that's in the middle of the window.
   scale: F64 = 1.0,     // Pixels for each unit of the world.
@@ -41,6 +45,18 @@ pub fn pinned(
 // How far a point of the window is from its middle, in the world's units and along its axes.
 pub fn offset_in_world(view: View, window: Extent, screen: Point) -> Point {
   rotate_back(screen - window.center(), direction(view.rotation)) / view.scale
+}
+
+// How many pixels the picture slides on the screen, between views of one scale and rotation.
+pub fn pan_between(before: View, after: View) -> Point {
+  (before.center - after.center).rotate(direction(after.rotation)) * after.scale
+}
+
+// Whether two views differ by no more than the rounding of their centers.
+pub fn look_alike(one: View, other: View) -> Bool {
+  one.scale == other.scale
+    and one.rotation == other.rotation
+    and (one.center - other.center).length() * one.scale <= pixel_rounding
 }
 
 pub fn transform(view: View, window: Extent) -> Transform {
