@@ -34,7 +34,7 @@ const doublings_per_notch = 0.25
 pub table Invalid | reason: Str {
   content         | "the content needs a position and a size that isn't negative"
   window          | "the window needs a size that isn't negative"
-  limits          | "limits need scales and levels of at least 1e-24, and each minimum at or below its maximum"
+  limits          | "limits need scales and levels of at least 1e-24, each minimum at or below its maximum, and a deceleration from 100 to 100,000"
   view            | "a view needs a center, a rotation and a scale of at least 1e-24"
   area            | "an area needs a position, and a size and padding that aren't negative"
   angle           | "an angle needs a number of radians"

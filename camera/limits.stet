@@ -1,4 +1,4 @@
-// The caller's limits on scale and rotation, and their preset zoom levels.
+// The caller's limits on scale and rotation, their preset zoom levels, and how fast a glide slows.
 
 import math { pi, tau }
 import ./geometry { is_in_range, largest_number }
@@ -13,6 +13,9 @@ pub data Limits {
 
   // The scales that a step can land on, in any order. Those outside the limits are skipped.
   zoom_levels: List<F64> = powers_of_two,
+
+  // How many pixels a second a glide slows by in each second, from 100 to 100,000.
+  deceleration: F64 = 2000.0,
 }
 
 // These run across every scale that a limit can have.
@@ -23,11 +26,14 @@ const smallest_scale = 1e-24
 
 pub fn is_scale(number: F64) -> Bool { smallest_scale <= number <= largest_number }
 
+pub fn is_deceleration(number: F64) -> Bool { 100.0 <= number <= 100_000.0 }
+
 pub fn Limits.is_valid(self) -> Bool {
   is_scale(@min_scale)
     and is_scale(@max_scale)
     and @min_scale <= @max_scale
     and @zoom_levels.all(level => is_scale(level))
+    and is_deceleration(@deceleration)
     and match @rotation {
       :between(low, high) => is_in_range(low) and is_in_range(high) and low <= high
       :locked | :free => true

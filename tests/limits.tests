@@ -83,3 +83,12 @@ test "content is centered when the window grows past it, or when it shrinks" {
 test "the smallest and largest scales that the message names are accepted" {
   expect Viewport(content, window, Limits { min_scale: 1e-24, max_scale: 1e24 }) succeeds
 }
+
+test "a deceleration runs from 100 to 100,000, and any other changes nothing" {
+  var viewport = Viewport(content, window)
+  deceleration = each(50.0, 99.999, 100_000.001, 0.0, -2000.0, F64.nan(), F64.infinity())
+  expect Viewport(content, window, Limits { deceleration }) fails Invalid.limits
+  expect viewport.set_limits(Limits { min_scale: 2.0, deceleration }) fails Invalid.limits
+  expect viewport.limits == Limits { deceleration: 2000.0 } and viewport.view.scale == 0.2
+  expect viewport.set_limits(Limits { deceleration: each(100.0, 100_000.0) }) succeeds
+}
