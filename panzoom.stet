@@ -10,6 +10,7 @@ import ./camera/bounds { fitting_center, nearest_view, shows_all }
 import ./camera/flight { Flight }
 import ./camera/geometry { is_in_range, is_length, is_position }
 import ./camera/gesture { Gesture }
+import ./camera/glide { Glide }
 import ./camera/levels { level_above, level_below, snapped }
 import ./camera/limits as limiting {
   allows_rotation, allows_scale, nearest_rotation, nearest_scale,
@@ -17,7 +18,7 @@ import ./camera/limits as limiting {
 import ./camera/route { Route }
 import ./camera/pinning { Pin, pin_of, pinned_view }
 import ./camera/rules { scene_of }
-import ./camera/view as views { Move }
+import ./camera/view as views { Move, look_alike }
 
 pub type Point = geometry.Point
 pub type Extent = geometry.Extent
@@ -50,23 +51,26 @@ Invalid is Shown {
 // A fit that was made in an empty window, and is made again when the window has a size.
 type WaitingFit = first_view | padded_area(Rect, F64)
 
+// What moves the view as time passes.
+type Motion = flight(Flight) | glide(Glide)
+
 pub type Viewport {
   pub readonly content: Rect,
   pub readonly window: Extent,
   pub readonly limits: Limits,
   pub readonly view: View,
   gesture: Gesture,
-  flight: Flight? = none,
+  motion: Motion? = none,
   waiting_fit: WaitingFit?,
 }
   claim @limits.is_valid()
   claim is_settled(@view, @content, @window, @limits)
   // The content is never lost, and along each axis it fills the window or is centered in it.
   claim scene_of(@view, @content, @window).is_over_content()
-  // A flight never pulls the content from under a finger.
-  claim @flight is none or @gesture.finger_count() == 0
-  // A fit that has waited never cuts a later flight short.
-  claim @flight is none or @waiting_fit is none
+  // A flight or a glide never pulls the content from under a finger.
+  claim @motion is none or @gesture.finger_count() == 0
+  // A fit that has waited never cuts a later one short.
+  claim @motion is none or @waiting_fit is none
 
 // The scale and the rotation are within the limits, and content that's all in view is centered.
 spec fn is_settled(view: View, content: Rect, window: Extent, limits: Limits) -> Bool {
@@ -129,9 +133,12 @@ pub fn Viewport.visible_corners(self) -> [Point; 4] {
 pub fn Viewport.visible_bounds(self) -> Rect { views.visible_bounds(@view, @window) }
 
 // Pointers
+//
+// `time` is when the event happened, from any starting point on the caller's own clock. A flick
+// only glides if all of its events have one.
 
 // A finger, a pen or a mouse button goes down. Its id can be any number that no other one has.
-pub fn Viewport.pointer_down(edit self, id: Int, at: Point) fails Invalid {
+pub fn Viewport.pointer_down(edit self, id: Int, at: Point, time: Duration? = none) fails Invalid {
   claim succeeds == is_position(at)
   claim identical(@view, old @view)
   claim if succeeds { @is_touched() and not @is_flying() } else { identical(self, old self) }
@@ -142,12 +149,12 @@ pub fn Viewport.pointer_down(edit self, id: Int, at: Point) fails Invalid {
   position = checked_position(at)
   @stop()
   @waiting_fit = none
-  @gesture.add(id, position, @view)
+  @gesture.add(id, position, time, @view)
 }
 
 // One pointer drags, and more also pinch and twist. One that isn't down is hovering, and is
 // ignored.
-pub fn Viewport.pointer_move(edit self, id: Int, at: Point) fails Invalid {
+pub fn Viewport.pointer_move(edit self, id: Int, at: Point, time: Duration? = none) fails Invalid {
   claim succeeds == is_position(at)
   claim if fails { identical(self, old self) }
   claim if not (old @gesture).has(id) { identical(@view, old @view) }
@@ -161,17 +168,21 @@ pub fn Viewport.pointer_move(edit self, id: Int, at: Point) fails Invalid {
   // That's the grip that they had, or a new one on the view that they had reached.
   claim @gesture.has_grip_of(old @gesture) or @gesture.has_new_grip(old @gesture, old @view)
 
-  move = @gesture.follow(id, checked_position(at), @view) else return
+  move = @gesture.follow(id, checked_position(at), time, @view) else return
   @waiting_fit = none
   @view = @moved(@gesture.start, move)
 }
 
-// A pointer is lifted, or the system cancels it.
-pub fn Viewport.pointer_up(edit self, id: Int) {
+// A pointer is lifted. If it was the last and it flicked the picture, a glide starts. If the system
+// cancels a pointer, lift it without a time.
+pub fn Viewport.pointer_up(edit self, id: Int, time: Duration? = none) {
   claim identical(@view, old @view) and not @gesture.has(id)
   claim if (old @gesture).has(id) { @gesture.grips(@view) } else { identical(self, old self) }
 
-  @gesture.remove(id, @view)
+  velocity = @gesture.remove(id, time, @view) else return
+
+  // A fit that's still waiting came after the finger's last move, so it wins.
+  if @waiting_fit is none { @start_glide(Glide(@view, velocity, @limits.deceleration)) }
 }
 
 // Lifts every pointer. Call it when their events may be lost, as when the window loses the focus.
@@ -232,13 +243,13 @@ fn Viewport.surround(edit self, content: Rect, window: Extent, take limits: Limi
 
   // A route is measured in windows, so a minimized one would make it long. Nobody sees those
   // frames, and the flight keeps its route until the window is back.
-  var flight = @flight
-  if is_change and not window.is_empty() and @flight is some(underway) {
-    flight = underway.rerouted(@view, content, window, limits)
+  if is_change and not window.is_empty() and @motion is some(:flight(flight)) {
+    @motion = :flight(flight.rerouted(@view, content, window, limits))
   }
 
-  self = Viewport { ..self, content, window, limits, view, flight }
-  if is_change { @gesture.regrip(view) }
+  if is_change { @gesture.interrupt(@view, view) }
+  self = Viewport { ..self, content, window, limits, view }
+  if is_change and @motion is some(:glide(glide)) { @start_glide(glide.resumed(view)) }
 }
 
 // Moving the view
@@ -262,8 +273,7 @@ pub fn Viewport.pan_by(edit self, pixels: Point) fails Invalid {
   claim if fails or pixels == Point.zero() { identical(self, old self) }
 
   if pixels == Point.zero() { return }
-  middle = @window.center()
-  @jump(@moved(@view, Move { from: middle, to: middle + checked_position(pixels) }))
+  @jump(@panned(@view, checked_position(pixels)))
 }
 
 // Multiplies the scale, and holds still the point of the screen `at`, or else the window's middle.
@@ -393,7 +403,7 @@ fn fitted_view(
   View { ..centered, center: fitting_center(centered, content, window) }
 }
 
-// Flying
+// Flying and gliding
 
 // Starts a flight to the view that `set_view` would jump to, and `advance` then moves it along.
 // With no duration, it takes longer the farther it goes. A touch, or anything else that moves the
@@ -412,57 +422,74 @@ pub fn Viewport.fly_to(edit self, view: View, duration: Duration? = none) -> Boo
   if duration is some(time) and time < 0s { fail Invalid.time }
   if @is_touched() { return false }
   @waiting_fit = none
-  @flight = Flight(Route(@view, view, @content, @window, @limits), duration)
+  @motion = :flight(Flight(Route(@view, view, @content, @window, @limits), duration))
   true
 }
 
-// Call this for each frame, with the time since the last. Without a flight, it does nothing.
+// Call this for each frame, with the time since the last. Without a flight or a glide, it does
+// nothing.
 pub fn Viewport.advance(edit self, elapsed: Duration) fails Invalid {
   claim fails == (elapsed < 0s)
   claim if fails or not (old self).is_flying() { identical(self, old self) }
   claim identical(@resting_view(), (old self).resting_view())
-  claim if succeeds and old @flight is some(flight) and elapsed >= flight.time_left {
+  claim if succeeds and old @motion is some(:flight(flight)) and elapsed >= flight.time_left {
     identical(@view, @bounded(flight.target())) and not @is_flying()
   }
 
-  claim if succeeds and old @flight is some(flight) and elapsed < flight.time_left {
-    @flight is some(later)
+  claim if succeeds and old @motion is some(:flight(flight)) and elapsed < flight.time_left {
+    @motion is some(:flight(later))
       and later.time_left == flight.time_left - elapsed
       and identical(later.target(), flight.target())
   }
 
   if elapsed < 0s { fail Invalid.time }
-  edit flight = @flight else return
-  if elapsed >= flight.time_left { return @jump(@bounded(flight.target())) }
-  view = flight.advance(elapsed)
-  @view = @bounded(view)
+  edit motion = @motion else return
+  match edit motion {
+    :flight(flight) => {
+      if elapsed >= flight.time_left { return @jump(@resting_view()) }
+      view = flight.advance(elapsed)
+      @view = @bounded(view)
+    }
+    :glide(glide) => {
+      later = glide.after(elapsed)
+      view = @panned(later.origin, later.pan_so_far())
+      if @has_arrived(later, view) { return @jump(@resting_view()) }
+      @motion = :glide(later)
+      @view = view
+    }
+  }
 }
 
-// Ends any flight where it is.
+// Ends any flight or glide where it is.
 pub fn Viewport.stop(edit self) {
   claim identical(@view, old @view) and not @is_flying()
 
-  @flight = none
+  @motion = none
 }
 
-pub fn Viewport.is_flying(self) -> Bool { @flight is not none }
+// Whether a flight or a glide is under way.
+pub fn Viewport.is_flying(self) -> Bool { @motion is not none }
 
 // Where the view will come to rest if nothing else happens, so that a map can load its tiles early.
 pub fn Viewport.resting_view(self) -> View {
   claim if not @is_flying() { identical(result, @view) }
 
-  if @flight is some(flight) { @bounded(flight.target()) } else { @view }
+  motion = @motion else return @view
+  match motion {
+    :flight(flight) => @bounded(flight.target())
+    :glide(glide) => @end_of(glide)
+  }
 }
 
 // Where the flight that's under way was sent.
 pub spec fn Viewport.flight_target(self) -> View? {
-  if @flight is some(flight) { flight.target() } else { none }
+  if @motion is some(:flight(flight)) { flight.target() } else { none }
 }
 
 // Helpers
 
-// Ends any flight, and cancels any waiting fit. Any fingers that are down carry on from the new
-// view.
+// Ends any flight or glide, and cancels any waiting fit. Any fingers that are down carry on from
+// the new view.
 fn Viewport.jump(edit self, view: View) {
   proved require is_settled(view, @content, @window, @limits)
   proved require scene_of(view, @content, @window).is_over_content()
@@ -470,8 +497,27 @@ fn Viewport.jump(edit self, view: View) {
 
   @stop()
   @waiting_fit = none
+  @gesture.interrupt(@view, view)
   @view = view
-  @gesture.regrip(view)
+}
+
+// The glide begins at the present view, and replaces any other. If it has nowhere to go, it's over.
+fn Viewport.start_glide(edit self, glide: Glide) {
+  proved require not @is_touched() and @waiting_fit is none
+
+  @motion = if @has_arrived(glide, @view) { none } else { :glide(glide) }
+}
+
+// An edge can bring a glide to its end while it still has speed.
+fn Viewport.has_arrived(self, glide: Glide, view: View) -> Bool {
+  glide.has_stopped() or look_alike(view, @end_of(glide))
+}
+
+fn Viewport.end_of(self, glide: Glide) -> View { @panned(glide.origin, glide.whole_pan()) }
+
+fn Viewport.panned(self, start: View, pixels: Point) -> View {
+  middle = @window.center()
+  @moved(start, Move { from: middle, to: middle + pixels })
 }
 
 fn Viewport.pivot(self, at: Point?) -> Point {

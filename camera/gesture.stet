@@ -4,15 +4,16 @@
 // rounding doesn't build up, and the order in which the fingers' events arrive makes no difference.
 // The grip is taken again whenever a finger joins or leaves, which is what keeps the view steady.
 
+import ./flick { Trail }
 import ./geometry { Point }
 import ./twist { Twist }
-import ./view { Move, View }
+import ./view { Move, View, look_alike }
 
 // Fingers that are within a pixel of their middle only pan. The distance and the angle between them
 // are noise, which would throw the scale and the rotation about.
 const least_spread = 1.0
 
-data Finger { grip: Point, now: Point }
+data Finger { grip: Point, now: Point, trail: Trail }
 
 pub type Gesture {
   pub readonly start: View,  // The view when the grip was taken.
@@ -64,27 +65,43 @@ pub spec fn Gesture.has_new_grip(self, earlier: Gesture, view: View) -> Bool {
   identical(@start, view) and identical(@grip_positions(), earlier.positions())
 }
 
-pub fn Gesture.add(edit self, id: Int, at: Point, view: View) {
+pub fn Gesture.add(edit self, id: Int, at: Point, time: Duration?, view: View) {
   claim @grips(view) and identical(@position(id), at)
   claim every other: Int {
     other == id or identical(@position(other), (old self).position(other))
   }
 
-  @fingers[id] = Finger { grip: at, now: at }
+  trail = if @fingers.get(id) is some(finger) { finger.trail.restarted(time) } else { Trail(time) }
+  @fingers[id] = Finger { grip: at, now: at, trail }
   @regrip(view)
 }
 
-pub fn Gesture.remove(edit self, id: Int, view: View) {
+// If this was the last finger and it flicked the picture, returns that flick's velocity.
+pub fn Gesture.remove(edit self, id: Int, time: Duration?, view: View) -> Point? {
   claim if (old self).has(id) { @grips(view) and not @has(id) } else { identical(self, old self) }
   claim every other: Int {
     other == id or identical(@position(other), (old self).position(other))
   }
 
-  if @fingers.swap_remove(id) is not none { @regrip(view) }
+  lifted = try @fingers.swap_remove(id)
+  for _, edit finger in @fingers { finger.trail.note_other_lift(lifted.trail.counted(time)) }
+  @regrip(view)
+  if @fingers.is_empty() { lifted.trail.flick(time, view) } else { none }
+}
+
+// Something other than the fingers has taken the view from `before` to `after`.
+pub fn Gesture.interrupt(edit self, before: View, after: View) {
+  claim @finger_count() == (old self).finger_count() and @grips(after)
+
+  if not look_alike(before, after) {
+    for _, edit finger in @fingers { finger.trail.rule_out_flick() }
+  }
+
+  @regrip(after)
 }
 
 // Has each finger take hold of what `view` shows under it.
-pub fn Gesture.regrip(edit self, view: View) {
+fn Gesture.regrip(edit self, view: View) {
   claim @finger_count() == (old self).finger_count() and @grips(view)
   claim every id: Int { identical(@position(id), (old self).position(id)) }
   claim identical(@positions(), (old self).positions()) and @has_new_grip(old self, view)
@@ -97,7 +114,7 @@ pub fn Gesture.regrip(edit self, view: View) {
 
 // Moves one finger, and returns what all of them have done since they took their grip. Returns none
 // if that finger isn't down, or hasn't moved. `view` is the one from before the move.
-pub fn Gesture.follow(edit self, id: Int, at: Point, view: View) -> Move? {
+pub fn Gesture.follow(edit self, id: Int, at: Point, time: Duration?, view: View) -> Move? {
   claim @finger_count() == (old self).finger_count()
   claim @has_grip_of(old self) or @has_new_grip(old self, view)
   claim (result is not none) == ((old self).position(id) is some(before) and before != at)
@@ -111,7 +128,9 @@ pub fn Gesture.follow(edit self, id: Int, at: Point, view: View) -> Move? {
       and identical(move.to, @middle())
   }
 
-  if (try @fingers.get(id)).now == at { return none }
+  edit finger = try @fingers.get(id)
+  finger.trail.note_move(time, view)
+  if finger.now == at { return none }
 
   // Fingers on one spot seem to part whenever one's move arrives before the others'. They really
   // have if they're still apart when one moves again, and then they take a grip that can pinch.
