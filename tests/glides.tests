@@ -183,3 +183,82 @@ test "a glide keeps the rate that the limits had when it began" {
   viewport.set_limits(Limits { deceleration: each(500.0, 100_000.0) })
   expect_rest(edit viewport, 2s, 3100.0)
 }
+
+const move_count = 8
+
+fn move(edit viewport: Viewport, kind: Int) {
+  match kind {
+    0 => viewport.wheel(middle, 1.0)
+    1 => viewport.pan_by(point(0.001, 0.0))
+    2 => viewport.zoom_by(2.0)
+    3 => viewport.rotate_by(0.1)
+    4 => viewport.zoom_in()
+    5 => viewport.zoom_out()
+    6 => viewport.fit(Rect { ..screen, x: 1000.0 })
+    else => viewport.set_view(start)
+  }
+}
+
+test "a move acts on a glide as if it had been stopped, even if a limit blocks the move" {
+  var gliding = halfway(), stopped = halfway()
+  stopped.stop()
+  expect is_resting_at(stopped, 2287.5)
+  kind = each(0..move_count)
+  move(edit gliding, kind)
+  move(edit stopped, kind)
+  expect gliding.view == stopped.view and not gliding.is_flying()
+}
+
+test "a flight takes over from where a glide is" {
+  var gliding = halfway(), still = viewer(halfway().view)
+  expect gliding.fly_to(start, 1s) and still.fly_to(start, 1s)
+  for _ in 0..4 {
+    gliding.advance(250ms)
+    still.advance(250ms)
+    expect gliding.view == still.view
+  }
+
+  expect is_resting_at(gliding, 2000.0)
+}
+
+// A finger is down through a change, and flicks to the right a second later.
+fn glides_after(take viewport: Viewport, change: fn(edit Viewport) fails Invalid) -> Bool {
+  viewport.pointer_down(1, middle, 0s)
+  change(edit viewport)
+  viewport.pointer_move(1, point(450.0, 300.0), 1s)
+  viewport.pointer_up(1, 1s)
+  viewport.is_flying()
+}
+
+test "any other change of the view rules out a flick, however long before the lift" {
+  viewport = viewer(View { center: point(2000.0, 300.0) }, Limits { rotation: :free })
+  for kind in 0..move_count {
+    expect not glides_after(viewport, held => move(edit held, kind))
+  }
+
+  expect not glides_after(viewport, held => held.resize(Extent { width: 800.0, height: 700.0 }))
+  expect not glides_after(viewport, held => held.set_content(Rect { ..photo, y: 1.0 }))
+  expect not glides_after(viewport, held => held.set_limits(Limits { min_scale: 2.0 }))
+}
+
+test "a call that leaves the view as it was doesn't rule out a flick, even at a tilted edge" {
+  limits = Limits { max_scale: 1.3, rotation: :free }
+  view = View { center: point(2000.0, -500.0), scale: 1.3, rotation: F64(each(0..40)) / 100.0 }
+  viewport = viewer(view, limits)
+  expect glides_after(viewport, held => held.wheel(point(10.0, 20.0), 1.0))
+  expect glides_after(viewport, held => held.set_view(viewport.view))
+  expect glides_after(viewport, held => held.resize(screen.extent()))
+  expect glides_after(viewport, held => held.resize(Extent { width: 400.0, height: 300.0 }))
+  expect glides_after(viewport, held => held.set_limits(Limits { ..limits, min_scale: 1.0 }))
+  expect glides_after(viewport, held => held.stop())
+}
+
+test "an event without a time rules out a flick, unless it's refused or only hovers" {
+  expect not glides_after(viewer(), held => held.pointer_move(1, middle))
+  expect not glides_after(viewer(), held => held.pointer_down(1, middle))
+  expect glides_after(viewer(), held => held.pointer_move(2, middle))
+  expect glides_after(viewer(), held => held.pointer_up(2))
+  expect glides_after(viewer(), held => {
+    expect held.pointer_move(1, point(F64.nan(), 0.0)) fails Invalid.position
+  })
+}

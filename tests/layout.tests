@@ -160,3 +160,15 @@ test "a finger that was down before a fit only cancels it by moving" {
   dragged.resize(window)
   expect dragged.view.scale == 1.0 / 64.0
 }
+
+test "a fit that comes between a flick and its lift goes on waiting" {
+  var viewport = Viewport(photo, empty)
+  viewport.pointer_down(1, point(0.0, 0.0), 0ms)
+  viewport.pointer_move(1, point(10.0, 0.0), 50ms)
+  before = viewport.view
+  viewport.fit(Rect { x: 1160.0, y: 1350.0, width: 400.0, height: 300.0 })
+  viewport.pointer_up(1, 50ms)
+  expect viewport.view == before and not viewport.is_flying()
+  viewport.resize(window)
+  expect viewport.view == View { ..before, scale: 2.0 }
+}

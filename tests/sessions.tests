@@ -51,11 +51,20 @@ fn Dice.limits(edit self) -> Limits {
   }
 }
 
+fn Dice.time(edit self) -> Duration? {
+  if @rng.below(8) == 0 { return none }
+  match @numbers {
+    :everyday => @rng.below(150) * 1ms
+    :extreme =>
+      Duration.from_ms([Int.min_value(), 0, Int.max_value()][@rng.below(3)]) + @rng.below(3) * 1us
+  }
+}
+
 fn Dice.act_on(edit self, edit viewport: Viewport) {
-  match @rng.below(24) {
-    0..=1 => viewport.pointer_down(@rng.below(3), @position())
-    2..=6 => viewport.pointer_move(@rng.below(3), @position())
-    7 => viewport.pointer_up(@rng.below(3))
+  match @rng.below(26) {
+    0..=1 => viewport.pointer_down(@rng.below(3), @position(), @time())
+    2..=6 => viewport.pointer_move(@rng.below(3), @position(), @time())
+    7 => viewport.pointer_up(@rng.below(3), @time())
     8 => viewport.release_pointers()
     9 => viewport.wheel(@position(), @signed() / 200.0)
     10 => viewport.pan_by(@position())
@@ -72,6 +81,13 @@ fn Dice.act_on(edit self, edit viewport: Viewport) {
       viewport.release_pointers()
       _ = viewport.fly_to(@view(), if @rng.below(2) == 0 { none } else { 1s })
       viewport.advance(@rng.below(1000) * 1ms)
+    }
+    21..=22 => {
+      viewport.release_pointers()
+      viewport.pointer_down(0, @position(), 0s)
+      viewport.pointer_move(0, @position(), @time())
+      viewport.pointer_up(0, @time())
+      viewport.advance(@rng.below(50) * 1ms)
     }
     else => viewport.advance(@rng.below(300) * 1ms)
   }
