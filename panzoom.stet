@@ -178,6 +178,7 @@ pub fn Viewport.pointer_move(edit self, id: Int, at: Point, time: Duration? = no
 pub fn Viewport.pointer_up(edit self, id: Int, time: Duration? = none) {
   claim identical(@view, old @view) and not @gesture.has(id)
   claim if (old @gesture).has(id) { @gesture.grips(@view) } else { identical(self, old self) }
+  claim if time is none { @is_flying() == (old self).is_flying() }
 
   velocity = @gesture.remove(id, time, @view) else return
 
@@ -431,7 +432,6 @@ pub fn Viewport.fly_to(edit self, view: View, duration: Duration? = none) -> Boo
 pub fn Viewport.advance(edit self, elapsed: Duration) fails Invalid {
   claim fails == (elapsed < 0s)
   claim if fails or not (old self).is_flying() { identical(self, old self) }
-  claim identical(@resting_view(), (old self).resting_view())
   claim if succeeds and old @motion is some(:flight(flight)) and elapsed >= flight.time_left {
     identical(@view, @bounded(flight.target())) and not @is_flying()
   }
@@ -442,18 +442,25 @@ pub fn Viewport.advance(edit self, elapsed: Duration) fails Invalid {
       and identical(later.target(), flight.target())
   }
 
+  claim if old @motion is some(:glide(_)) { identical(@resting_view(), (old self).resting_view()) }
+  claim if succeeds and old @motion is some(:glide(glide)) and @is_flying() {
+    @motion is some(:glide(later))
+      and identical(later, glide.after(elapsed))
+      and not later.has_stopped()
+  }
+
   if elapsed < 0s { fail Invalid.time }
   edit motion = @motion else return
   match edit motion {
     :flight(flight) => {
-      if elapsed >= flight.time_left { return @jump(@resting_view()) }
+      if elapsed >= flight.time_left { return @jump(@bounded(flight.target())) }
       view = flight.advance(elapsed)
       @view = @bounded(view)
     }
     :glide(glide) => {
       later = glide.after(elapsed)
       view = @panned(later.origin, later.pan_so_far())
-      if @has_arrived(later, view) { return @jump(@resting_view()) }
+      if @has_arrived(later, view) { return @jump(@end_of(later)) }
       @motion = :glide(later)
       @view = view
     }
@@ -473,6 +480,7 @@ pub fn Viewport.is_flying(self) -> Bool { @motion is not none }
 // Where the view will come to rest if nothing else happens, so that a map can load its tiles early.
 pub fn Viewport.resting_view(self) -> View {
   claim if not @is_flying() { identical(result, @view) }
+  claim if @flight_target() is some(target) { identical(result, @bounded(target)) }
 
   motion = @motion else return @view
   match motion {
@@ -497,8 +505,9 @@ fn Viewport.jump(edit self, view: View) {
 
   @stop()
   @waiting_fit = none
-  @gesture.interrupt(@view, view)
+  before = @view
   @view = view
+  @gesture.interrupt(before, view)
 }
 
 // The glide begins at the present view, and replaces any other. If it has nowhere to go, it's over.
@@ -532,6 +541,8 @@ fn Viewport.step_to(edit self, level: F64?, pivot: Point) {
 }
 
 fn Viewport.moved(self, start: View, move: Move) -> View {
+  claim is_settled(result, @content, @window, @limits)
+
   // The scale and the rotation are limited before the point is pinned. Otherwise zooming against a
   // limit would slide the content sideways.
   scale = nearest_scale(@limits, start.scale * move.zoom)

@@ -71,6 +71,19 @@ pub fn fly_through(take viewport: Viewport, view: View, events: [Event]) -> Proo
 
 pub type Event = frame(Duration) | resize(Extent) | content(Rect) | limits(Limits)
 
+// Left alone, a glide ends exactly where the viewport said, whatever its frames are.
+pub fn come_to_rest(edit viewport: Viewport, frames: [Duration]) {
+  proved require viewport.flight_target() is none  // `fly_through` covers a flight.
+  claim if not viewport.is_flying() { identical(viewport.view, (old viewport).resting_view()) }
+
+  for elapsed in frames {
+    invariant viewport.flight_target() is none
+    invariant identical(viewport.resting_view(), (old viewport).resting_view())
+
+    viewport.advance(elapsed)
+  }
+}
+
 // A viewport that's made in an empty window gets the view that it would have had with a size.
 pub fn make_early_or_late(
   content: Rect,

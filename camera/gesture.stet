@@ -78,6 +78,7 @@ pub fn Gesture.add(edit self, id: Int, at: Point, time: Duration?, view: View) {
 
 // If this was the last finger and it flicked the picture, returns that flick's velocity.
 pub fn Gesture.remove(edit self, id: Int, time: Duration?, view: View) -> Point? {
+  claim if result is not none { time is not none and @finger_count() == 0 }
   claim if (old self).has(id) { @grips(view) and not @has(id) } else { identical(self, old self) }
   claim every other: Int {
     other == id or identical(@position(other), (old self).position(other))
