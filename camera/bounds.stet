@@ -18,7 +18,7 @@ import ./geometry {
   Extent, Point, Rect, direction, is_within, point, rotate_back, rotated_extent, turned_extent,
 }
 import ./limits { Limits, nearest_rotation, nearest_scale }
-import ./rules { Scene, Span, is_inside, meets, scene_of, span_of, spans_or_is_centered }
+import ./rules { Scene, Span, Spans, is_inside, meets, scene_of, span_of, spans_or_is_centered }
 import ./view { View }
 
 pub fn nearest_view(wanted: View, content: Rect, window: Extent, limits: Limits) -> View {

@@ -6,8 +6,15 @@ import ./rules { Scene, scene_of }
 import ./view { View, offset_in_world, pinned }
 
 // A change of view that should show at `to` what was at `from`. `unbounded` is the view that it
-// would give if the content had no edges.
-pub data Pin { before: Scene, from: Point, unbounded: Scene, after: Scene, to: Point }
+// would give if the content had no edges, and `nearest` is the allowed center that's nearest to it.
+pub data Pin {
+  before: Scene,
+  from: Point,
+  unbounded: Scene,
+  nearest: Point,
+  after: Scene,
+  to: Point,
+}
 
 pub fn pin_of(
   before: View,
@@ -22,20 +29,27 @@ pub fn pin_of(
     before: scene_of(before, content, window),
     from,
     unbounded: scene_of(unbounded, content, window),
+    nearest: nearest_center(unbounded, content, window),
     after: scene_of(after, content, window),
     to,
   }
 }
 
-// The point lands within a hundredth of a pixel, unless that would take the view to the content's
-// edge. This holds even if the scale or the rotation has met a limit.
+// The point lands within a hundredth of a pixel, unless that would take the view out of bounds.
+// This holds even if the scale or the rotation has met a limit.
 pub spec fn Pin.holds(self) -> Bool {
   opaque
 
   world = @before.to_world(@from)
   not @is_everyday()
     or (is_within(@unbounded.to_screen(world) - @to, 0.01)
-      and (not @unbounded.is_clear_of_edges() or is_within(@after.to_screen(world) - @to, 0.01)))
+      and (not @is_in_bounds() or is_within(@after.to_screen(world) - @to, 0.01)))
+}
+
+// The first covers every view that the bounds allow, but takes their word for it. The second
+// doesn't, so bounds that were too tight would break the claim.
+spec fn Pin.is_in_bounds(self) -> Bool {
+  identical(@nearest, @unbounded.center) or @unbounded.is_clear_of_edges()
 }
 
 pub spec fn Pin.is_everyday(self) -> Bool {

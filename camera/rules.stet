@@ -36,7 +36,8 @@ pub spec fn Scene.is_over_content(self) -> Bool {
 }
 
 // Whether the bounds have no reason to move a view. The content reaches at least a pixel past each
-// of the window's edges, and the window's middle and all of its corners are on it.
+// of the window's edges, and the window's middle is on it. Either the window's corners are on it
+// too, or the view is tilted enough to allow the background that it shows.
 pub spec fn Scene.is_clear_of_edges(self) -> Bool {
   opaque
 
@@ -48,8 +49,32 @@ pub spec fn Scene.is_clear_of_edges(self) -> Bool {
     and seen.y.high >= @window.height + 1.0
     and @content.x <= @center.x <= @content.x + @content.width
     and @content.y <= @center.y <= @content.y + @content.height
-    and is_inside(@window_in_world().x, @content.x, @content.width)
-    and is_inside(@window_in_world().y, @content.y, @content.height)
+    and (@is_on_content(@window_in_world()) or @is_on_content(@middle_with_margins()))
+}
+
+pub spec fn Scene.is_on_content(self, area: Spans) -> Bool {
+  is_inside(area.x, @content.x, @content.width) and is_inside(area.y, @content.y, @content.height)
+}
+
+pub spec fn Scene.middle_with_margins(self) -> Spans {
+  (low, high) = (@center - @margins(), @center + @margins())
+  Spans { x: Span { low: low.x, high: high.x }, y: Span { low: low.y, high: high.y } }
+}
+
+// How near the content's edges may come to the window's middle. That's half the window at a quarter
+// turn, and falls to nothing as an edge tilts onto the window's diagonal.
+pub spec fn Scene.margins(self) -> Point {
+  opaque
+
+  half = @window.center() / @scale
+  (short, long) = (min(half.x, half.y), max(half.x, half.y))
+  (level, tilt, upright) = if @turn.y.abs() > @turn.x.abs() {
+    (@turn.y.abs(), @turn.x.abs(), point(half.y, half.x))
+  } else {
+    (@turn.x.abs(), @turn.y.abs(), half)
+  }
+
+  if long * tilt >= short { Point.zero() } else { upright * max(level - long * tilt / short, 0.0) }
 }
 
 // This is to a tenth of a pixel.

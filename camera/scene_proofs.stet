@@ -55,6 +55,12 @@ proof fn sizes_are_bounded(scene: Scene) {
   bands_are_bounded(core_of(scene), scene.turn, box_of(scene))
 }
 
+// Whether the core comes at least this near to the content's edges.
+spec fn core_comes_within(scene: Scene, gap: Point) -> Bool {
+  half = scene.content.extent().center()
+  core_of(scene).x >= half.x - gap.x - 1e-5 and core_of(scene).y >= half.y - gap.y - 1e-5
+}
+
 // The core is inside the content, and holds every center whose window is.
 proof fn core_is_bounded(scene: Scene) {
   require is_usual(scene)
@@ -62,8 +68,7 @@ proof fn core_is_bounded(scene: Scene) {
   spec half = scene.content.extent().center()
 
   claim is_size(core_of(scene), 1e8) and is_in_box(core_of(scene), half)
-  claim core_of(scene).x >= half.x - reach_of(scene).x - 1e-5
-  claim core_of(scene).y >= half.y - reach_of(scene).y - 1e-5
+  claim core_comes_within(scene, reach_of(scene))
 
   prove is_size(scene.window.center() / scene.scale, 1e8)
 }
@@ -519,30 +524,46 @@ proof fn clear_view_is_allowed(scene: Scene) {
   clear_of_slack(seen.x, scene.window.width, offset.x, half_box(scene).x, scene.scale)
   clear_of_slack(seen.y, scene.window.height, offset.y, half_box(scene).y, scene.scale)
   prove is_in_box(offset, box_of(scene))
-  inside_is_in_bands(scene)
+  if scene.is_on_content(scene.window_in_world()) {
+    core_is_bounded(scene)
+    window_reaches(scene)
+    inside_is_in_bands(scene, scene.window_in_world(), reach_of(scene))
+  } else {
+    core_leaves_margins(scene)
+    inside_is_in_bands(scene, scene.middle_with_margins(), scene.margins())
+  }
 }
 
-proof fn inside_is_in_bands(scene: Scene) {
+proof fn core_leaves_margins(scene: Scene) {
+  require is_usual(scene)
+  claim is_size(scene.margins(), 1e8) and core_comes_within(scene, scene.margins())
+
+  spec reach = scene.window.center() / scene.scale
+  prove is_size(reach, 1e8)
+  prove identical(scene.margins(), margins(reach, scene.turn)) by { cases is_sideways(scene.turn) }
+}
+
+// `seen` is an area on the content that stretches for `reach` around the view's center.
+proof fn inside_is_in_bands(scene: Scene, seen: Spans, reach: Point) {
   spec content = scene.content
-  spec seen = scene.window_in_world()
   spec offset = offset_of(scene)
 
   require is_usual(scene), is_within(scene.center, 5e8), is_within(offset, 1e8)
-  require is_inside(seen.x, content.x, content.width), is_inside(seen.y, content.y, content.height)
+  require scene.is_on_content(seen), core_comes_within(scene, reach)
+  require reaches(seen.x, scene.center.x, reach.x), reaches(seen.y, scene.center.y, reach.y)
 
   claim is_in_band(offset, scene.turn, bands_of(scene).x, 0.0)
     and is_in_band(offset, scene.turn.perpendicular(), bands_of(scene).y, 0.0)
 
   sizes_are_bounded(scene)
   core_is_bounded(scene)
-  window_reaches(scene)
   along_the_bands(scene.center - content.center(), scene.turn, offset)
   inside_is_in_core(
     seen.x,
     content.x,
     content.width,
     scene.center.x,
-    reach_of(scene).x,
+    reach.x,
     core_of(scene).x,
     offset.dot(scene.turn),
   )
@@ -551,7 +572,7 @@ proof fn inside_is_in_bands(scene: Scene) {
     content.y,
     content.height,
     scene.center.y,
-    reach_of(scene).y,
+    reach.y,
     core_of(scene).y,
     offset.dot(scene.turn.perpendicular()),
   )

@@ -109,3 +109,71 @@ test "a slight tilt moves the view by what the window and the pull allow, not th
     expect motion(before, viewport) <= tilt * (reach + pull)
   }
 }
+
+// A tilted view that the bounds allow. It's often at the very limit, or centered along one axis.
+fn showing_background(edit rng: random.Rng) -> Viewport {
+  loop {
+    (width, height) = (magnitude(edit rng, 10.0, 1e4), magnitude(edit rng, 10.0, 1e4))
+    window = Extent { width: between(edit rng, 50.0, 2e3), height: between(edit rng, 50.0, 2e3) }
+    var viewport = Viewport(Rect { ..photo, width, height }, window, free)
+    center = viewport.content.center().mix(point_in(edit rng, viewport.content), 1.5)
+    scale = F64(1).ldexp(rng.below(7) - 2)
+    viewport.set_view(View { center, scale, rotation: angle(edit rng) })
+    corners = viewport.visible_corners()
+    if not corners.all(at => 0.0 <= at.x <= width and 0.0 <= at.y <= height) { return viewport }
+  }
+}
+
+// Puts the viewport at the view from which a zoom and a turn around `at` lead to its present one.
+// Returns none if the bounds don't allow that view.
+fn before_move(take viewport: Viewport, at: Point, zoom: F64, turn: F64) -> Viewport? {
+  (view, held) = (viewport.view, viewport.to_world(at))
+  center = held + (view.center - held).rotate(point(turn.cos(), turn.sin())) * zoom
+  viewport.set_view(View { center, scale: view.scale / zoom, rotation: view.rotation - turn })
+  if is_near(viewport.view.center, center, 1e-9) { viewport } else { none }
+}
+
+test "fingers and pans hold their points into any allowed view that shows background" (seed: u32) {
+  var rng = random.new(seed)
+  for _ in 0..50 {
+    goal = showing_background(edit rng)
+    first = point_in(edit rng, screen)
+    ends = [first, first + any_direction(edit rng) * 200.0]
+    held = ends.map(at => goal.to_world(at))
+
+    var panned = copy goal
+    panned.pan_by(any_direction(edit rng) * 300.0)
+    var dragged = copy panned, pinched = copy panned
+    panned.pan_by(first - panned.to_screen(held[0]))
+    expect is_near(panned.to_screen(held[0]), first)
+
+    dragged.pointer_down(0, dragged.to_screen(held[0]))
+    dragged.pointer_move(0, first)
+    expect is_near(dragged.to_screen(held[0]), first)
+
+    pinched.zoom_by(magnitude(edit rng, 0.5, 2.0))
+    pinched.rotate_by(between(edit rng, -1.0, 1.0))
+    for id, world in held { pinched.pointer_down(id, pinched.to_screen(world)) }
+    for id, at in ends { pinched.pointer_move(id, at) }
+    for id, at in ends { expect is_near(pinched.to_screen(held[id]), at) }
+  }
+}
+
+test "zooms and turns hold their point into any allowed view that shows background" (seed: u32) {
+  var rng = random.new(seed), tried = 0
+  while tried < 40 {
+    goal = showing_background(edit rng)
+    (at, kind) = (point_in(edit rng, screen), tried % 4)
+    (zoom, turn) = if kind == 3 { (1.0, between(edit rng, -0.5, 0.5)) } else { (0.5, 0.0) }
+    var viewport = before_move(goal, at, zoom, turn) else continue
+    match kind {
+      0 => viewport.wheel(at, -4.0)
+      1 => viewport.zoom_by(zoom, at)
+      2 => viewport.zoom_out(at)
+      else => viewport.rotate_by(turn, at)
+    }
+
+    expect is_near(viewport.to_screen(goal.to_world(at)), at)
+    tried += 1
+  }
+}
