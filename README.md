@@ -26,6 +26,13 @@ fn main() {
 
   visible = viewport.visible_bounds()
   Console.print("showing {visible.x}, {visible.y}")  // showing 3000, 600
+
+  // Give your events their times, and a flick glides on. This is 100 pixels to the left in 100 ms.
+  viewport.pointer_down(1, point(400.0, 300.0), 0ms)
+  viewport.pointer_move(1, point(300.0, 300.0), 100ms)
+  viewport.pointer_up(1, 100ms)
+  Console.print("will rest at {viewport.resting_view().center.x}")  // will rest at 3375
+  while viewport.is_flying() { viewport.advance(16ms) }
 }
 ```
 
@@ -36,7 +43,7 @@ Screen positions are in pixels from the window's top left corner. A `View` is th
 
 | To | Call |
 |-|-|
-| Pass on input | `pointer_down(id, at)`, `pointer_move(id, at)`, `pointer_up(id)`, and `release_pointers()` when the window loses the focus |
+| Pass on input | `pointer_down(id, at, time)`, `pointer_move(id, at, time)`, `pointer_up(id, time)`, and `release_pointers()` when the window loses the focus |
 | Pass on a wheel | `wheel(at, notches)`. Four notches double the scale, and a negative number zooms out. In a browser, `-deltaY / 100` is about right |
 | Draw | `transform()` and `inverse()`, whose fields `a` to `f` are in a canvas's order, or `to_screen(point)` and `to_world(point)` |
 | Find what's visible | `visible_corners()`, or `visible_bounds()` for the rectangle around them |
@@ -44,6 +51,8 @@ Screen positions are in pixels from the window's top left corner. A `View` is th
 | Step through presets | `zoom_in(at)` and `zoom_out(at)`. `next_level_in()` and `next_level_out()` are none at the ends |
 | Jump | `fit(area, padding)`, or `set_view(view)` to restore a saved `viewport.view` |
 | Fly | `fly_to(view, duration)`, and then `advance(elapsed)` for each frame while `is_flying()`. `view_of(area, padding, rotation)` gives the view that fits an area. A touch or `stop()` ends the flight |
+| Glide | `advance(elapsed)` for each frame while `is_flying()`, which may become true at any `pointer_up` with a time |
+| Load tiles early | `resting_view()` is a glide's end, a flight's landing, or else the present view |
 | Change the surroundings | `resize(window)`, `set_content(rect)` and `set_limits(limits)` |
 
 | `Limits` field | Default | Meaning |
@@ -51,25 +60,41 @@ Screen positions are in pixels from the window's top left corner. A `View` is th
 | `min_scale`, `max_scale` | 1/64 and 64 | The range of the scale |
 | `rotation` | `:locked` | `:free` or `:between(low, high)` lets fingers twist |
 | `zoom_levels` | the powers of two | The presets, in any order. Those outside the scale's range are skipped |
+| `deceleration` | 2,000 | The pixels a second that a glide slows by in each second, from 100 to 100,000. A glide keeps the rate that it began with |
 
 You can make the viewport, or call `fit`, while the window is still empty. That fit is made again when `resize` gives it a size, unless a touch, a flight or another move comes first.
 
-A call that moves or changes the viewport fails with `Invalid`, and changes nothing, if it's given a NaN, a negative size or time, a number beyond 1e24 or a scale below 1e-24. Those bounds keep the arithmetic from overflowing.
+A call that moves or changes the viewport fails with `Invalid`, and changes nothing, if it's given a NaN, a negative size or length of time, a number beyond 1e24 or a scale below 1e-24. Those bounds keep the arithmetic from overflowing.
+
+## Flicks
+A pointer event's `time` is optional. It's a Duration from any starting point on your own clock, and none is refused. **If the system cancels a pointer, lift it without a time,** as `pointer_up(id)`, so that it doesn't glide.
+
+When the last finger lifts, the picture glides on at the speed that it had over the last 100 ms, or since the finger went down if that's shorter, up to 4,000 pixels a second. Movement that a limit blocked doesn't count. There's no glide if:
+- the picture moved less than 10 pixels in that span, or the span has no length;
+- another finger was down during the span;
+- one of the finger's events, or another's lift while it was down, had no time;
+- a wheel, a call or new surroundings changed the view while the finger was down;
+- it was lifted by `release_pointers()`.
+
+A glide slows evenly, slides along an edge that it meets at a slant, and ends as soon as it reaches its resting place. Whatever ends a flight ends a glide where it is. After a new window, content or limits, it carries on with the same speed and direction on the screen.
 
 ## What's proved
 For every number that's accepted:
 - After any call, the scale is within your limits, and so is a locked or ranged rotation.
 - Adding or lifting a finger leaves the view exactly as it was, and the fingers take their grip again on that view. So they do after a new window, content or limits. Lifting a pointer that isn't down changes nothing.
 - From a preset level, a step in and a step out return to exactly that level, in either order, if there was a level to step to.
-- No flight is under way while a finger is down. A flight whose time is up lands on exactly the view that `set_view` would then give, however the window, the content and the limits changed on the way.
+- No flight or glide is under way while a finger is down, so a touch catches one without moving the view.
+- A flight whose time is up lands on exactly the view that `set_view` would then give, however the window, the content and the limits changed on the way. That's the view that `resting_view()` gives.
+- When a glide that's left alone ends, it's exactly where `resting_view()` said, however its time was cut into frames. A lift without a time never starts one.
 - A new viewport or a fit gives exactly the same view just before the window gets its size as just after. For a fit, that relies on a free rotation staying within half a turn, which is only tested.
 - The visible corners are exactly what `to_world` gives for the window's corners.
 - A call that fails changes nothing. Nor does a wheel of 0 notches, a pan of no pixels, a zoom by 1 or a turn by 0: the view, any flight, the fingers' grip and any waiting fit stay as they were. A bad position is still refused.
 
 Rounding grows with the numbers, so the rest is proved for those of a real viewer, at any rotation. That means coordinates, centers and content sizes up to 1e8, scales from 1e-4 to 1e3, and windows and screen positions up to 10,000 pixels.
-- After any call, and on every frame of a flight, the content is centered along each axis of the screen where it's smaller than the window, and reaches both edges along any other. That's to a tenth of a pixel.
+- After any call, and on every frame of a flight or a glide, the content is centered along each axis of the screen where it's smaller than the window, and reaches both edges along any other. That's to a tenth of a pixel.
 - The content is never lost. It also meets the window along its own two axes, to a thousandth of a unit. The proof stops there, and it's a standard fact of geometry that two rectangles which meet along all four axes touch.
-- A point stays where it should to a hundredth of a pixel. That's the one under a wheel, a zoom, a turn or a step, the one that's panned, and the one that was at the middle of any number of fingers when they took their grip. It holds even if the scale or the rotation meets a limit. It only covers a move that leaves the whole window on the content, with a pixel to spare.
+- A point stays where it should to a hundredth of a pixel. That's the one under a wheel, a zoom, a turn or a step, the one that's panned, and the one that was at the middle of any number of fingers when they took their grip. It holds even if the scale or the rotation meets a limit. It covers every move to a view that the bounds leave as it is, including a tilted one that shows background.
+- The bounds do leave a view as it is if the content reaches a pixel past each of the window's edges, and either the whole window is on it, or the window's middle is on it with a margin. That margin is half the window when upright, and falls to nothing as an edge tilts onto the window's diagonal.
 - `to_screen` undoes `to_world`, `transform()` undoes `to_world`, and `to_screen` undoes `inverse()`, each to a hundredth of a pixel.
 
 The proofs are about calls that return. They rely on three things that are checked on every call, and would panic if they failed: that a sine and a cosine make a unit vector, that no scale or angle is NaN, and that no center passes 1e50 before it's bounded.
@@ -78,6 +103,7 @@ The proofs are about calls that return. They rely on three things that are check
 By examples, generated scenes and long runs of mixed calls, at all rotations:
 - How far a pinch, a twist or a wheel zooms and turns, and that both points of a two-finger pinch stay under their fingers.
 - A wheel holds its point along content that's centered the other way, and at scales beyond the proved range. A map of the whole Earth has those, whether it's in meters or on a unit square.
+- Each kind of move holds its point into a tilted view that's at the very limit of the bounds, or centered along one axis, where rounding can take it outside the proof.
 - The view turns as the hand does, however fast it swipes, and in whatever order a frame's moves arrive.
 - Fingers keep their grip past a limit, only pan while they're on one spot, don't twist when they're close, and carry on from a wheel or a call that moves the view.
 - A tremor of one pixel, with fingers 200 apart and up to 300 past an edge or a corner, moves what's in an 800 by 600 window by 10 pixels at most. In any window, a slight tilt moves the view by an amount that doesn't grow with the content. Both are for content whose shorter side, on the screen, is at least the window's diagonal. The ends of a thinner strip can swing farther.
@@ -87,5 +113,7 @@ By examples, generated scenes and long runs of mixed calls, at all rotations:
 - A scale within a billionth of a level counts as being at it, and a free rotation stays within half a turn.
 - A flight follows van Wijk and Nuij's path where no limit is in the way. It has no jumps between frames, even with limits in the way or after the surroundings change. That means that no frame moves much more than the rest. A long flight that can't zoom out is fast on every frame, and new surroundings that don't allow the present view move it at once.
 - A flight's time does run out. It lands on time through slight changes of the surroundings, even on every frame, and while the window is minimized.
+- Which lifts start a glide, and its speed and direction. Those are compared with a model that keeps each finger's whole history.
+- Each frame of a glide is what one pan from its start would give, and is no faster than the flick. It ends as soon as it's at its resting place, and keeps its speed, direction and rate through new surroundings.
 - `visible_bounds()` is the rectangle around the visible corners.
 - No accepted number leads to a panic, a NaN or an infinity.
