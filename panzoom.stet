@@ -96,6 +96,8 @@ pub fn Viewport.new(content: Rect, window: Extent, take limits: Limits = Limits 
 }
 
 fn first_view(content: Rect, window: Extent, limits: Limits) -> View {
+  claim if limits.is_valid() { is_settled(result, content, window, limits) }
+
   nearest_view(fitted_view(content, 0.0, 0.0, content, window, limits), content, window, limits)
 }
 
@@ -387,6 +389,8 @@ internal fn Viewport.fitting_angle(self) -> F64 {
 }
 
 internal fn Viewport.fitted(self, area: Rect, padding: F64, angle: F64) -> View {
+  claim is_settled(result, @content, @window, @limits)
+
   @bounded(fitted_view(area, padding, angle, @content, @window, @limits))
 }
 
@@ -505,9 +509,8 @@ fn Viewport.jump(edit self, view: View) {
 
   @stop()
   @waiting_fit = none
-  before = @view
+  @gesture.interrupt(@view, view)
   @view = view
-  @gesture.interrupt(before, view)
 }
 
 // The glide begins at the present view, and replaces any other. If it has nowhere to go, it's over.
