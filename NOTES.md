@@ -17,10 +17,12 @@ None.
 11. Left alone, a glide ends exactly where the viewport said that it would rest, however its time is cut into frames.
 12. A glide is never faster than my flick, and every frame is within my limits.
 13. A touch catches a glide without moving the view.
+14. A pinch that twists by less than 5 degrees leaves the rotation exactly as it was.
+15. The view never turns farther than my fingers have twisted, or the other way.
 
 ## Other rules
 - Centering goes by each axis of the screen, so a wide, short picture is centered vertically and still pans sideways.
-- A strip that's thinner than the window is centered as a whole, so a tilt swings its ends, and the owner accepts that. With fingers 200 pixels apart, a tremor of one pixel moves the end of a panorama that's 40,000 by 400 on the screen by about 100.
+- A strip that's thinner than the window is centered as a whole, so a tilt swings its ends, and the owner accepts that. With fingers 200 pixels apart, a tremor of one pixel moves the end of a panorama that's 40,000 by 400 on the screen by up to about 120, once they've twisted by 5 degrees.
 - A rotated view may show background, since the content's corners would otherwise be out of reach. The content's upright box on the screen has to cover the window or be centered in it, and the view is kept out of that box's empty corners.
 - A view whose window lies wholly on the content is always allowed. The more the content is tilted from a quarter turn, the farther its edge can be pulled into the window, up to the window's middle.
 - Every point of the content can be brought into the window, at any scale and rotation.
@@ -30,9 +32,11 @@ None.
 - A viewport that's made in an empty window takes its first view again when the window first has a size, from the content and limits that it has by then. A `fit` in an empty window is made again too, with its area and padding. The latest one wins, and it's redone only once.
 - A touch, a flight or a call that moves the view cancels a waiting fit, even if a limit blocks the move. A finger that was already down cancels it by moving. New content, new limits, `stop()` and refused calls don't.
 - Fingers keep their grip past a limit, so the view waits there until they return to the points that they took hold of.
-- Three or more fingers can't all keep their points. The point at their middle stays under it, and the scale and rotation follow their overall shape. The same goes for two when rotation is locked.
+- Three or more fingers can't all keep their points. The point at their middle stays under it, and the scale and rotation follow their overall shape. The same goes for two when rotation is locked, or while any of their twist is ignored.
+- From 5 to 30 degrees of twist, the view catches up evenly, by 1.2 degrees for each of the fingers'. A sudden start would let a tremor make the picture leap (rule 8).
+- The fingers take a new grip when one joins or leaves, when a wheel or a call moves the view, and when the surroundings change. The view keeps the turn that it has made, any ignored twist is forgotten, and the next 5 degrees are ignored again.
 - Fingers that land within two pixels of each other only pan until they part, and fingers that come that close don't twist. They've parted if they're still apart when one of them moves again, so pass on each pointer's move once a frame.
-- With a ranged rotation, whole turns of the fingers count. They can be miscounted if the fingers twist by a quarter turn or more in one move, or during a swipe so fast that one overtakes another on every frame.
+- Whole turns of the fingers count, both toward a ranged rotation's limit and in the size of a twist, so one of 362 degrees isn't ignored. They can be miscounted if the fingers twist by a quarter turn or more in one move, or during a swipe so fast that one overtakes another on every frame.
 - A pointer that goes down twice starts again from its new position, and so does its flick, though its time still can't go back. Once it has lifted, its times are forgotten. Lifting one that isn't down does nothing.
 - If a wheel or a call changes the view during a gesture, the fingers carry on from the new view.
 - A step from between two levels goes to the next one in its direction. A scale within a billionth of a level counts as being at it. With no level left inside the limits, a step does nothing.
