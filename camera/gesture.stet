@@ -146,7 +146,7 @@ pub fn Gesture.follow(edit self, id: Int, at: Point, time: Duration?, view: View
 
   if shape.spread >= least_spread { @twist.follow(shape.angle, @fingers.size) }
   zoom = shape.spread / shape.grip_spread
-  Move { from: shape.grip_middle, to: shape.middle, zoom, twist: @twist.angle }
+  Move { from: shape.grip_middle, to: shape.middle, zoom, twist: @twist.turn() }
 }
 
 // A spread is the root mean square of the fingers' distances from their middle. The angle is the

@@ -3,7 +3,9 @@
 import math { pi }
 import panzoom { Extent, Limits, Point, Rect, View, Viewport, point }
 import random
-import ./samples { angle, between, corners_of, is_in_window, is_near, magnitude, point_in, screen }
+import ./samples {
+  angle, between, corners_of, is_in_window, is_near, magnitude, point_in, screen, turned_around,
+}
 
 const photo = Rect { x: 0.0, y: 0.0, width: 4000.0, height: 3000.0 }
 const free = Limits { rotation: :free }
@@ -133,6 +135,11 @@ fn before_move(take viewport: Viewport, at: Point, zoom: F64, turn: F64) -> View
   if is_near(viewport.view.center, center, 1e-9) { viewport } else { none }
 }
 
+// How much farther than the view the fingers have to go, to turn it by `turn`.
+fn ignored_twist(turn: F64) -> F64 {
+  max(5.0 - turn.abs().to_degrees() / 6.0, 0.0).to_radians().copysign(turn)
+}
+
 test "fingers and pans hold their points into any allowed view that shows background" (seed: u32) {
   var rng = random.new(seed)
   for _ in 0..50 {
@@ -152,9 +159,14 @@ test "fingers and pans hold their points into any allowed view that shows backgr
     expect is_near(dragged.to_screen(held[0]), first)
 
     pinched.zoom_by(magnitude(edit rng, 0.5, 2.0))
-    pinched.rotate_by(between(edit rng, -1.0, 1.0))
+    away = between(edit rng, -1.0, 1.0)
+    pinched.rotate_by(away)
     for id, world in held { pinched.pointer_down(id, pinched.to_screen(world)) }
-    for id, at in ends { pinched.pointer_move(id, at) }
+    pivot = ends[0].mix(ends[1], 0.5)
+    for id, at in ends {
+      pinched.pointer_move(id, turned_around(at, pivot, ignored_twist(-away)))
+    }
+
     for id, at in ends { expect is_near(pinched.to_screen(held[id]), at) }
   }
 }

@@ -1,7 +1,7 @@
 import math { pi }
 import panzoom { Extent, Invalid, Limits, Point, Rect, View, Viewport, point }
 import random
-import ./samples { between, is_near, open_world, point_in, screen }
+import ./samples { between, is_near, open_world, point_in, screen, turn_for, turned_around }
 
 const middle = point(400.0, 300.0)
 
@@ -47,19 +47,29 @@ test "with rotation locked, a twisted pinch still zooms and holds its middle" {
   expect viewport.to_screen(point(0.0, 0.0)) == point(300.0, 500.0)
 }
 
-test "both points of a pinch stay under their fingers" (seed: u32) {
+test "both points of a pinch stay under their fingers, but for any ignored twist" (seed: u32) {
   var rng = random.new(seed)
   var viewport = open_world(Limits { min_scale: 1e-4, max_scale: 1e4, rotation: :free })
   var fingers = [point(300.0, 200.0), point(450.0, 350.0)]
   grips = fingers.map(at => viewport.to_world(at))
   for id, at in fingers { viewport.pointer_down(id, at) }
+
+  // This one's rotation shows whether the fingers have gone all the way around.
+  var ranged = copy viewport
+  ranged.set_limits(Limits { rotation: :between(-1e3, 1e3) })
   for _ in 0..100 {
     id = rng.below(2)
     fingers[id] = point_in(edit rng, screen)
     viewport.pointer_move(id, fingers[id])
-    expect is_near(viewport.to_screen(grips[0].mix(grips[1], 0.5)), fingers[0].mix(fingers[1], 0.5))
-    if (fingers[0] - fingers[1]).length() >= 2.0 {
-      for i, grip in grips { expect is_near(viewport.to_screen(grip), fingers[i]) }
+    ranged.pointer_move(id, fingers[id])
+    (pivot, line) = (fingers[0].mix(fingers[1], 0.5), fingers[1] - fingers[0])
+    expect is_near(viewport.to_screen(grips[0].mix(grips[1], 0.5)), pivot)
+    if line.length() >= 2.0 {
+      twist = line.y.atan2(line.x) - pi / 4.0
+      ignored = if ranged.view.rotation.abs() > pi { 0.0 } else { twist - turn_for(twist) }
+      for i, grip in grips {
+        expect is_near(viewport.to_screen(grip), turned_around(fingers[i], pivot, -ignored))
+      }
     }
   }
 }
@@ -143,7 +153,7 @@ test "a twist past half a turn stays at its limit" {
   for step in 1..=80 {
     angle = 0.1 * F64(step)
     twist_to(edit viewport, angle)
-    expect viewport.view.rotation.is_near(min(angle, 0.5), 1e-9)
+    expect viewport.view.rotation.is_near(min(turn_for(angle), 0.5), 1e-9)
   }
 }
 
@@ -155,7 +165,7 @@ test "a swipe in which one finger overtakes the other leaves the view upright" {
   // These are one frame's moves. Between the two, the fingers seem to have swapped sides.
   viewport.pointer_move(1, point(190.0, 299.0))
   viewport.pointer_move(2, point(250.0, 296.0))
-  expect viewport.view.rotation.abs() < 0.1
+  expect viewport.view.rotation == 0.0
 }
 
 // Passes on one frame's moves, one finger at a time, in any order.
@@ -179,7 +189,7 @@ test "the view turns as the hand does, however fast the hand moves" (seed: u32) 
     speed = if frame % 10 < 5 { 300.0 } else { 3.0 }
     wrist += point(between(edit rng, -speed, speed), between(edit rng, -9.0, 9.0)).rotate(along)
     move_all(edit viewport, hand.map(finger => wrist + finger.rotate(along)), edit rng)
-    expect viewport.view.rotation.is_near(turned, 1e-9)
+    expect viewport.view.rotation.is_near(turn_for(turned), 1e-9)
   }
 }
 
@@ -217,7 +227,7 @@ test "the order of a frame's moves makes no difference, wherever the fingers lan
     move_all(edit one, positions, edit rng)
     move_all(edit other, positions, edit rng)
     expect is_near(one.view.center, other.view.center)
-    expect one.view.scale.is_near(max(spread / 500.0, 1.0), 1e-9) and one.view.rotation.abs() < 1e-9
+    expect one.view.scale.is_near(max(spread / 500.0, 1.0), 1e-9) and one.view.rotation == 0.0
   }
 }
 
@@ -259,7 +269,7 @@ test "a new grip forgets how far the fingers had twisted" {
   }
 
   twist_to(edit viewport, 3.8)
-  expect viewport.view.rotation.is_near(0.3, 1e-9)
+  expect viewport.view.rotation.is_near(0.5 + turn_for(-0.2), 1e-9)
 }
 
 test "a drag carries on from anything else that changes the view" {

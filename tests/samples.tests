@@ -49,3 +49,15 @@ pub fn angle(edit rng: random.Rng) -> F64 {
     else => between(edit rng, -pi, pi)
   }
 }
+
+// How far the view should turn for a twist of the fingers.
+pub fn turn_for(twist: F64) -> F64 {
+  degrees = twist.abs().to_degrees()
+  if degrees < 5.0 { return 0.0 }
+  if degrees >= 30.0 { return twist }
+  (30.0 * (degrees - 5.0) / 25.0).to_radians().copysign(twist)
+}
+
+pub fn turned_around(at: Point, pivot: Point, turn: F64) -> Point {
+  pivot + (at - pivot).rotate(point(turn.cos(), turn.sin()))
+}
