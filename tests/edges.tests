@@ -4,7 +4,8 @@ import math { pi }
 import panzoom { Extent, Limits, Point, Rect, View, Viewport, point }
 import random
 import ./samples {
-  angle, between, corners_of, is_in_window, is_near, magnitude, point_in, screen, turned_around,
+  angle, between, corners_of, is_in_window, is_near, magnitude, point_in, screen, turn_for,
+  turned_around,
 }
 
 const photo = Rect { x: 0.0, y: 0.0, width: 4000.0, height: 3000.0 }
@@ -17,7 +18,9 @@ test "an edge barely stirs when a finger that has pulled past it trembles" {
   for id, x in [300.0, 500.0] { viewport.pointer_down(id, point(x, 100.0)) }
   for id, x in [300.0, 500.0] { viewport.pointer_move(id, point(x, 400.0)) }
   expect is_near(viewport.to_screen(edge), top)
-  for y in [401.0, 399.0] {
+
+  // The last two are a pixel past a twist of 5 degrees, where the view starts to turn.
+  for y in [401.0, 399.0, 418.5, 381.5] {
     viewport.pointer_move(1, point(500.0, y))
     expect (viewport.to_screen(edge) - top).length() <= 10.0
   }
@@ -77,7 +80,7 @@ fn motion(before: Viewport, after: Viewport) -> F64 {
     else panic("no corners")
 }
 
-test "no tremor makes the picture leap, at any edge, corner, rotation or scale" (seed: u32) {
+test "no tremor makes the picture leap, at any edge, corner, rotation, twist or scale" (seed: u32) {
   var rng = random.new(seed)
   for _ in 0..100 {
     var viewport = at_an_edge(edit rng, screen.extent())
@@ -85,6 +88,29 @@ test "no tremor makes the picture leap, at any edge, corner, rotation or scale" 
     fingers = [first, first + any_direction(edit rng) * 200.0]
     pull = point(between(edit rng, -300.0, 300.0), between(edit rng, -300.0, 300.0))
     for id, at in fingers { viewport.pointer_down(id, at) }
+    for degrees in [0.0, 5.0, -5.0, 30.0, -30.0, between(edit rng, -40.0, 40.0)] {
+      pivot = fingers[0].mix(fingers[1], 0.5)
+      ends = fingers.map(at => turned_around(at, pivot, degrees.to_radians()) + pull)
+      for id, at in ends { viewport.pointer_move(id, at) }
+      before = copy viewport
+      viewport.pointer_move(1, ends[1] + any_direction(edit rng))
+      expect motion(before, viewport) <= 10.0
+    }
+  }
+}
+
+// The bounds are touchiest near a quarter turn, and the view turns fastest while it catches up.
+test "no tremor makes the picture leap when a partial twist has just set it upright" (seed: u32) {
+  var rng = random.new(seed)
+  for _ in 0..100 {
+    var viewport = at_an_edge(edit rng, screen.extent())
+    twist = between(edit rng, -30.0, 30.0).to_radians()
+    first = point_in(edit rng, screen)
+    fingers = [first, first + any_direction(edit rng) * 200.0]
+    pivot = fingers[0].mix(fingers[1], 0.5)
+    pull = point(between(edit rng, -300.0, 300.0), between(edit rng, -300.0, 300.0))
+    viewport.rotate_by(-turn_for(twist), pivot)
+    for id, at in fingers { viewport.pointer_down(id, turned_around(at, pivot, -twist)) }
     for id, at in fingers { viewport.pointer_move(id, at + pull) }
     before = copy viewport
     viewport.pointer_move(1, fingers[1] + pull + any_direction(edit rng))
