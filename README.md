@@ -58,13 +58,18 @@ Screen positions are in pixels from the window's top left corner. A `View` is th
 | `Limits` field | Default | Meaning |
 |-|-|-|
 | `min_scale`, `max_scale` | 1/64 and 64 | The range of the scale |
-| `rotation` | `:locked` | `:free` or `:between(low, high)` lets fingers twist |
+| `rotation` | `:locked` | `:free` or `:between(low, high)` lets fingers twist, once they've turned by 5 degrees |
 | `zoom_levels` | the powers of two | The presets, in any order. Those outside the scale's range are skipped |
 | `deceleration` | 2,000 | The pixels a second that a glide slows by in each second, from 100 to 100,000. A glide keeps the rate that it began with |
 
 You can make the viewport, or call `fit`, while the window is still empty. That fit is made again when `resize` gives it a size, unless a touch, a flight or another move comes first.
 
 A call that moves or changes the viewport fails with `Invalid`, and changes nothing, if it's given a NaN, a negative size or length of time, a number beyond 1e24 or a scale below 1e-24. Those bounds keep the arithmetic from overflowing.
+
+## Twists
+If your limits allow rotation, two or more fingers twist the view. A slight twist is ignored, so that a wobbly pinch doesn't leave the map crooked. Under 5 degrees either way, the view doesn't turn at all. It then catches up evenly, and from 30 degrees on it turns by the whole twist. The pinch zooms and pans by just as much, however much is ignored.
+
+The twist is measured from when the fingers took their grip, so a slow one adds up, and twisting back to under 5 degrees gives exactly the rotation that you began with. This is only for fingers. Calls, fits and flights take any angle, however small.
 
 ## Flicks
 A pointer event's `time` is optional. It's a Duration from any starting point on your own clock, and none is refused. **If the system cancels a pointer, lift it without a time,** as `pointer_up(id)`, so that it doesn't glide.
@@ -82,6 +87,7 @@ A glide slows evenly, slides along an edge that it meets at a slant, and ends as
 For every number that's accepted:
 - After any call, the scale is within your limits, and so is a locked or ranged rotation.
 - Adding or lifting a finger leaves the view exactly as it was, and the fingers take their grip again on that view. So they do after a new window, content or limits. Lifting a pointer that isn't down changes nothing.
+- A twist of under 5 degrees leaves the rotation exactly as it was when the fingers took their grip, and no twist turns the view farther than itself, or the other way. Measuring the twist is only tested. For a free rotation, the proof relies on its staying within half a turn, and the second part leaves out a twist that would carry it past half a turn. Those are only tested too.
 - From a preset level, a step in and a step out return to exactly that level, in either order, if there was a level to step to.
 - No flight or glide is under way while a finger is down, so a touch catches one without moving the view.
 - A flight whose time is up lands on exactly the view that `set_view` would then give, however the window, the content and the limits changed on the way. That's the view that `resting_view()` gives.
@@ -101,12 +107,12 @@ The proofs are about calls that return. They rely on three things that are check
 
 ## What's only tested
 By examples, generated scenes and long runs of mixed calls, at all rotations:
-- How far a pinch, a twist or a wheel zooms and turns, and that both points of a two-finger pinch stay under their fingers.
+- How far a pinch, a twist or a wheel zooms and turns, and that both points of a two-finger pinch stay under their fingers, but for any twist that's ignored.
 - A wheel holds its point along content that's centered the other way, and at scales beyond the proved range. A map of the whole Earth has those, whether it's in meters or on a unit square.
 - Each kind of move holds its point into a tilted view that's at the very limit of the bounds, or centered along one axis, where rounding can take it outside the proof.
-- The view turns as the hand does, however fast it swipes, and in whatever order a frame's moves arrive.
+- The view turns as the hand does, less what's ignored, however fast it swipes, and in whatever order a frame's moves arrive.
 - Fingers keep their grip past a limit, only pan while they're on one spot, don't twist when they're close, and carry on from a wheel or a call that moves the view.
-- A tremor of one pixel, with fingers 200 apart and up to 300 past an edge or a corner, moves what's in an 800 by 600 window by 10 pixels at most. In any window, a slight tilt moves the view by an amount that doesn't grow with the content. Both are for content whose shorter side, on the screen, is at least the window's diagonal. The ends of a thinner strip can swing farther.
+- A tremor of one pixel, with fingers 200 apart and up to 300 past an edge or a corner, moves what's in an 800 by 600 window by 10 pixels at most, at any stage of a twist. In any window, a slight tilt moves the view by an amount that doesn't grow with the content. Both are for content whose shorter side, on the screen, is at least the window's diagonal. The ends of a thinner strip can swing farther.
 - A view that's out of bounds goes to the nearest one that's allowed, and all of the content can be reached.
 - A fitted area is all visible, as large as it can be, and at the present rotation.
 - A fit that's waiting for a size outlasts new content, new limits and refused calls, is canceled by a touch, a flight or a move, and is redone only once.

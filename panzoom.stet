@@ -18,6 +18,7 @@ import ./camera/limits as limiting {
 import ./camera/route { Route }
 import ./camera/pinning { Pin, pin_of, pinned_view }
 import ./camera/rules { scene_of }
+import ./camera/twist { follows_twist, limits_keep_turn_fair }
 import ./camera/view as views { Move, look_alike }
 
 pub type Point = geometry.Point
@@ -65,6 +66,7 @@ pub type Viewport {
 }
   claim @limits.is_valid()
   claim is_settled(@view, @content, @window, @limits)
+  claim allows_rotation(@limits, @gesture.start.rotation)
   // The content is never lost, and along each axis it fills the window or is centered in it.
   claim scene_of(@view, @content, @window).is_over_content()
   // A flight or a glide never pulls the content from under a finger.
@@ -154,7 +156,8 @@ pub fn Viewport.pointer_down(edit self, id: Int, at: Point, time: Duration? = no
   @gesture.add(id, position, time, @view)
 }
 
-// One pointer drags, and more also pinch and twist. One that isn't down is hovering, and is
+// One pointer drags, and more also pinch and twist. A twist of under 5 degrees doesn't turn the
+// view, and one of 30 or more counts in full. A pointer that isn't down is hovering, and is
 // ignored.
 pub fn Viewport.pointer_move(edit self, id: Int, at: Point, time: Duration? = none) fails Invalid {
   claim succeeds == is_position(at)
@@ -167,12 +170,17 @@ pub fn Viewport.pointer_move(edit self, id: Int, at: Point, time: Duration? = no
       and @pin(@gesture.start, @gesture.grip_middle(), @gesture.middle()).holds()
   }
 
+  claim if succeeds and (old @gesture).position(id) is some(before) and before != at {
+    follows_twist(@gesture.start.rotation, @view.rotation, @gesture.twist_angle(), @limits.rotation)
+  }
+
   // That's the grip that they had, or a new one on the view that they had reached.
   claim @gesture.has_grip_of(old @gesture) or @gesture.has_new_grip(old @gesture, old @view)
 
   move = @gesture.follow(id, checked_position(at), time, @view) else return
   @waiting_fit = none
   @view = @moved(@gesture.start, move)
+  proof limits_keep_turn_fair(@limits, @gesture.start.rotation, move.twist, @gesture.twist_angle())
 }
 
 // A pointer is lifted. If it was the last and it flicked the picture, a glide starts. If the system

@@ -6,7 +6,7 @@
 
 import ./flick { Trail }
 import ./geometry { Point }
-import ./twist { Twist }
+import ./twist { Twist, is_fair_turn }
 import ./view { Move, View, look_alike }
 
 // Fingers that are within a pixel of their middle only pan. The distance and the angle between them
@@ -38,6 +38,9 @@ pub spec fn Gesture.position(self, id: Int) -> Point? { @fingers.get(id)?.now }
 pub spec fn Gesture.middle(self) -> Point { total_of(@positions()) / F64(@fingers.size) }
 
 pub spec fn Gesture.grip_middle(self) -> Point { total_of(@grip_positions()) / F64(@fingers.size) }
+
+// How far the fingers have twisted since they took their grip.
+pub spec fn Gesture.twist_angle(self) -> F64 { @twist.angle }
 
 spec fn Gesture.positions(self) -> [Point] { @fingers.values().map(finger => finger.now) }
 
@@ -127,6 +130,7 @@ pub fn Gesture.follow(edit self, id: Int, at: Point, time: Duration?, view: View
     identical(@position(id), at)
       and identical(move.from, @grip_middle())
       and identical(move.to, @middle())
+      and is_fair_turn(move.twist, @twist_angle())
   }
 
   edit finger = try @fingers.get(id)
