@@ -86,31 +86,36 @@ A glide slows evenly, slides along an edge that it meets at a slant, and ends as
 ## What's proved
 For every number that's accepted:
 - After any call, the scale is within your limits, and so is a locked or ranged rotation.
-- Adding or lifting a finger leaves the view exactly as it was, and the fingers take their grip again on that view. So they do after a new window, content or limits. Lifting a pointer that isn't down changes nothing.
-- A twist of under 5 degrees leaves the rotation exactly as it was when the fingers took their grip, and no twist turns the view farther than itself, or the other way. Measuring the twist is only tested. For a free rotation, the proof relies on its staying within half a turn, and the second part leaves out a twist that would carry it past half a turn. Those are only tested too.
+- Adding or lifting a finger leaves the view exactly as it was. After that, or after a new window, content or limits, the fingers take a new grip on what's under them. Lifting a pointer that isn't down changes nothing.
+- A twist of under 5 degrees leaves the rotation exactly as it was when the fingers took their grip. No twist turns the view farther than itself, or the other way. The proof of that leaves out a twist that carries a free rotation past half a turn.
 - From a preset level, a step in and a step out return to exactly that level, in either order, if there was a level to step to.
 - No flight or glide is under way while a finger is down, so a touch catches one without moving the view.
 - A flight whose time is up lands on exactly the view that `set_view` would then give, however the window, the content and the limits changed on the way. That's the view that `resting_view()` gives.
-- When a glide that's left alone ends, it's exactly where `resting_view()` said, however its time was cut into frames. A lift without a time never starts one.
-- A new viewport or a fit gives exactly the same view just before the window gets its size as just after. For a fit, that relies on a free rotation staying within half a turn, which is only tested.
+- When a glide that's left alone ends, it's exactly where `resting_view()` said, however its time was cut into frames. That it does end is only tested. A lift without a time never starts one.
+- A new viewport or a fit gives exactly the same view just before the window gets its size as just after.
 - The visible corners are exactly what `to_world` gives for the window's corners.
 - A call that fails changes nothing. Nor does a wheel of 0 notches, a pan of no pixels, a zoom by 1 or a turn by 0: the view, any flight, the fingers' grip and any waiting fit stay as they were. A bad position is still refused.
 
 Rounding grows with the numbers, so the rest is proved for those of a real viewer, at any rotation. That means coordinates, centers and content sizes up to 1e8, scales from 1e-4 to 1e3, and windows and screen positions up to 10,000 pixels.
-- After any call, and on every frame of a flight or a glide, the content is centered along each axis of the screen where it's smaller than the window, and reaches both edges along any other. That's to a tenth of a pixel.
-- The content is never lost. It also meets the window along its own two axes, to a thousandth of a unit. The proof stops there, and it's a standard fact of geometry that two rectangles which meet along all four axes touch.
-- A point stays where it should to a hundredth of a pixel. That's the one under a wheel, a zoom, a turn or a step, the one that's panned, and the one that was at the middle of any number of fingers when they took their grip. It holds even if the scale or the rotation meets a limit. It covers every move to a view that the bounds leave as it is, including a tilted one that shows background.
-- The bounds do leave a view as it is if the content reaches a pixel past each of the window's edges, and either the whole window is on it, or the window's middle is on it with a margin. That margin is half the window when upright, and falls to nothing as an edge tilts onto the window's diagonal.
+- After any call, and on every frame of a flight or a glide, the content is centered along each axis of the screen where it's smaller than the window, and reaches both edges along any other. That's to a tenth of a pixel. Tilted content is measured by its outermost corners, so background may still show.
+- The content is never lost: it at least touches the window, within rounding. The proof shows that they meet along the screen's axes and along the content's, to a thousandth of a unit, and it's a standard fact that such rectangles touch. It doesn't say how much is in view.
+- Unless the content's edges hold the view back, a point stays where it should to a hundredth of a pixel. That's the point under a wheel, a zoom, a turn or a step, the one that's panned, and the one that was at the middle of the fingers when they took their grip. It holds even if the scale or the rotation meets a limit, and in a tilted view that shows background.
+- The edges don't hold back a view in which the content reaches a pixel past every side of the window, if the window is wholly on the content, or its middle is far enough in. That distance is half the window when upright, and falls to nothing as an edge tilts onto the window's diagonal.
 - `to_screen` undoes `to_world`, `transform()` undoes `to_world`, and `to_screen` undoes `inverse()`, each to a hundredth of a pixel.
 
-The proofs are about calls that return. They rely on three things that are checked on every call, and would panic if they failed: that a sine and a cosine make a unit vector, that no scale or angle is NaN, and that no center passes 1e50 before it's bounded.
+The rules above rely on three things that are only tested:
+- **Measuring the twist.** Pass on each finger's move once a frame. If one finger's moves come in a batch, a fast swipe can count as a whole turn, and so turn the view.
+- That fingers keep their grip as they move, which is what makes a slow twist add up.
+- That a free rotation stays within half a turn either way.
+
+The proofs are about calls that return. Three more things are checked on every call, and would panic if they failed: that a sine and a cosine make a unit vector, that no scale or angle is NaN, and that no center passes 1e50 before it's bounded.
 
 ## What's only tested
 By examples, generated scenes and long runs of mixed calls, at all rotations:
 - How far a pinch, a twist or a wheel zooms and turns, and that both points of a two-finger pinch stay under their fingers, but for any twist that's ignored.
 - A wheel holds its point along content that's centered the other way, and at scales beyond the proved range. A map of the whole Earth has those, whether it's in meters or on a unit square.
 - Each kind of move holds its point into a tilted view that's at the very limit of the bounds, or centered along one axis, where rounding can take it outside the proof.
-- The view turns as the hand does, less what's ignored, however fast it swipes, and in whatever order a frame's moves arrive.
+- With one move a frame for each finger, the view turns as the hand does, less what's ignored, however fast it swipes, and in whatever order those moves arrive.
 - Fingers keep their grip past a limit, only pan while they're on one spot, don't twist when they're close, and carry on from a wheel or a call that moves the view.
 - A tremor of one pixel, with fingers 200 apart and up to 300 past an edge or a corner, moves what's in an 800 by 600 window by 10 pixels at most, at any stage of a twist. In any window, a slight tilt moves the view by an amount that doesn't grow with the content. Both are for content whose shorter side, on the screen, is at least the window's diagonal. The ends of a thinner strip can swing farther.
 - A view that's out of bounds goes to the nearest one that's allowed, and all of the content can be reached.
