@@ -145,3 +145,14 @@ test "at the content's edges too, a wobbly pinch does just what a locked one doe
     expect free.view == locked.view
   }
 }
+
+test "a third finger that slides between two resting ones leaves the view upright" {
+  y = each(300.0, 310.0)
+  var viewport = held_by([point(400.0, 200.0), point(400.0, 400.0), point(200.0, y)])
+  for x in 201..=700 {
+    viewport.pointer_move(2, point(F64(x), y))
+    expect viewport.view.rotation == 0.0
+  }
+
+  if y == 300.0 { expect viewport.view.scale.is_near(1.309307, 1e-6) }
+}
