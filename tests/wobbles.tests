@@ -156,3 +156,38 @@ test "a third finger that slides between two resting ones leaves the view uprigh
 
   if y == 300.0 { expect viewport.view.scale.is_near(1.309307, 1e-6) }
 }
+
+fn are_apart(fingers: [Point], gap: F64) -> Bool {
+  fingers.all(one => fingers.count(other => (other - one).length() < gap) == 1)
+}
+
+// Two to five fingers, at least 50 pixels apart.
+fn any_hand(edit rng: random.Rng) -> List<Point> {
+  count = 2 + rng.below(4)
+  loop {
+    hand = List.filled_by(count, _ => point_in(edit rng, screen).mix(middle, 0.6))
+    if are_apart(hand, 50.0) { return hand }
+  }
+}
+
+test "fingers 50 pixels apart never turn the view by more than 2 degrees in a pixel" (seed: u32) {
+  var rng = random.new(seed), fingers = any_hand(edit rng)
+  limit = [RotationLimit.free, :between(-2.0, 2.0)][rng.below(2)]
+  var viewport = held_by(fingers, limit: limit)
+
+  // One finger after another heads for a new place, until it gets there or meets another.
+  for _ in 0..20 {
+    (id, goal) = (rng.below(fingers.size), point_in(edit rng, screen))
+    while (goal - fingers[id]).length() >= 1.0 {
+      var next = copy fingers
+      next[id] += (goal - fingers[id]).normalize_or_zero()
+      if not are_apart(next, 50.0) { break }
+      fingers = next
+      before = viewport.view.rotation
+      viewport.pointer_move(id, fingers[id])
+      change = viewport.view.rotation - before
+      turn = if limit is :free { change.sin().atan2(change.cos()) } else { change }
+      expect turn.abs().to_degrees() <= 2.0
+    }
+  }
+}
