@@ -71,6 +71,8 @@ If your limits allow rotation, two or more fingers twist the view. A slight twis
 
 The twist is measured from when the fingers took their grip, so a slow one adds up, and twisting back to under 5 degrees gives exactly the rotation that you began with. This is only for fingers. Calls, fits and flights take any angle, however small.
 
+With three or more fingers, **the two that have been down longest set the twist,** and all of them pan and zoom. One that's within two pixels of the first is passed over. The limit of this rule is that those two turn the view just as they would alone. So it does turn if one of them slides past the other while the rest stay still, it's jittery if they're close together, and it doesn't turn if only the later ones circle.
+
 ## Flicks
 A pointer event's `time` is optional. It's a Duration from any starting point on your own clock, and none is refused. **If the system cancels a pointer, lift it without a time,** as `pointer_up(id)`, so that it doesn't glide.
 
@@ -116,6 +118,7 @@ By examples, generated scenes and long runs of mixed calls, at all rotations:
 - A wheel holds its point along content that's centered the other way, and at scales beyond the proved range. A map of the whole Earth has those, whether it's in meters or on a unit square.
 - Each kind of move holds its point into a tilted view that's at the very limit of the bounds, or centered along one axis, where rounding can take it outside the proof.
 - With one move a frame for each finger, the view turns as the hand does, less what's ignored, however fast it swipes, and in whatever order those moves arrive.
+- Of three or more fingers, only the first two twist. While fingers stay 50 pixels apart, no move of one pixel turns the view by more than 2 degrees.
 - Fingers keep their grip past a limit, only pan while they're on one spot, don't twist when they're close, and carry on from a wheel or a call that moves the view.
 - A tremor of one pixel, with fingers 200 apart and up to 300 past an edge or a corner, moves what's in an 800 by 600 window by 10 pixels at most, at any stage of a twist. In any window, a slight tilt moves the view by an amount that doesn't grow with the content. Both are for content whose shorter side, on the screen, is at least the window's diagonal. The ends of a thinner strip can swing farther.
 - A view that's out of bounds goes to the nearest one that's allowed, and all of the content can be reached.

@@ -9,8 +9,8 @@ import ./geometry { Point }
 import ./twist { Twist, is_fair_turn }
 import ./view { Move, View, look_alike }
 
-// Fingers that are within a pixel of their middle only pan. The distance and the angle between them
-// are noise, which would throw the scale and the rotation about.
+// Fingers that are within a pixel of their middle don't pinch. The distance between them is noise,
+// which would throw the scale about.
 const least_spread = 1.0
 
 data Finger { grip: Point, now: Point, trail: Trail }
@@ -18,7 +18,7 @@ data Finger { grip: Point, now: Point, trail: Trail }
 pub type Gesture {
   pub readonly start: View,  // The view when the grip was taken.
   fingers: Map<Int, Finger> = Map(),
-  twist: Twist = Twist {},
+  twist: Twist = Twist(),
 
   // If the grip was taken on one spot, these are the fingers whose moves have since left them
   // apart.
@@ -54,7 +54,7 @@ spec fn total_of(points: [Point]) -> Point {
 // Whether each finger has just taken hold of what `view` shows under it.
 pub spec fn Gesture.grips(self, view: View) -> Bool {
   identical(@start, view)
-    and @twist == Twist {}
+    and @twist.angle == 0.0
     and every _, finger in @fingers { identical(finger.grip, finger.now) }
 }
 
@@ -76,6 +76,7 @@ pub fn Gesture.add(edit self, id: Int, at: Point, time: Duration?, view: View) {
 
   trail = if @fingers.get(id) is some(finger) { finger.trail.restarted(time) } else { Trail(time) }
   @fingers[id] = Finger { grip: at, now: at, trail }
+  @twist.add(id, at)
   @regrip(view)
 }
 
@@ -89,6 +90,7 @@ pub fn Gesture.remove(edit self, id: Int, time: Duration?, view: View) -> Point?
 
   lifted = try @fingers.swap_remove(id)
   for _, edit finger in @fingers { finger.trail.note_other_lift(lifted.trail.counted(time)) }
+  @twist.remove(id)
   @regrip(view)
   if @fingers.is_empty() { lifted.trail.flick(time, view) } else { none }
 }
@@ -111,7 +113,7 @@ fn Gesture.regrip(edit self, view: View) {
   claim identical(@positions(), (old self).positions()) and @has_new_grip(old self, view)
 
   @start = view
-  @twist = Twist {}
+  @twist.restart()
   @parted.clear()
   for _, edit finger in @fingers { finger.grip = finger.now }
 }
@@ -141,21 +143,20 @@ pub fn Gesture.follow(edit self, id: Int, at: Point, time: Duration?, view: View
   // have if they're still apart when one moves again, and then they take a grip that can pinch.
   if @parted.has(id) { @regrip(view) }
   @fingers[id].now = at
+  @twist.follow(id, at)
 
   shape = @shape()
   if shape.grip_spread < least_spread {
     if shape.spread < least_spread { @parted.clear() } else { @parted.add(id) }
-    return Move { from: shape.grip_middle, to: shape.middle }
+    return Move { from: shape.grip_middle, to: shape.middle, twist: @twist.turn() }
   }
 
-  if shape.spread >= least_spread { @twist.follow(shape.angle, @fingers.size) }
   zoom = shape.spread / shape.grip_spread
   Move { from: shape.grip_middle, to: shape.middle, zoom, twist: @twist.turn() }
 }
 
-// A spread is the root mean square of the fingers' distances from their middle. The angle is the
-// turn that best takes the grips to where the fingers are, by least squares. It's exact for two.
-data Shape { grip_middle: Point, grip_spread: F64, middle: Point, spread: F64, angle: F64 }
+// A spread is the root mean square of the fingers' distances from their middle.
+data Shape { grip_middle: Point, grip_spread: F64, middle: Point, spread: F64 }
 
 fn Gesture.shape(self) -> Shape {
   claim identical(result.grip_middle, @grip_middle()) and identical(result.middle, @middle())
@@ -173,14 +174,10 @@ fn Gesture.shape(self) -> Shape {
 
   grip_middle = grip_total / count
   middle = total / count
-  var grip_squares = 0.0, squares = 0.0, along = 0.0, across = 0.0
+  var grip_squares = 0.0, squares = 0.0
   for _, finger in @fingers {
-    grip = finger.grip - grip_middle
-    now = finger.now - middle
-    grip_squares += grip.length_squared()
-    squares += now.length_squared()
-    along += grip.dot(now)
-    across += grip.cross(now)
+    grip_squares += (finger.grip - grip_middle).length_squared()
+    squares += (finger.now - middle).length_squared()
   }
 
   Shape {
@@ -188,6 +185,5 @@ fn Gesture.shape(self) -> Shape {
     grip_spread: (grip_squares / count).sqrt(),
     middle,
     spread: (squares / count).sqrt(),
-    angle: across.atan2(along),
   }
 }

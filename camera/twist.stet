@@ -1,12 +1,16 @@
 // Counts how far the fingers have twisted, whole turns included, so that it doesn't flip from pi to
 // -pi, and says how much of that turns the view.
 //
+// The twist is that of the line between the first two fingers to go down. An angle that was fitted
+// to all of them would flip when one passed between the others.
+//
 // A frame's moves arrive one at a time. Partway through a fast swipe's, one finger can seem to have
-// passed another, and counting on from that angle could add a turn that was never made. But of as
-// many moves in a row as there are fingers, one is the last of its frame. So the count only goes on
-// from an angle that all of those agree with.
+// passed the other, and counting on from that angle could add a turn that was never made. But of
+// two moves in a row, one is the last of its frame. So the count only goes on from an angle that
+// both agree with.
 
 import math { pi }
+import ./geometry { Point }
 import ./limits as limiting {
   Limits, RotationLimit, allows_rotation, nearest_rotation, within_half_turn,
 }
@@ -21,20 +25,72 @@ const wobble = F64(5).to_radians()
 const caught_up = F64(30).to_radians()
 const catch_up_rate = caught_up / (caught_up - wobble)
 
-pub data Twist {
-  angle: F64 = 0.0,
+// The direction between fingers that are fewer pixels apart than this is noise.
+const least_gap = 2.0
+
+// The two fingers that twist, and the line that they began with.
+data Pair { first: Int, second: Int, line: Point }
+
+pub type Twist {
+  fingers: Map<Int, Point> = Map(),  // In the order that they went down.
+
+  // There's no pair while the fingers are on one spot. `parted` then has those whose moves have
+  // since left them apart.
+  pair: Pair? = none,
+  parted: Set<Int> = Set(),
+
+  pub readonly angle: F64 = 0.0,
   agreed: F64 = 0.0,
-  recent: List<F64> = [],  // The angle after each of the latest moves.
+  previous: F64? = none,
 }
 
-// `direction` is the fingers' turn since they took their grip, give or take whole turns.
-pub fn Twist.follow(edit self, direction: F64, finger_count: Size) {
-  angle = @agreed + within_half_turn(direction - @agreed)
-  @angle = angle
-  @recent.push(angle)
-  if @recent.size < finger_count { return }
-  if @recent.all(other => (other - angle).abs() < agreement) { @agreed = angle }
-  _ = @recent.remove(0)
+pub fn Twist.new() -> Twist { Twist {} }
+
+pub fn Twist.add(edit self, id: Int, at: Point) {
+  @remove(id)
+  @fingers[id] = at
+}
+
+pub fn Twist.remove(edit self, id: Int) { @fingers.retain((other, _) => other != id) }
+
+// Measures from where the fingers are now.
+pub fn Twist.restart(edit self) {
+  claim @angle == 0.0
+
+  self = Twist { pair: @first_pair(), fingers: @fingers }
+}
+
+// The first finger, and the next that isn't on its spot.
+fn Twist.first_pair(self) -> Pair? {
+  if @fingers.is_empty() { return none }
+  for second, at in @fingers {
+    line = at - @fingers.value_at(0)
+    if line.length() >= least_gap { return Pair { first: @fingers.key_at(0), second, line } }
+  }
+
+  none
+}
+
+// Moves a finger that's down. Fingers on one spot have parted if they're still apart when one of
+// them moves again.
+pub fn Twist.follow(edit self, id: Int, at: Point) {
+  if @parted.has(id) { @restart() }
+  @fingers[id] = at
+  pair = @pair else {
+    if @first_pair() is none { @parted.clear() } else { @parted.add(id) }
+    return
+  }
+
+  if id != pair.first and id != pair.second { return }
+  line = @fingers[pair.second] - @fingers[pair.first]
+  if line.length() >= least_gap { @count(pair.line.cross(line).atan2(pair.line.dot(line))) }
+}
+
+// `direction` is the pair's turn, give or take whole turns.
+fn Twist.count(edit self, direction: F64) {
+  @angle = @agreed + within_half_turn(direction - @agreed)
+  if @previous is some(other) and (other - @angle).abs() < agreement { @agreed = @angle }
+  @previous = @angle
 }
 
 // How far to turn the view. It has no steps, since a tremor across one would make the picture leap.

@@ -191,3 +191,37 @@ test "fingers 50 pixels apart never turn the view by more than 2 degrees in a pi
     }
   }
 }
+
+test "the two fingers that have been down longest twist just as they would alone" (seed: u32) {
+  var rng = random.new(seed), viewport = held_by([]), down = List<(Int, Point)>()
+  for _ in 0..50 {
+    // A finger lifts, goes down, or goes down again. Each keeps to a column of its own.
+    id = rng.below(5)
+    column = Rect { ..screen, x: 160.0 * F64(id), width: 100.0 }
+    lifts = down.any(finger => finger.0 == id) and rng.below(3) > 0
+    down.retain(finger => finger.0 != id)
+    if lifts {
+      viewport.pointer_up(id)
+    } else {
+      at = point_in(edit rng, column)
+      down.push((id, at))
+      viewport.pointer_down(id, at)
+    }
+
+    var alone = held_by([], viewport.view.rotation)
+    for (first, at) in down.first_items(2) { alone.pointer_down(first, at) }
+    for edit finger in down {
+      finger.1.y = between(edit rng, 0.0, 600.0)
+      viewport.pointer_move(finger.0, finger.1)
+      alone.pointer_move(finger.0, finger.1)
+      expect viewport.view.rotation == alone.view.rotation
+    }
+  }
+}
+
+test "fingers that circle together twist, even if the first two are on one spot" {
+  fingers = [two_fingers[0], two_fingers[0] + each(0.0, 1.0), two_fingers[1]]
+  var viewport = held_by(fingers)
+  for degrees in 1..=40 { circle_to(edit viewport, fingers, F64(degrees)) }
+  expect viewport.view.rotation.to_degrees().is_near(40.0, 1e-9)
+}
