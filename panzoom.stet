@@ -73,6 +73,14 @@ pub type Viewport {
   claim @motion is none or @gesture.finger_count() == 0
   // A fit that has waited never cuts a later one short.
   claim @motion is none or @waiting_fit is none
+  // Only the fingers, or a change of the rotation or its limits, can change a twist.
+  claim every pub method except [pointer_down, pointer_move, pointer_up, release_pointers] {
+    if @is_touched()
+        and @view.rotation == old @view.rotation
+        and @limits.rotation == old @limits.rotation {
+      @gesture.has_twist_of(old @gesture)
+    }
+  }
 
 // The scale and the rotation are within the limits, and content that's all in view is centered.
 spec fn is_settled(view: View, content: Rect, window: Extent, limits: Limits) -> Bool {

@@ -63,6 +63,8 @@ pub spec fn Gesture.has_grip_of(self, earlier: Gesture) -> Bool {
   identical(@start, earlier.start) and identical(@grip_positions(), earlier.grip_positions())
 }
 
+pub spec fn Gesture.has_twist_of(self, earlier: Gesture) -> Bool { identical(@twist, earlier.twist) }
+
 // Whether they hold what `view` showed under them, at the positions that they had in `earlier`.
 pub spec fn Gesture.has_new_grip(self, earlier: Gesture, view: View) -> Bool {
   identical(@start, view) and identical(@grip_positions(), earlier.positions())

@@ -1,7 +1,8 @@
 // Twists during which something else changes the viewport.
 
 import panzoom { Extent, Limits, Rect, RotationLimit, View, Viewport, point }
-import ./samples { screen, turned_around }
+import random
+import ./samples { between, magnitude, point_in, screen, turned_around }
 
 const photo = Rect { x: 0.0, y: 0.0, width: 4000.0, height: 3000.0 }
 const middle = point(400.0, 300.0)
@@ -65,4 +66,50 @@ test "a twist starts afresh when the rotation's limits change" {
   viewport.set_limits(Limits { rotation: :free })
   for degrees in 41..=44 { circle_to(edit viewport, degrees) }
   expect viewport.view.rotation == 0.0
+}
+
+// Anything that leaves the rotation and its limits alone.
+fn disturb(edit viewport: Viewport, edit rng: random.Rng) {
+  (at, scale) = (point_in(edit rng, screen), magnitude(edit rng, 0.1, 10.0))
+  area = Rect { ..photo, width: at.x * 9.0, height: at.y * 9.0 }
+  match rng.below(11) {
+    0 => viewport.wheel(at, between(edit rng, -4.0, 4.0))
+    1 => viewport.pan_by(at - middle)
+    2 => viewport.zoom_by(scale, at)
+    3 => viewport.zoom_in(at)
+    4 => viewport.zoom_out(at)
+    5 => viewport.fit(area)
+    6 => viewport.set_view(View { ..viewport.view, center: at, scale })
+    7 => viewport.resize(Extent { width: at.x, height: [0.0, at.y][rng.below(2)] })
+    8 => viewport.set_content(area)
+    9 => viewport.set_limits(Limits { ..viewport.limits, min_scale: scale })
+    else => viewport.stop()
+  }
+}
+
+test "no change that leaves the rotation and its limits alone costs any of a twist" (seed: u32) {
+  var rng = random.new(seed)
+  limit = [RotationLimit.free, :between(-0.5, 0.5), :between(-99.0, 99.0)][rng.below(3)]
+  var quiet = held(limit), busy = held(limit)
+
+  // The fingers may land on one spot or meet on the way, and they pass each other in fast swipes.
+  var wrist = middle, turned = 0.0
+  for frame in 0..200 {
+    turned += between(edit rng, -0.1, 0.2)
+    wrist = wrist.mix(point_in(edit rng, screen), rng.float())
+    reach = if rng.below(4) == 0 { 0.4 } else { 50.0 }
+    for id, side in [-reach, reach] {
+      at = turned_around(wrist + point(side, 0.0), wrist, turned)
+      if frame % 50 == 0 {
+        quiet.pointer_down(id, at)
+        busy.pointer_down(id, at)
+      } else {
+        quiet.pointer_move(id, at)
+        busy.pointer_move(id, at)
+      }
+
+      if rng.below(2) == 0 { disturb(edit busy, edit rng) }
+      expect busy.view.rotation == quiet.view.rotation
+    }
+  }
 }
