@@ -20,6 +20,7 @@ None.
 14. A pinch that twists by less than 5 degrees leaves the rotation exactly as it was.
 15. The view never turns farther than my fingers have twisted, or the other way.
 16. While my fingers stay at least 50 pixels apart and move a pixel at a time, no move turns the view by more than 2 degrees.
+17. A change that leaves the rotation and its limits alone never costs two fingers any of their twist.
 
 ## Other rules
 - Centering goes by each axis of the screen, so a wide, short picture is centered vertically and still pans sideways.
@@ -35,7 +36,8 @@ None.
 - Fingers keep their grip past a limit, so the view waits there until they return to the points that they took hold of.
 - Three or more fingers can't all keep their points. The point at their middle stays under it, the scale follows their overall spread, and the first two set the twist. The same goes for two when rotation is locked, or while any of their twist is ignored.
 - From 5 to 30 degrees of twist, the view catches up evenly, by 1.2 degrees for each of the fingers'. A sudden start would let a tremor make the picture leap (rule 8).
-- The fingers take a new grip when one joins or leaves, when a wheel or a call moves the view, and when the surroundings change. The view keeps the turn that it has made, any ignored twist is forgotten, and the next 5 degrees are ignored again.
+- The fingers take a new grip when one joins or leaves, when a wheel or a call moves the view, and when the surroundings change. They pan and zoom from there.
+- When a twist starts afresh, the view keeps the turn that it has made, any ignored twist is forgotten, and the next 5 degrees are ignored again. A turn that a limit blocks doesn't start it afresh, so twist that has gone past a limit still has to come back.
 - Fingers that land within two pixels of each other only pan until they part, and fingers that come that close don't twist. They've parted if they're still apart when one of them moves again, so pass on each pointer's move once a frame.
 - Whole turns of the fingers count, both toward a ranged rotation's limit and in the size of a twist, so one of 362 degrees isn't ignored. They can be miscounted if the fingers twist by a quarter turn or more in one move, or during a swipe so fast that one overtakes another on every frame.
 - A pointer that goes down twice starts again from its new position, as the newest finger, and so does its flick, though its time still can't go back. Once it has lifted, its times are forgotten. Lifting one that isn't down does nothing.

@@ -69,7 +69,7 @@ A call that moves or changes the viewport fails with `Invalid`, and changes noth
 ## Twists
 If your limits allow rotation, two or more fingers twist the view. A slight twist is ignored, so that a wobbly pinch doesn't leave the map crooked. Under 5 degrees either way, the view doesn't turn at all. It then catches up evenly, and from 30 degrees on it turns by the whole twist. The pinch zooms and pans by just as much, however much is ignored.
 
-The twist is measured from when the fingers took their grip, so a slow one adds up, and twisting back to under 5 degrees gives exactly the rotation that you began with. This is only for fingers. Calls, fits and flights take any angle, however small.
+A slow twist adds up, and twisting back to under 5 degrees gives exactly the rotation that you began with. That holds through any wheel, call or new surroundings that leave the rotation and its limits as they were. The twist starts afresh if either changes, or if a finger joins or leaves. This is only for fingers. Calls, fits and flights take any angle, however small.
 
 With three or more fingers, **the two that have been down longest set the twist,** and all of them pan and zoom. One that's within two pixels of the first is passed over. The limit of this rule is that those two turn the view just as they would alone. So it does turn if one of them slides past the other while the rest stay still, it's jittery if they're close together, and it doesn't turn if only the later ones circle.
 
@@ -89,7 +89,8 @@ A glide slows evenly, slides along an edge that it meets at a slant, and ends as
 For every number that's accepted:
 - After any call, the scale is within your limits, and so is a locked or ranged rotation.
 - Adding or lifting a finger leaves the view exactly as it was. After that, or after a new window, content or limits, the fingers take a new grip on what's under them. Lifting a pointer that isn't down changes nothing.
-- A twist of under 5 degrees leaves the rotation exactly as it was when the fingers took their grip. No twist turns the view farther than itself, or the other way. The proof of that leaves out a twist that carries a free rotation past half a turn.
+- A twist of under 5 degrees leaves the rotation exactly as it was when the twist began. No twist turns the view farther than itself, or the other way. The proof of that leaves out a twist that carries a free rotation past half a turn.
+- A wheel, a call or new surroundings leave the fingers' twist exactly as it was, unless they change the rotation or its limits. Then it starts afresh, as it does when a finger joins or leaves.
 - From a preset level, a step in and a step out return to exactly that level, in either order, if there was a level to step to.
 - No flight or glide is under way while a finger is down, so a touch catches one without moving the view.
 - A flight whose time is up lands on exactly the view that `set_view` would then give, however the window, the content and the limits changed on the way. That's the view that `resting_view()` gives.
@@ -107,7 +108,7 @@ Rounding grows with the numbers, so the rest is proved for those of a real viewe
 
 The rules above rely on three things that are only tested:
 - **Measuring the twist.** Pass on each finger's move once a frame. If one finger's moves come in a batch, a fast swipe can count as a whole turn, and so turn the view.
-- That fingers keep their grip as they move, which is what makes a slow twist add up.
+- That fingers keep their grip and their twist as they move, which is what makes a slow twist add up.
 - That a free rotation stays within half a turn either way.
 
 The proofs are about calls that return. Three more things are checked on every call, and would panic if they failed: that a sine and a cosine make a unit vector, that no scale or angle is NaN, and that no center passes 1e50 before it's bounded.

@@ -66,19 +66,22 @@ pub type Viewport {
 }
   claim @limits.is_valid()
   claim is_settled(@view, @content, @window, @limits)
-  claim allows_rotation(@limits, @gesture.start.rotation)
+  claim allows_rotation(@limits, @gesture.twist.start)
   // The content is never lost, and along each axis it fills the window or is centered in it.
   claim scene_of(@view, @content, @window).is_over_content()
   // A flight or a glide never pulls the content from under a finger.
   claim @motion is none or @gesture.finger_count() == 0
   // A fit that has waited never cuts a later one short.
   claim @motion is none or @waiting_fit is none
-  // Only the fingers, or a change of the rotation or its limits, can change a twist.
+  // A twist starts afresh if the rotation or its limits change. Only the fingers change it
+  // otherwise.
   claim every pub method except [pointer_down, pointer_move, pointer_up, release_pointers] {
-    if @is_touched()
-        and @view.rotation == old @view.rotation
-        and @limits.rotation == old @limits.rotation {
-      @gesture.has_twist_of(old @gesture)
+    if @is_touched() {
+      if @view.rotation == old @view.rotation and @limits.rotation == old @limits.rotation {
+        identical(@gesture.twist, old @gesture.twist)
+      } else {
+        @gesture.twist.is_fresh(@view.rotation)
+      }
     }
   }
 
@@ -155,7 +158,9 @@ pub fn Viewport.pointer_down(edit self, id: Int, at: Point, time: Duration? = no
   claim identical(@view, old @view)
   claim if succeeds { @is_touched() and not @is_flying() } else { identical(self, old self) }
   claim if succeeds {
-    @gesture.grips(@view) and identical(@gesture.position(id), at)
+    @gesture.grips(@view)
+      and @gesture.twist.is_fresh(@view.rotation)
+      and identical(@gesture.position(id), at)
   }
 
   position = checked_position(at)
@@ -179,8 +184,10 @@ pub fn Viewport.pointer_move(edit self, id: Int, at: Point, time: Duration? = no
   }
 
   claim if succeeds and (old @gesture).position(id) is some(before) and before != at {
-    follows_twist(@gesture.start.rotation, @view.rotation, @gesture.twist_angle(), @limits.rotation)
+    follows_twist(old @gesture.twist.start, @view.rotation, @gesture.twist.angle, @limits.rotation)
   }
+
+  claim identical(@gesture.twist.start, old @gesture.twist.start)
 
   // That's the grip that they had, or a new one on the view that they had reached.
   claim @gesture.has_grip_of(old @gesture) or @gesture.has_new_grip(old @gesture, old @view)
@@ -188,7 +195,12 @@ pub fn Viewport.pointer_move(edit self, id: Int, at: Point, time: Duration? = no
   move = @gesture.follow(id, checked_position(at), time, @view) else return
   @waiting_fit = none
   @view = @moved(@gesture.start, move)
-  proof limits_keep_turn_fair(@limits, @gesture.start.rotation, move.twist, @gesture.twist_angle())
+  proof limits_keep_turn_fair(
+    @limits,
+    @gesture.twist.start,
+    @gesture.twist.turn(),
+    @gesture.twist.angle,
+  )
 }
 
 // A pointer is lifted. If it was the last and it flicked the picture, a glide starts. If the system
@@ -196,6 +208,7 @@ pub fn Viewport.pointer_move(edit self, id: Int, at: Point, time: Duration? = no
 pub fn Viewport.pointer_up(edit self, id: Int, time: Duration? = none) {
   claim identical(@view, old @view) and not @gesture.has(id)
   claim if (old @gesture).has(id) { @gesture.grips(@view) } else { identical(self, old self) }
+  claim if (old @gesture).has(id) { @gesture.twist.is_fresh(@view.rotation) }
   claim if time is none { @is_flying() == (old self).is_flying() }
 
   velocity = @gesture.remove(id, time, @view) else return
@@ -267,6 +280,7 @@ fn Viewport.surround(edit self, content: Rect, window: Extent, take limits: Limi
   }
 
   if is_change { @gesture.interrupt(@view, view) }
+  if limits.rotation != @limits.rotation { @gesture.restart_twist(view) }
   self = Viewport { ..self, content, window, limits, view }
   if is_change and @motion is some(:glide(glide)) { @start_glide(glide.resumed(view)) }
 }
@@ -322,7 +336,7 @@ pub fn Viewport.rotate_by(edit self, angle: F64, at: Point? = none) fails Invali
   if not is_in_range(angle) { fail Invalid.angle }
   pivot = @pivot(at)
   if angle == 0.0 { return }
-  @jump(@moved(@view, Move { from: pivot, to: pivot, twist: angle }))
+  @jump(@moved(@view, Move { from: pivot, to: pivot, rotation: @view.rotation + angle }))
 }
 
 // Zooms in at the pointer, or out if `notches` is negative. A touchpad can give fractions of one.
@@ -565,7 +579,7 @@ fn Viewport.moved(self, start: View, move: Move) -> View {
   // The scale and the rotation are limited before the point is pinned. Otherwise zooming against a
   // limit would slide the content sideways.
   scale = nearest_scale(@limits, start.scale * move.zoom)
-  rotation = nearest_rotation(@limits, start.rotation + move.twist)
+  rotation = nearest_rotation(@limits, move.rotation else start.rotation)
   pinned_view(start, move.from, move.to, scale, rotation, @content, @window)
 }
 

@@ -3,10 +3,13 @@
 // A move is measured from when the fingers took their grip, and not from the previous event. So
 // rounding doesn't build up, and the order in which the fingers' events arrive makes no difference.
 // The grip is taken again whenever a finger joins or leaves, which is what keeps the view steady.
+//
+// It's also taken again when something else changes the view. The twist is measured apart from the
+// grip, so that it can add up through that.
 
 import ./flick { Trail }
 import ./geometry { Point }
-import ./twist { Twist, is_fair_turn }
+import ./twist { Twist }
 import ./view { Move, View, look_alike }
 
 // Fingers that are within a pixel of their middle don't pinch. The distance between them is noise,
@@ -18,14 +21,14 @@ data Finger { grip: Point, now: Point, trail: Trail }
 pub type Gesture {
   pub readonly start: View,  // The view when the grip was taken.
   fingers: Map<Int, Finger> = Map(),
-  twist: Twist = Twist(),
+  pub readonly twist: Twist,
 
   // If the grip was taken on one spot, these are the fingers whose moves have since left them
   // apart.
   parted: Set<Int> = Set(),
 }
 
-pub fn Gesture.new(view: View) -> Gesture { Gesture { start: view } }
+pub fn Gesture.new(view: View) -> Gesture { Gesture { start: view, twist: Twist(view.rotation) } }
 
 pub fn Gesture.finger_count(self) -> Size { @fingers.size }
 
@@ -39,9 +42,6 @@ pub spec fn Gesture.middle(self) -> Point { total_of(@positions()) / F64(@finger
 
 pub spec fn Gesture.grip_middle(self) -> Point { total_of(@grip_positions()) / F64(@fingers.size) }
 
-// How far the fingers have twisted since they took their grip.
-pub spec fn Gesture.twist_angle(self) -> F64 { @twist.angle }
-
 spec fn Gesture.positions(self) -> [Point] { @fingers.values().map(finger => finger.now) }
 
 spec fn Gesture.grip_positions(self) -> [Point] { @fingers.values().map(finger => finger.grip) }
@@ -53,9 +53,7 @@ spec fn total_of(points: [Point]) -> Point {
 
 // Whether each finger has just taken hold of what `view` shows under it.
 pub spec fn Gesture.grips(self, view: View) -> Bool {
-  identical(@start, view)
-    and @twist.angle == 0.0
-    and every _, finger in @fingers { identical(finger.grip, finger.now) }
+  identical(@start, view) and every _, finger in @fingers { identical(finger.grip, finger.now) }
 }
 
 // Whether the fingers still hold what they held in `earlier`, wherever they've moved to.
@@ -63,22 +61,20 @@ pub spec fn Gesture.has_grip_of(self, earlier: Gesture) -> Bool {
   identical(@start, earlier.start) and identical(@grip_positions(), earlier.grip_positions())
 }
 
-pub spec fn Gesture.has_twist_of(self, earlier: Gesture) -> Bool { identical(@twist, earlier.twist) }
-
 // Whether they hold what `view` showed under them, at the positions that they had in `earlier`.
 pub spec fn Gesture.has_new_grip(self, earlier: Gesture, view: View) -> Bool {
   identical(@start, view) and identical(@grip_positions(), earlier.positions())
 }
 
 pub fn Gesture.add(edit self, id: Int, at: Point, time: Duration?, view: View) {
-  claim @grips(view) and identical(@position(id), at)
+  claim @grips(view) and @twist.is_fresh(view.rotation) and identical(@position(id), at)
   claim every other: Int {
     other == id or identical(@position(other), (old self).position(other))
   }
 
   trail = if @fingers.get(id) is some(finger) { finger.trail.restarted(time) } else { Trail(time) }
   @fingers[id] = Finger { grip: at, now: at, trail }
-  @twist.add(id, at)
+  @twist.add(id, at, view.rotation)
   @regrip(view)
 }
 
@@ -86,13 +82,14 @@ pub fn Gesture.add(edit self, id: Int, at: Point, time: Duration?, view: View) {
 pub fn Gesture.remove(edit self, id: Int, time: Duration?, view: View) -> Point? {
   claim if result is not none { time is not none and @finger_count() == 0 }
   claim if (old self).has(id) { @grips(view) and not @has(id) } else { identical(self, old self) }
+  claim if (old self).has(id) { @twist.is_fresh(view.rotation) }
   claim every other: Int {
     other == id or identical(@position(other), (old self).position(other))
   }
 
   lifted = try @fingers.swap_remove(id)
   for _, edit finger in @fingers { finger.trail.note_other_lift(lifted.trail.counted(time)) }
-  @twist.remove(id)
+  @twist.remove(id, view.rotation)
   @regrip(view)
   if @fingers.is_empty() { lifted.trail.flick(time, view) } else { none }
 }
@@ -100,13 +97,21 @@ pub fn Gesture.remove(edit self, id: Int, time: Duration?, view: View) -> Point?
 // Something other than the fingers has taken the view from `before` to `after`.
 pub fn Gesture.interrupt(edit self, before: View, after: View) {
   claim @finger_count() == (old self).finger_count() and @grips(after)
+  claim if after.rotation == before.rotation {
+    identical(@twist, old @twist)
+  } else {
+    @twist.is_fresh(after.rotation)
+  }
 
   if not look_alike(before, after) {
     for _, edit finger in @fingers { finger.trail.rule_out_flick() }
   }
 
+  if after.rotation != before.rotation { @restart_twist(after) }
   @regrip(after)
 }
+
+pub fn Gesture.restart_twist(edit self, view: View) { @twist.restart(view.rotation) }
 
 // Has each finger take hold of what `view` shows under it.
 fn Gesture.regrip(edit self, view: View) {
@@ -115,7 +120,6 @@ fn Gesture.regrip(edit self, view: View) {
   claim identical(@positions(), (old self).positions()) and @has_new_grip(old self, view)
 
   @start = view
-  @twist.restart()
   @parted.clear()
   for _, edit finger in @fingers { finger.grip = finger.now }
 }
@@ -125,6 +129,7 @@ fn Gesture.regrip(edit self, view: View) {
 pub fn Gesture.follow(edit self, id: Int, at: Point, time: Duration?, view: View) -> Move? {
   claim @finger_count() == (old self).finger_count()
   claim @has_grip_of(old self) or @has_new_grip(old self, view)
+  claim identical(@twist.start, old @twist.start)
   claim (result is not none) == ((old self).position(id) is some(before) and before != at)
   claim every other: Int {
     other == id or identical(@position(other), (old self).position(other))
@@ -134,7 +139,7 @@ pub fn Gesture.follow(edit self, id: Int, at: Point, time: Duration?, view: View
     identical(@position(id), at)
       and identical(move.from, @grip_middle())
       and identical(move.to, @middle())
-      and is_fair_turn(move.twist, @twist_angle())
+      and identical(move.rotation, @twist.start + @twist.turn())
   }
 
   edit finger = try @fingers.get(id)
@@ -148,13 +153,18 @@ pub fn Gesture.follow(edit self, id: Int, at: Point, time: Duration?, view: View
   @twist.follow(id, at)
 
   shape = @shape()
-  if shape.grip_spread < least_spread {
-    if shape.spread < least_spread { @parted.clear() } else { @parted.add(id) }
-    return Move { from: shape.grip_middle, to: shape.middle, twist: @twist.turn() }
+  pan_and_turn = Move {
+    from: shape.grip_middle,
+    to: shape.middle,
+    rotation: @twist.start + @twist.turn(),
   }
 
-  zoom = shape.spread / shape.grip_spread
-  Move { from: shape.grip_middle, to: shape.middle, zoom, twist: @twist.turn() }
+  if shape.grip_spread < least_spread {
+    if shape.spread < least_spread { @parted.clear() } else { @parted.add(id) }
+    return pan_and_turn
+  }
+
+  Move { ..pan_and_turn, zoom: shape.spread / shape.grip_spread }
 }
 
 // A spread is the root mean square of the fingers' distances from their middle.

@@ -32,6 +32,7 @@ const least_gap = 2.0
 data Pair { first: Int, second: Int, line: Point }
 
 pub type Twist {
+  pub readonly start: F64,           // The view's rotation when the twist began.
   fingers: Map<Int, Point> = Map(),  // In the order that they went down.
 
   // There's no pair while the fingers are on one spot. `parted` then has those whose moves have
@@ -44,20 +45,29 @@ pub type Twist {
   previous: F64? = none,
 }
 
-pub fn Twist.new() -> Twist { Twist {} }
+pub fn Twist.new(start: F64) -> Twist { Twist { start } }
 
-pub fn Twist.add(edit self, id: Int, at: Point) {
-  @remove(id)
+// A finger that's already down becomes the newest.
+pub fn Twist.add(edit self, id: Int, at: Point, rotation: F64) {
+  @fingers.retain((other, _) => other != id)
   @fingers[id] = at
+  @restart(rotation)
 }
 
-pub fn Twist.remove(edit self, id: Int) { @fingers.retain((other, _) => other != id) }
+pub fn Twist.remove(edit self, id: Int, rotation: F64) {
+  @fingers.retain((other, _) => other != id)
+  @restart(rotation)
+}
 
-// Measures from where the fingers are now.
-pub fn Twist.restart(edit self) {
-  claim @angle == 0.0
+// Measures from where the fingers are now, and from a rotation of `start`.
+pub fn Twist.restart(edit self, start: F64) {
+  claim @is_fresh(start)
 
-  self = Twist { pair: @first_pair(), fingers: @fingers }
+  self = Twist { start, pair: @first_pair(), fingers: @fingers }
+}
+
+pub spec fn Twist.is_fresh(self, rotation: F64) -> Bool {
+  identical(@start, rotation) and @angle == 0.0
 }
 
 // The first finger, and the next that isn't on its spot.
@@ -74,7 +84,9 @@ fn Twist.first_pair(self) -> Pair? {
 // Moves a finger that's down. Fingers on one spot have parted if they're still apart when one of
 // them moves again.
 pub fn Twist.follow(edit self, id: Int, at: Point) {
-  if @parted.has(id) { @restart() }
+  claim identical(@start, old @start)
+
+  if @parted.has(id) { @restart(@start) }
   @fingers[id] = at
   pair = @pair else {
     if @first_pair() is none { @parted.clear() } else { @parted.add(id) }

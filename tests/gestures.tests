@@ -258,18 +258,20 @@ test "fingers pinch at once only if they land at least two pixels apart" {
 }
 
 // An old twist that was kept would show as a whole turn too many, which only a limit gives away.
-test "a new grip forgets how far the fingers had twisted" {
+test "only a fresh twist forgets how far the fingers had twisted" {
   var viewport = open_world(Limits { rotation: :between(-0.5, 0.5) })
   put_two_down(edit viewport)
   for step in 1..=40 { twist_to(edit viewport, 0.1 * F64(step)) }
-  match each(0..3) {
+  (kind, turn) = each((0, turn_for(-0.2)), (1, turn_for(-0.2)), (2, 0.0), (3, 0.0))
+  match kind {
     0 => viewport.pointer_down(2, around_middle(100.0, 4.0))
-    1 => viewport.wheel(middle, 1.0)
+    1 => viewport.set_limits(Limits { rotation: :between(-0.6, 0.5) })
+    2 => viewport.wheel(middle, 1.0)
     else => viewport.resize(Extent { width: 300.0, height: 300.0 })
   }
 
   twist_to(edit viewport, 3.8)
-  expect viewport.view.rotation.is_near(0.5 + turn_for(-0.2), 1e-9)
+  expect viewport.view.rotation.is_near(0.5 + turn, 1e-9)
 }
 
 test "a drag carries on from anything else that changes the view" {

@@ -89,7 +89,7 @@ test "a twist of just over a whole turn isn't a wobble" {
   expect viewport.view.rotation.to_degrees().is_near(2.0, 1e-9)
 }
 
-test "a new grip keeps the turn so far, and ignores the next 5 degrees" {
+test "a fresh twist keeps the turn so far, and ignores the next 5 degrees" {
   var viewport = held_by(two_fingers)
   degrees = each(4.0, 15.0, 40.0)
   circle_to(edit viewport, two_fingers, degrees)
@@ -99,8 +99,11 @@ test "a new grip keeps the turn so far, and ignores the next 5 degrees" {
       viewport.pointer_down(2, middle)
       viewport.pointer_up(2)
     }
-    1 => viewport.wheel(middle, 1.0)
-    else => viewport.set_content(Rect { ..photo, width: 5000.0 })
+    1 => {
+      viewport.rotate_by(1.0)
+      viewport.set_view(View { ..viewport.view, rotation })
+    }
+    else => viewport.set_limits(Limits { rotation: :between(-2.0, 2.0) })
   }
 
   circle_to(edit viewport, two_fingers, degrees + 4.9)
