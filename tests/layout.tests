@@ -1,4 +1,4 @@
-// Viewports that are made or fitted before their window has a size.
+// Viewports that are made or fitted before their window or their content has a size.
 
 import panzoom { Extent, Invalid, Limits, Rect, RotationLimit, View, Viewport, point }
 import random
@@ -6,6 +6,7 @@ import ./samples { angle, between, magnitude, point_in }
 
 const photo = Rect { x: 0.0, y: 0.0, width: 4000.0, height: 3000.0 }
 const face = Rect { x: 3000.0, y: 600.0, width: 400.0, height: 300.0 }
+const unloaded = Rect { x: 0.0, y: 0.0, width: 0.0, height: 0.0 }
 const empty = Extent { width: 0.0, height: 0.0 }
 const window = Extent { width: 800.0, height: 600.0 }
 
@@ -171,4 +172,35 @@ test "a fit that comes between a flick and its lift goes on waiting" {
   expect viewport.view == before and not viewport.is_flying()
   viewport.resize(window)
   expect viewport.view == View { ..before, scale: 2.0 }
+}
+
+const free = Limits { rotation: :free }
+const whole_photo = View { center: point(2000.0, 1500.0), scale: 0.2 }
+
+test "a photo that loads late is shown whole, once, even if people tap as they wait" {
+  var viewport = Viewport(unloaded, each(window, empty), free)
+  if each(false, true) { viewport.resize(window) }
+  if each(false, true) {
+    viewport.pointer_down(1, point(100.0, 100.0), 0ms)
+    viewport.pointer_move(1, point(200.0, 100.0), 50ms)
+    viewport.pointer_up(1, 50ms)
+    viewport.wheel(point(100.0, 100.0), -1.0)
+  }
+
+  viewport.set_content(photo)
+  if viewport.window == empty { viewport.resize(window) }
+  expect viewport.view == whole_photo
+  viewport.set_content(Rect { ..photo, width: 8000.0, height: 6000.0 })
+  expect viewport.view == whole_photo
+}
+
+test "a fit waits for the content, unless the view is set first" {
+  var fitted = Viewport(unloaded, window, free), moved = copy fitted
+  fitted.fit(face)
+  fitted.set_content(photo)
+  expect fitted.view == View { center: point(3200.0, 750.0), scale: 2.0 }
+
+  moved.set_view(View { center: point(0.0, 0.0) })
+  moved.set_content(photo)
+  expect moved.view == View { center: point(400.0, 300.0) }
 }
