@@ -99,6 +99,22 @@ pub fn make_early_or_late(
   (early.view, Viewport(content, window, limits).view)
 }
 
+// One that's made before its content has a size gets the view that it would have had afterward.
+pub fn load_early_or_late(
+  unloaded: Rect,
+  content: Rect,
+  window: Extent,
+  limits: Limits,
+) -> (View, View) {
+  require unloaded.width == 0.0, unloaded.height == 0.0, not window.is_empty()
+  require content.width > 0.0 or content.height > 0.0
+  claim if succeeds { identical(result.0, result.1) }
+
+  var early = Viewport(unloaded, window, limits)
+  early.set_content(content)
+  (early.view, Viewport(content, window, limits).view)
+}
+
 // A fit gives the same view just before the window gets its size as just after. That a free
 // rotation stays within half a turn is only tested, so it's required here.
 pub fn fit_early_or_late(

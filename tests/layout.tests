@@ -204,3 +204,47 @@ test "a fit waits for the content, unless the view is set first" {
   moved.set_content(photo)
   expect moved.view == View { center: point(400.0, 300.0) }
 }
+
+// Fingers and the wheel. Each finger keeps to a line, so they don't twist.
+fn fidget(edit viewport: Viewport, edit rng: random.Rng) {
+  for step in 0..rng.below(10) {
+    id = 2 + rng.below(2)
+    at = point(400.0 * F64(id) + between(edit rng, 0.0, 300.0), 100.0)
+    match rng.below(4) {
+      0 => viewport.pointer_down(id, at, step * 10ms)
+      1 => viewport.pointer_move(id, at, step * 10ms)
+      2 => viewport.pointer_up(id, step * 10ms)
+      else => viewport.wheel(at, between(edit rng, -9.0, 9.0))
+    }
+  }
+}
+
+test "a first view or a fit is the same in whatever order the content and the window come" (
+  seed: u32,
+) {
+  var rng = random.new(seed)
+  size = if rng.below(2) == 0 { any_window(edit rng) } else { any_empty_window(edit rng) }
+  var early = Viewport(unloaded, size, any_limits(edit rng))
+  area: Rect? = if rng.below(2) == 0 { any_rect(edit rng) } else { none }
+  if area is some(rect) { early.fit(rect, 20.0) }
+  while early.window.is_empty() or early.content.extent() == empty {
+    if early.content.extent() == empty { fidget(edit early, edit rng) }
+    match rng.below(8) {
+      0 => early.set_content(any_rect(edit rng))
+      1 => early.set_content(Rect { ..any_rect(edit rng), height: 0.0 })
+      2..=3 => early.set_content(Rect { ..any_rect(edit rng), width: 0.0, height: 0.0 })
+      4..=5 => early.resize(any_window(edit rng))
+      else => early.resize(any_empty_window(edit rng))
+    }
+  }
+
+  var late = Viewport(early.content, early.window, early.limits)
+  if area is some(rect) { late.fit(rect, 20.0) }
+  expect early.view == late.view
+
+  // It isn't made again, even if the content goes away and comes back.
+  for content in [any_rect(edit rng), unloaded, any_rect(edit rng)] {
+    early.set_content(content)
+    expect early.view.scale == late.view.scale
+  }
+}
