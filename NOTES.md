@@ -31,8 +31,9 @@ None.
 - The window and the content may have no width or no height, as a minimized window or an empty diagram does. A flight that's under way keeps its course and its time while the window is empty.
 - Near the content's edge, the bounds win over a fit's padding. A part of the content that's fitted is still all visible, if the smallest scale allows, though it may sit off the middle.
 - A single point is fitted at the largest scale. If the window or the padding leaves no room, an area is fitted at the smallest.
-- A viewport that's made in an empty window takes its first view again when the window first has a size, from the content and limits that it has by then. A `fit` in an empty window is made again too, with its area and padding. The latest one wins, and it's redone only once.
-- A touch, a flight or a call that moves the view cancels a waiting fit, even if a limit blocks the move. A finger that was already down cancels it by moving. New content, new limits, `stop()` and refused calls don't.
+- A viewport that's made in an empty window, or with content of 0 by 0, takes its first view again when both first have a size, from the content and limits that it has by then. A `fit` is made again too, with its area and padding, at the rotation that the view has by then. The latest one wins, and it's redone only once. Content that has only a width or only a height counts as having a size.
+- If the window gets its size while the content is still 0 by 0, a waiting fit is shown then too, as rule 9 asks, and goes on waiting for the content.
+- A touch, a flight or a call that moves the view cancels a waiting fit, even if a limit blocks the move. A finger that was already down cancels it by moving. New content, new limits, `stop()` and refused calls don't. Nor do fingers and the wheel while the content is 0 by 0, though they still zoom and turn the view.
 - Fingers keep their grip past a limit, so the view waits there until they return to the points that they took hold of.
 - Three or more fingers can't all keep their points. The point at their middle stays under it, the scale follows their overall spread, and the first two set the twist. The same goes for two when rotation is locked, or while any of their twist is ignored.
 - From 5 to 30 degrees of twist, the view catches up evenly, by 1.2 degrees for each of the fingers'. A sudden start would let a tremor make the picture leap (rule 8).

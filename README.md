@@ -62,7 +62,7 @@ Screen positions are in pixels from the window's top left corner. A `View` is th
 | `zoom_levels` | the powers of two | The presets, in any order. Those outside the scale's range are skipped |
 | `deceleration` | 2,000 | The pixels a second that a glide slows by in each second, from 100 to 100,000. A glide keeps the rate that it began with |
 
-You can make the viewport, or call `fit`, while the window is still empty. That fit is made again when `resize` gives it a size, unless a touch, a flight or another move comes first.
+You can make the viewport, or call `fit`, while the window is still empty or the content is still 0 by 0. That fit is made again when both have a size, unless a touch, a flight or another move comes first. Fingers and the wheel don't cancel it while the content is 0 by 0, since people tap as they wait.
 
 A call that moves or changes the viewport fails with `Invalid`, and changes nothing, if it's given a NaN, a negative size or length of time, a number beyond 1e24 or a scale below 1e-24. Those bounds keep the arithmetic from overflowing.
 
@@ -95,7 +95,7 @@ For every number that's accepted:
 - No flight or glide is under way while a finger is down, so a touch catches one without moving the view.
 - A flight whose time is up lands on exactly the view that `set_view` would then give, however the window, the content and the limits changed on the way. That's the view that `resting_view()` gives.
 - When a glide that's left alone ends, it's exactly where `resting_view()` said, however its time was cut into frames. That it does end is only tested. A lift without a time never starts one.
-- A new viewport or a fit gives exactly the same view just before the window gets its size as just after.
+- A new viewport or a fit gives exactly the same view just before the window gets its size as just after. So does a new viewport whose content is 0 by 0 and is then set.
 - The visible corners are exactly what `to_world` gives for the window's corners.
 - A call that fails changes nothing. Nor does a wheel of 0 notches, a pan of no pixels, a zoom by 1 or a turn by 0: the view, any flight, the fingers' grip and any waiting fit stay as they were. A bad position is still refused.
 
@@ -124,7 +124,7 @@ By examples, generated scenes and long runs of mixed calls, at all rotations:
 - A tremor of one pixel, with fingers 200 apart and up to 300 past an edge or a corner, moves what's in an 800 by 600 window by 10 pixels at most, at any stage of a twist. In any window, a slight tilt moves the view by an amount that doesn't grow with the content. Both are for content whose shorter side, on the screen, is at least the window's diagonal. The ends of a thinner strip can swing farther.
 - A view that's out of bounds goes to the nearest one that's allowed, and all of the content can be reached.
 - A fitted area is all visible, as large as it can be, and at the present rotation.
-- A fit that's waiting for a size outlasts new content, new limits and refused calls, is canceled by a touch, a flight or a move, and is redone only once.
+- A fit that's waiting for a size outlasts new content, new limits and refused calls, is canceled by a touch, a flight or a move, and is redone only once. It gives the same view in whatever order the window and the content come, and outlasts fingers and the wheel while the content is 0 by 0.
 - A scale within a billionth of a level counts as being at it, and a free rotation stays within half a turn.
 - A flight follows van Wijk and Nuij's path where no limit is in the way. It has no jumps between frames, even with limits in the way or after the surroundings change. That means that no frame moves much more than the rest. A long flight that can't zoom out is fast on every frame, and new surroundings that don't allow the present view move it at once.
 - A flight's time does run out. It lands on time through slight changes of the surroundings, even on every frame, and while the window is minimized.

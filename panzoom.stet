@@ -49,7 +49,8 @@ Invalid is Shown {
   fn text(self) -> Text { "{@reason}, and no number may be NaN or beyond 1e24" }
 }
 
-// A fit that was made in an empty window, and is made again when the window has a size.
+// A fit that was made in an empty window or on content of 0 by 0. It's made again when both have a
+// size.
 type WaitingFit = first_view | padded_area(Rect, F64)
 
 // What moves the view as time passes.
@@ -94,8 +95,8 @@ spec fn is_settled(view: View, content: Rect, window: Extent, limits: Limits) ->
 
 pub fn point(x: F64, y: F64) -> Point { geometry.point(x, y) }
 
-// The first view shows all of the content, as far as the limits allow. If the window is empty, that
-// view is taken again when it has a size, as a `fit` is.
+// The first view shows all of the content, as far as the limits allow. If the window is empty or
+// the content is 0 by 0, that view is taken again when both have a size, as a `fit` is.
 pub fn Viewport.new(content: Rect, window: Extent, take limits: Limits = Limits {}) -> Viewport
     fails Invalid {
   claim succeeds == (content.is_valid() and window.is_valid() and limits.is_valid())
@@ -104,9 +105,11 @@ pub fn Viewport.new(content: Rect, window: Extent, take limits: Limits = Limits 
   if not window.is_valid() { fail Invalid.window }
   if not limits.is_valid() { fail Invalid.limits }
   view = first_view(content, window, limits)
-  waiting_fit: WaitingFit? = if window.is_empty() { :first_view } else { none }
+  waiting_fit: WaitingFit? = if fit_must_wait(content, window) { :first_view } else { none }
   Viewport { content, window, limits, view, gesture: Gesture(view), waiting_fit }
 }
+
+fn fit_must_wait(content: Rect, window: Extent) -> Bool { content.is_point() or window.is_empty() }
 
 fn first_view(content: Rect, window: Extent, limits: Limits) -> View {
   claim if limits.is_valid() { is_settled(result, content, window, limits) }
@@ -165,7 +168,7 @@ pub fn Viewport.pointer_down(edit self, id: Int, at: Point, time: Duration? = no
 
   position = checked_position(at)
   @stop()
-  @waiting_fit = none
+  @cancel_fit_by_input()
   @gesture.add(id, position, time, @view)
 }
 
@@ -193,7 +196,7 @@ pub fn Viewport.pointer_move(edit self, id: Int, at: Point, time: Duration? = no
   claim @gesture.has_grip_of(old @gesture) or @gesture.has_new_grip(old @gesture, old @view)
 
   move = @gesture.follow(id, checked_position(at), time, @view) else return
-  @waiting_fit = none
+  @cancel_fit_by_input()
   @view = @moved(@gesture.start, move)
   proof limits_keep_turn_fair(
     @limits,
@@ -237,13 +240,9 @@ pub fn Viewport.resize(edit self, window: Extent) fails Invalid {
   claim identical(@flight_target(), (old self).flight_target())
 
   if not window.is_valid() { fail Invalid.window }
+  gains_size = @window.is_empty() and not window.is_empty()
   @surround(@content, window, @limits)
-  if not window.is_empty() and @waiting_fit is some(waiting) {
-    @jump(match waiting {
-      :first_view => first_view(@content, window, @limits)
-      :padded_area(area, padding) => @fitted(area, padding, @view.rotation)
-    })
-  }
+  if gains_size { @redo_waiting_fit() }
 }
 
 pub fn Viewport.set_content(edit self, content: Rect) fails Invalid {
@@ -254,6 +253,7 @@ pub fn Viewport.set_content(edit self, content: Rect) fails Invalid {
 
   if not content.is_valid() { fail Invalid.content }
   @surround(content, @window, @limits)
+  if not fit_must_wait(content, @window) { @redo_waiting_fit() }
 }
 
 pub fn Viewport.set_limits(edit self, limits: Limits) fails Invalid {
@@ -349,7 +349,8 @@ pub fn Viewport.wheel(edit self, at: Point, notches: F64) fails Invalid {
   if not is_in_range(notches) { fail Invalid.zoom }
   pivot = checked_position(at)
   if notches == 0.0 { return }
-  @jump(@moved(@view, Move {
+  @cancel_fit_by_input()
+  @place(@moved(@view, Move {
     from: pivot,
     to: pivot,
     zoom: (notches * doublings_per_notch).exp2(),
@@ -391,8 +392,9 @@ pub fn Viewport.next_level_in(self) -> F64? { level_above(@limits, snapped(@limi
 pub fn Viewport.next_level_out(self) -> F64? { level_below(@limits, snapped(@limits, @view.scale)) }
 
 // Jumps to the closest view of all of `area`, with `padding` pixels around it. If the window is
-// empty, the fit is made again when it has a size, unless a touch, a flight or another move comes
-// first.
+// empty or the content is 0 by 0, the fit is made again when both have a size, unless a touch, a
+// flight or another move comes first. Fingers and the wheel don't count while the content is 0
+// by 0.
 pub fn Viewport.fit(edit self, area: Rect, padding: F64 = 0.0) fails Invalid {
   claim if succeeds {
     identical(@view, @fitted(area, padding, (old self).fitting_angle()))
@@ -401,7 +403,24 @@ pub fn Viewport.fit(edit self, area: Rect, padding: F64 = 0.0) fails Invalid {
   }
 
   @jump(@view_of(area, padding))
-  if @window.is_empty() { @waiting_fit = :padded_area(area, padding) }
+  if fit_must_wait(@content, @window) { @waiting_fit = :padded_area(area, padding) }
+}
+
+// If the window gets its size before the content does, the fit is made and goes on waiting, just as
+// one that was asked for then would.
+fn Viewport.redo_waiting_fit(edit self) {
+  waiting = @waiting_fit else return
+  @place(match waiting {
+    :first_view => first_view(@content, @window, @limits)
+    :padded_area(area, padding) => @fitted(area, padding, @view.rotation)
+  })
+
+  if not fit_must_wait(@content, @window) { @waiting_fit = none }
+}
+
+// People tap and scroll as they wait for content, and that doesn't choose a view of it.
+fn Viewport.cancel_fit_by_input(edit self) {
+  if not @content.is_point() { @waiting_fit = none }
 }
 
 // The view that `fit` would jump to. It keeps the present rotation, unless it's given another.
@@ -530,15 +549,22 @@ pub spec fn Viewport.flight_target(self) -> View? {
 
 // Helpers
 
-// Ends any flight or glide, and cancels any waiting fit. Any fingers that are down carry on from
-// the new view.
+// Places the view, and cancels any waiting fit.
 fn Viewport.jump(edit self, view: View) {
+  proved require is_settled(view, @content, @window, @limits)
+  proved require scene_of(view, @content, @window).is_over_content()
+
+  @waiting_fit = none
+  @place(view)
+}
+
+// Ends any flight or glide. Any fingers that are down carry on from the new view.
+fn Viewport.place(edit self, view: View) {
   proved require is_settled(view, @content, @window, @limits)
   proved require scene_of(view, @content, @window).is_over_content()
   claim identical(@view, view) and @gesture.grips(view) and not @is_flying()
 
   @stop()
-  @waiting_fit = none
   @gesture.interrupt(@view, view)
   @view = view
 }

@@ -38,6 +38,8 @@ pub fn Extent.center(self) -> Point { point(@width / 2.0, @height / 2.0) }
 
 pub fn Rect.is_valid(self) -> Bool { is_position(point(@x, @y)) and @extent().is_valid() }
 
+pub fn Rect.is_point(self) -> Bool { @width == 0.0 and @height == 0.0 }
+
 pub fn Rect.extent(self) -> Extent { Extent { width: @width, height: @height } }
 
 pub fn Rect.center(self) -> Point { point(@x + @width / 2.0, @y + @height / 2.0) }

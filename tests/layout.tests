@@ -248,3 +248,19 @@ test "a first view or a fit is the same in whatever order the content and the wi
     expect early.view.scale == late.view.scale
   }
 }
+
+test "while the content is 0 by 0, a flight or a call that moves the view still cancels a fit" {
+  var viewport = Viewport(unloaded, window)
+  if each(false, true) { viewport.fit(face) }
+  match each(0..5) {
+    0 => { expect viewport.fly_to(View { center: face.center() }) }
+    1 => viewport.pan_by(point(1.0, 0.0))
+    2 => viewport.zoom_by(2.0)
+    3 => viewport.rotate_by(1.0)
+    else => viewport.zoom_out()
+  }
+
+  scale = viewport.view.scale
+  viewport.set_content(photo)
+  expect viewport.view == View { center: point(400.0, 300.0) / scale, scale }
+}
