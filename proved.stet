@@ -143,6 +143,20 @@ pub fn fit_early_or_late(
   (early.view, late.view)
 }
 
+// A window that's minimized and restored shows what it would have if it had gone straight to its
+// new size. If that's its old size, the view is as it was.
+pub fn minimize_or_not(take viewport: Viewport, empty: Extent, window: Extent) -> (View, View) {
+  require not viewport.window.is_empty(), empty.is_empty(), not window.is_empty()
+  claim if succeeds { identical(result.0, result.1) }
+  claim if succeeds and window == old viewport.window { identical(result.0, old viewport.view) }
+
+  var minimized = copy viewport, straight = viewport
+  minimized.resize(empty)
+  minimized.resize(window)
+  straight.resize(window)
+  (minimized.view, straight.view)
+}
+
 // At any rotation, a pinned point lands within a hundredth of a pixel of where it should. Rounding
 // grows with the numbers, so this is for those of a real viewer, such as the Earth in meters.
 pub fn pin_error(

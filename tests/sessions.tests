@@ -135,6 +135,27 @@ test "whatever happens, the transform, its inverse and the visible region agree"
   }
 }
 
+test "whatever has happened, a window that's empty on its way to a size changes nothing" (
+  seed: u32,
+) {
+  var dice = Dice { rng: random.new(seed), numbers: :everyday }
+  var viewport = Viewport(dice.rect(), screen.extent(), dice.limits())
+  for _ in 0..100 {
+    dice.act_on(edit viewport)
+    var minimized = copy viewport, straight = copy viewport
+    for _ in 0..=dice.rng.below(3) {
+      (width, height) = [(0.0, 0.0), (dice.length(), 0.0), (0.0, dice.length())][dice.rng.below(3)]
+      minimized.resize(Extent { width, height })
+    }
+
+    window = if dice.rng.below(2) == 0 { viewport.window } else { dice.rect().extent() }
+    minimized.resize(window)
+    straight.resize(window)
+    expect minimized.view == straight.view
+    if window == viewport.window { expect minimized.view == viewport.view }
+  }
+}
+
 test "no number that's accepted leads to a panic, a NaN or an infinity" (seed: u32) {
   var dice = Dice { rng: random.new(seed), numbers: :extreme }
   var viewport = Viewport(dice.rect(), dice.rect().extent(), dice.limits())
