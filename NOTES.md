@@ -21,6 +21,7 @@ None.
 15. The view never turns farther than my fingers have twisted, or the other way.
 16. While my fingers stay at least 50 pixels apart and move a pixel at a time, no move turns the view by more than 2 degrees.
 17. A change that leaves the rotation and its limits alone never costs two fingers any of their twist.
+18. Minimizing and restoring the window leaves a resting view exactly as it was.
 
 ## Other rules
 - Centering goes by each axis of the screen, so a wide, short picture is centered vertically and still pans sideways.
@@ -29,6 +30,7 @@ None.
 - A view whose window lies wholly on the content is always allowed. The more the content is tilted from a quarter turn, the farther its edge can be pulled into the window, up to the window's middle.
 - Every point of the content can be brought into the window, at any scale and rotation.
 - The window and the content may have no width or no height, as a minimized window or an empty diagram does. A flight that's under way keeps its course and its time while the window is empty.
+- A minimized window comes back to the view that it had, even after taps, `stop()`, idle frames and calls that change nothing. After a move, a flight, a frame of a glide, new content or new limits, it carries on from the view that the empty window has.
 - Near the content's edge, the bounds win over a fit's padding. A part of the content that's fitted is still all visible, if the smallest scale allows, though it may sit off the middle.
 - A single point is fitted at the largest scale. If the window or the padding leaves no room, an area is fitted at the smallest.
 - A viewport that's made in an empty window, or with content of 0 by 0, takes its first view again when both first have a size, from the content and limits that it has by then. A `fit` is made again too, with its area and padding, at the rotation that the view has by then. The latest one wins, and it's redone only once. Content that has only a width or only a height counts as having a size.
@@ -56,5 +58,5 @@ None.
 - Another finger's lift at the very start of a full 100 ms span is outside it, as a move is. Whatever time that lift has, the finger was down for every event that was passed on before it.
 - A wheel, a call or new surroundings only rule out a glide if they really change the view's center, scale or rotation. One that a limit blocks doesn't, and nor does a resize that keeps all three.
 - For flicks and glides, a millionth of a pixel is rounding. A flick that's so near to 10 pixels counts, and a glide that's so near to its resting place has reached it.
-- A glide's speed and direction are those that it would have with no edge in the way. So if new surroundings take away an edge that it's sliding along, it goes the flick's way again. If they leave it at its resting place, it ends.
+- A glide's speed and direction are those that it would have with no edge in the way. So if new surroundings take away an edge that it's sliding along, it goes the flick's way again. If they leave it at its resting place, it ends, though if that's by minimizing, it only ends on its next frame.
 - No glide starts while a fit is waiting for a size, since that fit came after the finger's last move. Until the size comes, the resting place is the present view.

@@ -64,6 +64,8 @@ Screen positions are in pixels from the window's top left corner. A `View` is th
 
 You can make the viewport, or call `fit`, while the window is still empty or the content is still 0 by 0. That fit is made again when both have a size, unless a touch, a flight or another move comes first. Fingers and the wheel don't cancel it while the content is 0 by 0, since people tap as they wait.
 
+Pass on a minimized window as an empty one. If nothing else happens meanwhile, the view comes back exactly as if the window had gone straight to its new size.
+
 A call that moves or changes the viewport fails with `Invalid`, and changes nothing, if it's given a NaN, a negative size or length of time, a number beyond 1e24 or a scale below 1e-24. Those bounds keep the arithmetic from overflowing.
 
 ## Twists
@@ -96,6 +98,7 @@ For every number that's accepted:
 - A flight whose time is up lands on exactly the view that `set_view` would then give, however the window, the content and the limits changed on the way. That's the view that `resting_view()` gives.
 - When a glide that's left alone ends, it's exactly where `resting_view()` said, however its time was cut into frames. That it does end is only tested. A lift without a time never starts one.
 - A new viewport or a fit gives exactly the same view just before the window gets its size as just after. So does a new viewport whose content is 0 by 0 and is then set.
+- A window that's minimized and then restored gives exactly the view that it would have by going straight to its new size. At its old size, that's the view that it had. A detour by more than one empty size is only tested.
 - The visible corners are exactly what `to_world` gives for the window's corners.
 - A call that fails changes nothing. Nor does a wheel of 0 notches, a pan of no pixels, a zoom by 1 or a turn by 0: the view, any flight, the fingers' grip and any waiting fit stay as they were. A bad position is still refused.
 

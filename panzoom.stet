@@ -53,6 +53,8 @@ Invalid is Shown {
 // size.
 type WaitingFit = first_view | padded_area(Rect, F64)
 
+data Showing { window: Extent, view: View }
+
 // What moves the view as time passes.
 type Motion = flight(Flight) | glide(Glide)
 
@@ -64,6 +66,10 @@ pub type Viewport {
   gesture: Gesture,
   motion: Motion? = none,
   waiting_fit: WaitingFit?,
+
+  // An empty window has its own bounds, which can push the view. This is what the window showed
+  // before that, and it's kept until the view is moved, or the content or the limits change.
+  before_minimizing: Showing? = none,
 }
   claim @limits.is_valid()
   claim is_settled(@view, @content, @window, @limits)
@@ -74,6 +80,14 @@ pub type Viewport {
   claim @motion is none or @gesture.finger_count() == 0
   // A fit that has waited never cuts a later one short.
   claim @motion is none or @waiting_fit is none
+  claim @waiting_fit is none or fit_must_wait(@content, @window)
+  // A view that's kept for a minimized window is still fit to be shown.
+  claim if @before_minimizing is some(before) {
+    @window.is_empty()
+      and not before.window.is_empty()
+      and is_settled(before.view, @content, before.window, @limits)
+      and scene_of(before.view, @content, before.window).is_over_content()
+  }
   // A twist starts afresh if the rotation or its limits change. Only the fingers change it
   // otherwise.
   claim every pub method except [pointer_down, pointer_move, pointer_up, release_pointers] {
@@ -197,6 +211,7 @@ pub fn Viewport.pointer_move(edit self, id: Int, at: Point, time: Duration? = no
 
   move = @gesture.follow(id, checked_position(at), time, @view) else return
   @cancel_fit_by_input()
+  @before_minimizing = none
   @view = @moved(@gesture.start, move)
   proof limits_keep_turn_fair(
     @limits,
@@ -232,23 +247,45 @@ pub fn Viewport.is_touched(self) -> Bool { @gesture.finger_count() > 0 }
 // Changing the surroundings
 
 // Keeps the view's center and scale, as far as the limits allow, unless a fit is waiting for a
-// size.
+// size. A window that was minimized comes back as if it had gone straight to its new size, unless
+// something else has changed meanwhile.
 pub fn Viewport.resize(edit self, window: Extent) fails Invalid {
   claim succeeds == window.is_valid()
-  claim if succeeds { identical(@window, window) } else { identical(self, old self) }
-  claim if succeeds and window != old @window { @gesture.grips(@view) }
+  claim if fails or window == old @window {
+    identical(self, old self)
+  } else {
+    identical(@window, window) and @gesture.grips(@view)
+  }
+
   claim identical(@flight_target(), (old self).flight_target())
 
   if not window.is_valid() { fail Invalid.window }
+  if not window.is_empty() {
+    @undo_minimizing()
+  } else if not @window.is_empty() {
+    @before_minimizing = Showing { window: @window, view: @view }
+  }
+
   gains_size = @window.is_empty() and not window.is_empty()
   @surround(@content, window, @limits)
   if gains_size { @redo_waiting_fit() }
 }
 
+fn Viewport.undo_minimizing(edit self) {
+  before = @before_minimizing else return
+  @gesture.interrupt(@view, before.view)
+  self = Viewport { ..self, window: before.window, view: before.view, before_minimizing: none }
+  @resume_glide()
+}
+
 pub fn Viewport.set_content(edit self, content: Rect) fails Invalid {
   claim succeeds == content.is_valid()
-  claim if succeeds { identical(@content, content) } else { identical(self, old self) }
-  claim if succeeds and content != old @content { @gesture.grips(@view) }
+  claim if fails or content == old @content {
+    identical(self, old self)
+  } else {
+    identical(@content, content) and @gesture.grips(@view)
+  }
+
   claim identical(@flight_target(), (old self).flight_target())
 
   if not content.is_valid() { fail Invalid.content }
@@ -258,8 +295,12 @@ pub fn Viewport.set_content(edit self, content: Rect) fails Invalid {
 
 pub fn Viewport.set_limits(edit self, limits: Limits) fails Invalid {
   claim succeeds == limits.is_valid()
-  claim if succeeds { identical(@limits, limits) } else { identical(self, old self) }
-  claim if succeeds and limits != old @limits { @gesture.grips(@view) }
+  claim if fails or limits == old @limits {
+    identical(self, old self)
+  } else {
+    identical(@limits, limits) and @gesture.grips(@view)
+  }
+
   claim identical(@flight_target(), (old self).flight_target())
 
   if not limits.is_valid() { fail Invalid.limits }
@@ -270,19 +311,21 @@ fn Viewport.surround(edit self, content: Rect, window: Extent, take limits: Limi
   proved require limits.is_valid()
 
   // Some toolkits report the window's size on every frame, which mustn't loosen the fingers' grip.
-  is_change = content != @content or window != @window or limits != @limits
+  // Bounding the view again could also shift its last digits.
+  if content == @content and window == @window and limits == @limits { return }
+  if content != @content or limits != @limits { @before_minimizing = none }
   view = nearest_view(@view, content, window, limits)
 
   // A route is measured in windows, so a minimized one would make it long. Nobody sees those
   // frames, and the flight keeps its route until the window is back.
-  if is_change and not window.is_empty() and @motion is some(:flight(flight)) {
+  if not window.is_empty() and @motion is some(:flight(flight)) {
     @motion = :flight(flight.rerouted(@view, content, window, limits))
   }
 
-  if is_change { @gesture.interrupt(@view, view) }
+  @gesture.interrupt(@view, view)
   if limits.rotation != @limits.rotation { @gesture.restart_twist(view) }
   self = Viewport { ..self, content, window, limits, view }
-  if is_change and @motion is some(:glide(glide)) { @start_glide(glide.resumed(view)) }
+  @resume_glide()
 }
 
 // Moving the view
@@ -476,6 +519,7 @@ pub fn Viewport.fly_to(edit self, view: View, duration: Duration? = none) -> Boo
   if duration is some(time) and time < 0s { fail Invalid.time }
   if @is_touched() { return false }
   @waiting_fit = none
+  @before_minimizing = none
   @motion = :flight(Flight(Route(@view, view, @content, @window, @limits), duration))
   true
 }
@@ -504,6 +548,7 @@ pub fn Viewport.advance(edit self, elapsed: Duration) fails Invalid {
 
   if elapsed < 0s { fail Invalid.time }
   edit motion = @motion else return
+  @before_minimizing = none
   match edit motion {
     :flight(flight) => {
       if elapsed >= flight.time_left { return @jump(@bounded(flight.target())) }
@@ -565,6 +610,7 @@ fn Viewport.place(edit self, view: View) {
   claim identical(@view, view) and @gesture.grips(view) and not @is_flying()
 
   @stop()
+  @before_minimizing = none
   @gesture.interrupt(@view, view)
   @view = view
 }
@@ -574,6 +620,15 @@ fn Viewport.start_glide(edit self, glide: Glide) {
   proved require not @is_touched() and @waiting_fit is none
 
   @motion = if @has_arrived(glide, @view) { none } else { :glide(glide) }
+}
+
+// Any glide carries on from the present view. Minimizing alone doesn't end it, since it may have
+// room again when the window is back.
+fn Viewport.resume_glide(edit self) {
+  if @motion is some(:glide(glide)) {
+    rest = glide.resumed(@view)
+    if @before_minimizing is none { @start_glide(rest) } else { @motion = :glide(rest) }
+  }
 }
 
 // An edge can bring a glide to its end while it still has speed.

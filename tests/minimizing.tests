@@ -1,6 +1,6 @@
 // Windows that are empty for a while, and then come back.
 
-import panzoom { Extent, Limits, Rect, View, Viewport, point }
+import panzoom { Extent, Invalid, Limits, Rect, View, Viewport, point }
 import ./samples { is_near, screen }
 
 const strip = Rect { x: 0.0, y: 0.0, width: 8000.0, height: 100.0 }
@@ -20,4 +20,85 @@ test "a tilted strip comes back exactly as it was" {
   viewport.resize(each(empty, Extent { ..empty, width: 800.0 }))
   viewport.resize(each(screen.extent(), Extent { width: 1000.0, height: 700.0 }))
   expect viewport.view == tilted_strip().view
+}
+
+test "it comes back after calls that change nothing, as a minimized program still makes" {
+  var viewport = tilted_strip()
+  viewport.resize(empty)
+  viewport.release_pointers()
+  viewport.advance(16ms)
+  viewport.stop()
+  viewport.resize(empty)
+  viewport.set_content(strip)
+  viewport.set_limits(viewport.limits)
+  viewport.pointer_down(1, point(5.0, 5.0))
+  viewport.pointer_up(1)
+  viewport.pointer_move(1, point(9.0, 9.0))
+  viewport.pan_by(point(0.0, 0.0))
+  expect viewport.zoom_by(0.0) fails Invalid.zoom
+  viewport.resize(screen.extent())
+  expect viewport.view == tilted_strip().view
+}
+
+test "restoring the window doesn't undo what happened while it was minimized" {
+  var viewport = tilted_strip()
+  kind = each(0..7)
+  if kind == 0 {
+    _ = viewport.fly_to(View { center: point(1000.0, 50.0) }, 1s)
+  }
+
+  viewport.resize(empty)
+  match kind {
+    0 => viewport.advance(500ms)
+    1 => viewport.pan_by(point(100.0, 0.0))
+    2 => viewport.wheel(point(0.0, 0.0), 1.0)
+    3 => viewport.set_content(Rect { ..strip, x: 9000.0 })
+    4 => viewport.set_limits(Limits { min_scale: 2.0 })
+    5 => { expect viewport.fly_to(View { center: strip.center() }) }
+    else => {
+      viewport.pointer_down(1, point(0.0, 0.0))
+      viewport.pointer_move(1, point(100.0, 0.0))
+    }
+  }
+
+  var expected = Viewport(viewport.content, screen.extent(), viewport.limits)
+  expected.set_view(viewport.view)
+  viewport.resize(screen.extent())
+  expect viewport.view == expected.view
+}
+
+test "a flight or a glide goes on as if the window had gone straight to its new size" {
+  var straight = tilted_strip()
+  if each(false, true) {
+    _ = straight.fly_to(View { center: point(1000.0, 50.0) }, 1s)
+  } else {
+    // This heads straight off the strip, so in an empty window it has nowhere to go.
+    straight.pan_by(point(0.0, -80.0))
+    straight.pointer_down(1, point(0.0, 0.0), 0ms)
+    straight.pointer_move(1, point(-F64(0.2).sin(), F64(0.2).cos()) * 20.0, 50ms)
+    straight.pointer_up(1, 50ms)
+  }
+
+  straight.advance(16ms)
+  window = each(screen.extent(), Extent { width: 1000.0, height: 700.0 })
+  var minimized = copy straight
+  minimized.resize(empty)
+  minimized.resize(window)
+  straight.resize(window)
+  expect straight.is_flying()
+  while straight.is_flying() {
+    straight.advance(16ms)
+    minimized.advance(16ms)
+    expect is_near(minimized.view.center, straight.view.center)
+  }
+}
+
+test "a view whose fit is waiting for content comes back as it was" {
+  var viewport = Viewport(Rect { ..strip, width: 0.0, height: 0.0 }, screen.extent())
+  viewport.wheel(point(0.0, 0.0), -4.0)
+  viewport.resize(empty)
+  viewport.resize(screen.extent())
+  expect viewport.view.scale == 32.0
+  viewport.set_content(strip)
+  expect viewport.view.scale == 0.1
 }
