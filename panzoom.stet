@@ -430,9 +430,22 @@ pub fn Viewport.zoom_out(edit self, at: Point? = none) fails Invalid {
 }
 
 // The level that `zoom_in` would step to. It's none when a button for that should be disabled.
-pub fn Viewport.next_level_in(self) -> F64? { level_above(@limits, snapped(@limits, @view.scale)) }
+pub fn Viewport.next_level_in(self) -> F64? {
+  // The button works all the way to the limit, if the presets go past it.
+  claim if result is none and @limits.zoom_levels.any(level => level > @limits.max_scale) {
+    @view.scale >= @limits.max_scale * (1.0 - 1.1e-9)
+  }
 
-pub fn Viewport.next_level_out(self) -> F64? { level_below(@limits, snapped(@limits, @view.scale)) }
+  level_above(@limits, snapped(@limits, @view.scale))
+}
+
+pub fn Viewport.next_level_out(self) -> F64? {
+  claim if result is none and @limits.zoom_levels.any(level => level < @limits.min_scale) {
+    @view.scale <= @limits.min_scale * (1.0 + 1.1e-9)
+  }
+
+  level_below(@limits, snapped(@limits, @view.scale))
+}
 
 // Jumps to the closest view of all of `area`, with `padding` pixels around it. If the window is
 // empty or the content is 0 by 0, the fit is made again when both have a size, unless a touch, a

@@ -122,3 +122,21 @@ test "a scale is at a limit if it's within a billionth of it" {
   viewport.set_view(View { ..viewport.view, scale: 600.0 * (1.0 - share) })
   expect viewport.next_level_in() == if is_at_limit { none } else { 600.0 }
 }
+
+test "steps visit each level in turn, as near to it as the limits allow" (seed: u32) {
+  var rng = random.new(seed)
+  levels = List.filled_by(rng.below(6), _ => magnitude(edit rng, 0.01, 100.0))
+  (min_scale, max_scale) = (magnitude(edit rng, 0.01, 1.0), magnitude(edit rng, 1.0, 100.0))
+  var viewport = open_world(Limits { min_scale, max_scale, zoom_levels: levels })
+  for _ in 0..50 {
+    if rng.below(5) == 0 { viewport.zoom_by(magnitude(edit rng, 0.1, 10.0)) }
+    (scale, is_in) = (viewport.view.scale, rng.below(2) == 0)
+    further = levels.filter(level => if is_in { level > scale } else { level < scale })
+    nearest = further.min_by(level => (level - scale).abs()) else scale
+    expected = nearest.clamp(min_scale, max_scale)
+    reported = if is_in { viewport.next_level_in() } else { viewport.next_level_out() }
+    expect reported == if expected == scale { none } else { expected }
+    if is_in { viewport.zoom_in() } else { viewport.zoom_out() }
+    expect viewport.view.scale == expected
+  }
+}
