@@ -45,7 +45,7 @@ None.
 - Whole turns of the fingers count, both toward a ranged rotation's limit and in the size of a twist, so one of 362 degrees isn't ignored. They can be miscounted if the fingers twist by a quarter turn or more in one move, or during a swipe so fast that one overtakes another on every frame.
 - A pointer that goes down twice starts again from its new position, as the newest finger, and so does its flick, though its time still can't go back. Once it has lifted, its times are forgotten. Lifting one that isn't down does nothing.
 - If a wheel or a call changes the view during a gesture, the fingers carry on from the new view.
-- A step from between two levels goes to the next one in its direction. A scale within a billionth of a level counts as being at it. With no level left inside the limits, a step does nothing.
+- A step from between two levels goes to the next one in its direction. A scale within a billionth of a level or a limit counts as being at it.
 - No flight starts while a finger is down: `fly_to` returns false and changes nothing.
 - A wheel turn or a call that moves the view ends a flight, as a touch does, even if a limit blocks the move. Hovering doesn't. After a resize, new content or new limits, it carries on from where it is, to the allowed view that's nearest to the one it was sent to.
 - Every frame of a flight is within the limits, so it zooms out no farther than the smallest scale. A free rotation turns the short way around.

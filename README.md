@@ -48,7 +48,7 @@ Screen positions are in pixels from the window's top left corner. A `View` is th
 | Draw | `transform()` and `inverse()`, whose fields `a` to `f` are in a canvas's order, or `to_screen(point)` and `to_world(point)` |
 | Find what's visible | `visible_corners()`, or `visible_bounds()` for the rectangle around them |
 | Move it yourself | `pan_by(pixels)`, `zoom_by(factor, at)` and `rotate_by(angle, at)`. Without `at`, they use the window's middle |
-| Step through presets | `zoom_in(at)` and `zoom_out(at)`. `next_level_in()` and `next_level_out()` are none at the ends |
+| Step through presets | `zoom_in(at)` and `zoom_out(at)`. `next_level_in()` and `next_level_out()` give the scale that each would step to, and are none at a limit or if there's no further preset |
 | Jump | `fit(area, padding)`, or `set_view(view)` to restore a saved `viewport.view` |
 | Fly | `fly_to(view, duration)`, and then `advance(elapsed)` for each frame while `is_flying()`. `view_of(area, padding, rotation)` gives the view that fits an area. A touch or `stop()` ends the flight |
 | Glide | `advance(elapsed)` for each frame while `is_flying()`, which may become true at any `pointer_up` with a time |
@@ -59,7 +59,7 @@ Screen positions are in pixels from the window's top left corner. A `View` is th
 |-|-|-|
 | `min_scale`, `max_scale` | 1/64 and 64 | The range of the scale |
 | `rotation` | `:locked` | `:free` or `:between(low, high)` lets fingers twist, once they've turned by 5 degrees |
-| `zoom_levels` | the powers of two | The presets, in any order. Those outside the scale's range are skipped |
+| `zoom_levels` | the powers of two | The presets, in any order. A step to one that's outside the scale's range stops at the limit |
 | `deceleration` | 2,000 | The pixels a second that a glide slows by in each second, from 100 to 100,000. A glide keeps the rate that it began with |
 
 You can make the viewport, or call `fit`, while the window is still empty or the content is still 0 by 0. That fit is made again when both have a size, unless a touch, a flight or another move comes first. Fingers and the wheel don't cancel it while the content is 0 by 0, since people tap as they wait.
@@ -93,7 +93,8 @@ For every number that's accepted:
 - Adding or lifting a finger leaves the view exactly as it was. After that, or after a new window, content or limits, the fingers take a new grip on what's under them. Lifting a pointer that isn't down changes nothing.
 - A twist of under 5 degrees leaves the rotation exactly as it was when the twist began. No twist turns the view farther than itself, or the other way. The proof of that leaves out a twist that carries a free rotation past half a turn.
 - A wheel, a call or new surroundings leave the fingers' twist exactly as it was, unless they change the rotation or its limits. Then it starts afresh, as it does when a finger joins or leaves.
-- From a preset level, a step in and a step out return to exactly that level, in either order, if there was a level to step to.
+- From a preset level, a step in and a step out return to exactly that level, in either order, if there was a level or a limit to step to.
+- If a preset lies beyond a limit, there's always a next level that way until the scale is at that limit, give or take 1.1 billionths.
 - No flight or glide is under way while a finger is down, so a touch catches one without moving the view.
 - A flight whose time is up lands on exactly the view that `set_view` would then give, however the window, the content and the limits changed on the way. That's the view that `resting_view()` gives.
 - When a glide that's left alone ends, it's exactly where `resting_view()` said, however its time was cut into frames. That it does end is only tested. A lift without a time never starts one.
@@ -128,7 +129,7 @@ By examples, generated scenes and long runs of mixed calls, at all rotations:
 - A view that's out of bounds goes to the nearest one that's allowed, and all of the content can be reached.
 - A fitted area is all visible, as large as it can be, and at the present rotation.
 - A fit that's waiting for a size outlasts new content, new limits and refused calls, is canceled by a touch, a flight or a move, and is redone only once. It gives the same view in whatever order the window and the content come, and outlasts fingers and the wheel while the content is 0 by 0.
-- A scale within a billionth of a level counts as being at it, and a free rotation stays within half a turn.
+- A step goes to the next level, or exactly to the limit if that comes first. A scale within a billionth of a level or a limit counts as being at it, and a free rotation stays within half a turn.
 - A flight follows van Wijk and Nuij's path where no limit is in the way. It has no jumps between frames, even with limits in the way or after the surroundings change. That means that no frame moves much more than the rest. A long flight that can't zoom out is fast on every frame, and new surroundings that don't allow the present view move it at once.
 - A flight's time does run out. It lands on time through slight changes of the surroundings, even on every frame, and while the window is minimized.
 - Which lifts start a glide, and its speed and direction. Those are compared with a model that keeps each finger's whole history.

@@ -11,7 +11,7 @@ import ./camera/flight { Flight }
 import ./camera/geometry { is_in_range, is_length, is_position }
 import ./camera/gesture { Gesture }
 import ./camera/glide { Glide }
-import ./camera/levels { level_above, level_below, snapped }
+import ./camera/levels { step_in, step_out }
 import ./camera/limits as limiting {
   allows_rotation, allows_scale, nearest_rotation, nearest_scale,
 }
@@ -400,7 +400,8 @@ pub fn Viewport.wheel(edit self, at: Point, notches: F64) fails Invalid {
   }))
 }
 
-// Steps to the next preset level, if there is one. It holds a point still, as `zoom_by` does.
+// Steps to the next preset level, if there is one, or to the limit if that comes first. It holds a
+// point still, as `zoom_by` does.
 pub fn Viewport.zoom_in(edit self, at: Point? = none) fails Invalid {
   claim fails == (at is some(position) and not is_position(position))
   claim if fails { identical(self, old self) }
@@ -429,14 +430,14 @@ pub fn Viewport.zoom_out(edit self, at: Point? = none) fails Invalid {
   @step_to(@next_level_out(), @pivot(at))
 }
 
-// The level that `zoom_in` would step to. It's none when a button for that should be disabled.
+// The scale that `zoom_in` would step to. It's none when a button for that should be disabled.
 pub fn Viewport.next_level_in(self) -> F64? {
   // The button works all the way to the limit, if the presets go past it.
   claim if result is none and @limits.zoom_levels.any(level => level > @limits.max_scale) {
     @view.scale >= @limits.max_scale * (1.0 - 1.1e-9)
   }
 
-  level_above(@limits, snapped(@limits, @view.scale))
+  step_in(@limits, @view.scale)
 }
 
 pub fn Viewport.next_level_out(self) -> F64? {
@@ -444,7 +445,7 @@ pub fn Viewport.next_level_out(self) -> F64? {
     @view.scale <= @limits.min_scale * (1.0 + 1.1e-9)
   }
 
-  level_below(@limits, snapped(@limits, @view.scale))
+  step_out(@limits, @view.scale)
 }
 
 // Jumps to the closest view of all of `area`, with `padding` pixels around it. If the window is

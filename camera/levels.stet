@@ -3,16 +3,33 @@
 
 import ./limits { Limits, allows_scale }
 
-// A scale that's this near to a level, as a fraction of it, differs only by rounding. A step from
-// there skips that level, or the user would see nothing happen.
+// A scale that's this near to a level or a limit, as a fraction of it, differs only by rounding. No
+// step goes there, or the user would see nothing happen.
 const rounding = 1e-9
 
 pub spec fn is_level(limits: Limits, scale: F64) -> Bool {
   allows_scale(limits, scale) and limits.zoom_levels.has(scale)
 }
 
+// Where a step in from `scale` lands. If the next level is beyond the limit, that's the limit.
+pub fn step_in(limits: Limits, scale: F64) -> F64? {
+  if level_above(limits, snapped(limits, scale)) is some(level) { return level }
+  is_passed = limits.zoom_levels.any(level => level > limits.max_scale)
+  if is_passed and not is_at(limits.max_scale, scale) { limits.max_scale } else { none }
+}
+
+pub fn step_out(limits: Limits, scale: F64) -> F64? {
+  if level_below(limits, snapped(limits, scale)) is some(level) { return level }
+  is_passed = limits.zoom_levels.any(level => level < limits.min_scale)
+  if is_passed and not is_at(limits.min_scale, scale) { limits.min_scale } else { none }
+}
+
+// This goes by the larger of the two. A step from a level to a limit could otherwise land where it
+// still counts as being at that level, and the step back would skip it.
+fn is_at(limit: F64, scale: F64) -> Bool { limit.is_near(scale, max(limit, scale) * rounding) }
+
 // The least level that's above `scale`, among those that the limits allow.
-pub fn level_above(limits: Limits, scale: F64) -> F64? {
+fn level_above(limits: Limits, scale: F64) -> F64? {
   claim if result is some(level) { is_level(limits, level) and level > scale }
   claim every other in limits.zoom_levels {
     if allows_scale(limits, other) and other > scale { result is some(level) and level <= other }
@@ -22,7 +39,7 @@ pub fn level_above(limits: Limits, scale: F64) -> F64? {
 }
 
 // The greatest level that's below `scale`, among those that the limits allow.
-pub fn level_below(limits: Limits, scale: F64) -> F64? {
+fn level_below(limits: Limits, scale: F64) -> F64? {
   claim if result is some(level) { is_level(limits, level) and level < scale }
   claim every other in limits.zoom_levels {
     if allows_scale(limits, other) and other < scale { result is some(level) and level >= other }
@@ -32,7 +49,7 @@ pub fn level_below(limits: Limits, scale: F64) -> F64? {
 }
 
 // The level that `scale` is at, give or take rounding, or else `scale` itself.
-pub fn snapped(limits: Limits, scale: F64) -> F64 {
+fn snapped(limits: Limits, scale: F64) -> F64 {
   claim if is_level(limits, scale) { result == scale }
 
   if limits.zoom_levels.has(scale) { return scale }

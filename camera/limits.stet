@@ -11,7 +11,8 @@ pub data Limits {
   max_scale: F64 = 64.0,
   rotation: RotationLimit = :locked,
 
-  // The scales that a step can land on, in any order. Those outside the limits are skipped.
+  // The scales that a step can land on, in any order. A step to one outside the limits stops at the
+  // limit.
   zoom_levels: List<F64> = powers_of_two,
 
   // How many pixels a second a glide slows by in each second, from 100 to 100,000.

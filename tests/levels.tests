@@ -4,13 +4,13 @@ import ./samples { is_near, magnitude, open_world, point_in, screen }
 
 test "the default levels double, and stop at the limits" {
   var viewport = open_world(Limits { min_scale: 0.2, max_scale: 5.0 })
-  for level in [2.0, 4.0, 4.0] {
+  for level in [2.0, 4.0, 5.0, 5.0] {
     viewport.zoom_in()
     expect viewport.view == View { center: point(0.0, 0.0), scale: level }
   }
 
   expect viewport.next_level_in() is none
-  for level in [2.0, 1.0, 0.5, 0.25, 0.25] {
+  for level in [4.0, 2.0, 1.0, 0.5, 0.25, 0.2, 0.2] {
     viewport.zoom_out()
     expect viewport.view == View { center: point(0.0, 0.0), scale: level }
   }
@@ -27,7 +27,7 @@ test "levels may be unsorted, repeated or missing" {
   var viewport = open_world(Limits { zoom_levels: [3.0, 0.1, 1.1, 3.0, 900.0, 0.7] })
   expect viewport.next_level_in() == 1.1 and viewport.next_level_out() == 0.7
   viewport.zoom_by(3.0)
-  expect viewport.next_level_in() is none and viewport.next_level_out() == 1.1
+  expect viewport.next_level_in() == 64.0 and viewport.next_level_out() == 1.1
   viewport.set_limits(Limits { zoom_levels: [] })
   viewport.zoom_out()
   expect viewport.view.scale == 3.0
