@@ -110,12 +110,11 @@ Rounding grows with the numbers, so the rest is proved for those of a real viewe
 - The edges don't hold back a view in which the content reaches a pixel past every side of the window, if the window is wholly on the content, or its middle is far enough in. That distance is half the window when upright, and falls to nothing as an edge tilts onto the window's diagonal.
 - `to_screen` undoes `to_world`, `transform()` undoes `to_world`, and `to_screen` undoes `inverse()`, each to a hundredth of a pixel.
 
-The rules above rely on three things that are only tested:
+The rules above rely on two things that are only tested:
 - **Measuring the twist.** Pass on each finger's move once a frame. If one finger's moves come in a batch, a fast swipe can count as a whole turn, and so turn the view.
 - That fingers keep their grip and their twist as they move, which is what makes a slow twist add up.
-- That a free rotation stays within half a turn either way.
 
-The proofs are about calls that return. Three more things are checked on every call, and would panic if they failed: that a sine and a cosine make a unit vector, that no scale or angle is NaN, and that no center passes 1e50 before it's bounded.
+The proofs are about calls that return. Four more things are checked on every call, and would panic if they failed: that a sine and a cosine make a unit vector, that a free rotation is within half a turn either way, that no scale or angle is NaN, and that no center passes 1e50 before it's bounded.
 
 ## What's only tested
 By examples, generated scenes and long runs of mixed calls, at all rotations:
@@ -129,7 +128,7 @@ By examples, generated scenes and long runs of mixed calls, at all rotations:
 - A view that's out of bounds goes to the nearest one that's allowed, and all of the content can be reached.
 - A fitted area is all visible, as large as it can be, and at the present rotation.
 - A fit that's waiting for a size outlasts new content, new limits and refused calls, is canceled by a touch, a flight or a move, and is redone only once. It gives the same view in whatever order the window and the content come, and outlasts fingers and the wheel while the content is 0 by 0.
-- A step goes to the next level, or exactly to the limit if that comes first. A scale within a billionth of a level or a limit counts as being at it, and a free rotation stays within half a turn.
+- A step goes to the next level, or exactly to the limit if that comes first. A scale within a billionth of a level or a limit counts as being at it.
 - A flight follows van Wijk and Nuij's path where no limit is in the way. It has no jumps between frames, even with limits in the way or after the surroundings change. That means that no frame moves much more than the rest. A long flight that can't zoom out is fast on every frame, and new surroundings that don't allow the present view move it at once.
 - A flight's time does run out. It lands on time through slight changes of the surroundings, even on every frame, and while the window is minimized.
 - Which lifts start a glide, and its speed and direction. Those are compared with a model that keeps each finger's whole history.

@@ -71,7 +71,7 @@ pub type Viewport {
   // before that, and it's kept until the view is moved, or the content or the limits change.
   before_minimizing: Showing? = none,
 }
-  claim @limits.is_valid()
+  claim @content.is_valid() and @window.is_valid() and @limits.is_valid()
   claim is_settled(@view, @content, @window, @limits)
   claim allows_rotation(@limits, @gesture.twist.start)
   // The content is never lost, and along each axis it fills the window or is centered in it.
@@ -80,13 +80,11 @@ pub type Viewport {
   claim @motion is none or @gesture.finger_count() == 0
   // A fit that has waited never cuts a later one short.
   claim @motion is none or @waiting_fit is none
-  claim @waiting_fit is none or fit_must_wait(@content, @window)
   // A view that's kept for a minimized window is still fit to be shown.
   claim if @before_minimizing is some(before) {
     @window.is_empty()
-      and not before.window.is_empty()
-      and is_settled(before.view, @content, before.window, @limits)
-      and scene_of(before.view, @content, before.window).is_over_content()
+      and before.is_allowed(@content, @limits)
+      and identical(before.view.rotation, @view.rotation)
   }
   // A twist starts afresh if the rotation or its limits change. Only the fingers change it
   // otherwise.
@@ -105,6 +103,13 @@ spec fn is_settled(view: View, content: Rect, window: Extent, limits: Limits) ->
   allows_scale(limits, view.scale)
     and allows_rotation(limits, view.rotation)
     and (not shows_all(view, content, window) or identical(view.center, content.center()))
+}
+
+spec fn Showing.is_allowed(self, content: Rect, limits: Limits) -> Bool {
+  @window.is_valid()
+    and not @window.is_empty()
+    and is_settled(@view, content, @window, limits)
+    and scene_of(@view, content, @window).is_over_content()
 }
 
 pub fn point(x: F64, y: F64) -> Point { geometry.point(x, y) }
@@ -257,17 +262,16 @@ pub fn Viewport.resize(edit self, window: Extent) fails Invalid {
     identical(@window, window) and @gesture.grips(@view)
   }
 
+  claim identical(@content, old @content) and identical(@limits, old @limits)
+  claim identical(@fitting_angle(), (old self).fitting_angle())
   claim identical(@flight_target(), (old self).flight_target())
 
   if not window.is_valid() { fail Invalid.window }
-  if not window.is_empty() {
-    @undo_minimizing()
-  } else if not @window.is_empty() {
-    @before_minimizing = Showing { window: @window, view: @view }
-  }
-
+  if not window.is_empty() { @undo_minimizing() }
   gains_size = @window.is_empty() and not window.is_empty()
-  @surround(@content, window, @limits)
+  shown = Showing { window: @window, view: @view }
+  is_minimizing = window.is_empty() and not @window.is_empty()
+  @surround(@content, window, @limits, if is_minimizing { shown } else { @before_minimizing })
   if gains_size { @redo_waiting_fit() }
 }
 
@@ -289,8 +293,9 @@ pub fn Viewport.set_content(edit self, content: Rect) fails Invalid {
   claim identical(@flight_target(), (old self).flight_target())
 
   if not content.is_valid() { fail Invalid.content }
+  gains_size = @content.is_point() and not content.is_point()
   @surround(content, @window, @limits)
-  if not fit_must_wait(content, @window) { @redo_waiting_fit() }
+  if gains_size and not @window.is_empty() { @redo_waiting_fit() }
 }
 
 pub fn Viewport.set_limits(edit self, limits: Limits) fails Invalid {
@@ -307,13 +312,37 @@ pub fn Viewport.set_limits(edit self, limits: Limits) fails Invalid {
   @surround(@content, @window, limits)
 }
 
-fn Viewport.surround(edit self, content: Rect, window: Extent, take limits: Limits) {
-  proved require limits.is_valid()
+fn Viewport.surround(
+  edit self,
+  content: Rect,
+  window: Extent,
+  take limits: Limits,
+  before_minimizing: Showing? = none,
+) {
+  proved require content.is_valid() and window.is_valid() and limits.is_valid()
+  proved require if before_minimizing is some(before) {
+    window.is_empty()
+      and before.is_allowed(content, limits)
+      and identical(before.view.rotation, @view.rotation)
+  }
+
+  claim if content == old @content and window == old @window and limits == old @limits {
+    identical(self, old self)
+  } else {
+    identical(@view, nearest_view(old @view, content, window, limits))
+      and identical(@content, content)
+      and identical(@window, window)
+      and identical(@limits, old limits)
+      and identical(@before_minimizing, before_minimizing)
+  }
+
+  claim if limits.rotation == old @limits.rotation {
+    identical(@view.rotation, old @view.rotation) and identical(@gesture.twist, old @gesture.twist)
+  }
 
   // Some toolkits report the window's size on every frame, which mustn't loosen the fingers' grip.
   // Bounding the view again could also shift its last digits.
   if content == @content and window == @window and limits == @limits { return }
-  if content != @content or limits != @limits { @before_minimizing = none }
   view = nearest_view(@view, content, window, limits)
 
   // A route is measured in windows, so a minimized one would make it long. Nobody sees those
@@ -324,7 +353,7 @@ fn Viewport.surround(edit self, content: Rect, window: Extent, take limits: Limi
 
   @gesture.interrupt(@view, view)
   if limits.rotation != @limits.rotation { @gesture.restart_twist(view) }
-  self = Viewport { ..self, content, window, limits, view }
+  self = Viewport { ..self, content, window, limits, view, before_minimizing }
   @resume_glide()
 }
 
@@ -466,6 +495,11 @@ pub fn Viewport.fit(edit self, area: Rect, padding: F64 = 0.0) fails Invalid {
 // If the window gets its size before the content does, the fit is made and goes on waiting, just as
 // one that was asked for then would.
 fn Viewport.redo_waiting_fit(edit self) {
+  claim identical(@fitting_angle(), (old self).fitting_angle())
+  claim if old @waiting_fit is some(:padded_area(area, padding)) {
+    identical(@view, @fitted(area, padding, old @view.rotation))
+  }
+
   waiting = @waiting_fit else return
   @place(match waiting {
     :first_view => first_view(@content, @window, @limits)
@@ -491,7 +525,7 @@ pub fn Viewport.view_of(self, area: Rect, padding: F64 = 0.0, rotation: F64? = n
 
 // A first view that's waiting will be as upright as it can be, whatever earlier limits did to it.
 internal fn Viewport.fitting_angle(self) -> F64 {
-  if @waiting_fit is some(:first_view) { 0.0 } else { @view.rotation }
+  if @waiting_fit is some(:first_view) { nearest_rotation(@limits, 0.0) } else { @view.rotation }
 }
 
 internal fn Viewport.fitted(self, area: Rect, padding: F64, angle: F64) -> View {

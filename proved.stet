@@ -1,10 +1,8 @@
 // Rules about several calls, each as a function that makes them. This file is only here for its
 // proofs, and the package's users can't import it.
 
-import math { pi }
 import ./camera/geometry { direction, is_within, point, rotate_back }
-import ./camera/levels { is_level }
-import ./camera/limits as limiting { nearest_rotation }
+import ./camera/levels { is_level, step_in_is_undone, step_out_is_undone }
 import ./camera/pinning { round_trip }
 import ./camera/view { offset_in_world, pinned, similarity, to_screen, to_world }
 import ./panzoom { Extent, Limits, Point, Rect, View, Viewport }
@@ -16,6 +14,10 @@ pub fn step_in_and_out(edit viewport: Viewport, first: Point?, second: Point?) {
     viewport.view.scale == old viewport.view.scale
   }
 
+  proof if is_level(viewport.limits, viewport.view.scale) {
+    step_in_is_undone(viewport.limits, viewport.view.scale)
+  }
+
   if viewport.next_level_in() is none { return }
   viewport.zoom_in(first)
   viewport.zoom_out(second)
@@ -24,6 +26,10 @@ pub fn step_in_and_out(edit viewport: Viewport, first: Point?, second: Point?) {
 pub fn step_out_and_in(edit viewport: Viewport, first: Point?, second: Point?) {
   claim if succeeds and is_level(old viewport.limits, old viewport.view.scale) {
     viewport.view.scale == old viewport.view.scale
+  }
+
+  proof if is_level(viewport.limits, viewport.view.scale) {
+    step_out_is_undone(viewport.limits, viewport.view.scale)
   }
 
   if viewport.next_level_out() is none { return }
@@ -115,8 +121,7 @@ pub fn load_early_or_late(
   (early.view, Viewport(content, window, limits).view)
 }
 
-// A fit gives the same view just before the window gets its size as just after. That a free
-// rotation stays within half a turn is only tested, so it's required here.
+// A fit gives the same view just before the window gets its size as just after.
 pub fn fit_early_or_late(
   take viewport: Viewport,
   window: Extent,
@@ -124,13 +129,9 @@ pub fn fit_early_or_late(
   padding: F64,
 ) -> (View, View) {
   require viewport.window.is_empty(), not window.is_empty()
-  require viewport.limits.rotation is not :free or viewport.view.rotation.abs() <= pi
   claim if succeeds { identical(result.0, result.1) }
 
-  spec limits = viewport.limits
-  spec rotation = nearest_rotation(limits, viewport.fitting_angle())
-  prove identical(nearest_rotation(limits, rotation), rotation)
-
+  spec rotation = viewport.fitting_angle()
   var early = copy viewport, late = viewport
   early.fit(area, padding)
   prove identical(early.view.rotation, rotation)

@@ -24,9 +24,20 @@ pub fn step_out(limits: Limits, scale: F64) -> F64? {
   if is_passed and not is_at(limits.min_scale, scale) { limits.min_scale } else { none }
 }
 
-// This goes by the larger of the two. A step from a level to a limit could otherwise land where it
-// still counts as being at that level, and the step back would skip it.
-fn is_at(limit: F64, scale: F64) -> Bool { limit.is_near(scale, max(limit, scale) * rounding) }
+fn is_at(scale: F64, other: F64) -> Bool {
+  scale * (1.0 - rounding) <= other <= scale * (1.0 + rounding)
+}
+
+// A step from a level is undone by one the other way, even if it stopped at a limit.
+pub proof fn step_in_is_undone(limits: Limits, level: F64) {
+  require limits.is_valid(), is_level(limits, level)
+  claim if step_in(limits, level) is some(next) { step_out(limits, next) == level }
+}
+
+pub proof fn step_out_is_undone(limits: Limits, level: F64) {
+  require limits.is_valid(), is_level(limits, level)
+  claim if step_out(limits, level) is some(next) { step_in(limits, next) == level }
+}
 
 // The least level that's above `scale`, among those that the limits allow.
 fn level_above(limits: Limits, scale: F64) -> F64? {
@@ -51,9 +62,10 @@ fn level_below(limits: Limits, scale: F64) -> F64? {
 // The level that `scale` is at, give or take rounding, or else `scale` itself.
 fn snapped(limits: Limits, scale: F64) -> F64 {
   claim if is_level(limits, scale) { result == scale }
+  claim identical(result, scale) or (limits.zoom_levels.has(result) and is_at(scale, result))
 
   if limits.zoom_levels.has(scale) { return scale }
-  limits.zoom_levels.first_where(level => level.is_near(scale, level * rounding)) else scale
+  limits.zoom_levels.first_where(level => is_at(scale, level)) else scale
 }
 
 fn is_allowed(limits: Limits, level: F64) -> Bool { limits.min_scale <= level <= limits.max_scale }

@@ -47,9 +47,9 @@ pub spec fn allows_scale(limits: Limits, scale: F64) -> Bool {
 
 pub spec fn allows_rotation(limits: Limits, angle: F64) -> Bool {
   match limits.rotation {
-    :locked => angle == 0.0
+    :locked => identical(angle, 0.0)
     :between(low, high) => low <= angle <= high
-    :free => true
+    :free => angle.abs() <= pi
   }
 }
 
@@ -64,6 +64,7 @@ pub fn nearest_scale(limits: Limits, scale: F64) -> F64 {
 pub fn nearest_rotation(limits: Limits, angle: F64) -> F64 {
   require not angle.is_nan()
   claim if limits.is_valid() { allows_rotation(limits, result) }
+  claim if allows_rotation(limits, angle) { identical(result, angle) }
 
   match limits.rotation {
     :locked => 0.0
@@ -72,7 +73,10 @@ pub fn nearest_rotation(limits: Limits, angle: F64) -> F64 {
   }
 }
 
+// The prover knows nothing about `floor_mod`, so this is tested as each one is made.
+pub type HalfTurn = F64 where it.abs() <= pi
+
 // The same direction, as an angle from -pi to pi. One that's there already isn't even rounded.
-pub fn within_half_turn(angle: F64) -> F64 {
+pub fn within_half_turn(angle: F64) -> HalfTurn {
   if angle.abs() <= pi { angle } else { (angle + pi).floor_mod(tau) - pi }
 }

@@ -132,12 +132,11 @@ pub spec fn follows_twist(before: F64, after: F64, twist: F64, limit: RotationLi
   opaque
 
   whole = before + twist
-  (limit is :free and before.abs() > pi)
-    or ((if twist.abs() < pi / 36.0 { after == before })
-      and (if limit is not :free or whole.abs() <= pi {
-        (if twist >= 0.0 { before <= after <= whole })
-          and (if twist <= 0.0 { whole <= after <= before })
-      }))
+  (if twist.abs() < pi / 36.0 { after == before })
+    and (if limit is not :free or whole.abs() <= pi {
+      (if twist >= 0.0 { before <= after <= whole })
+        and (if twist <= 0.0 { whole <= after <= before })
+    })
 }
 
 pub proof fn limits_keep_turn_fair(limits: Limits, before: F64, turn: F64, twist: F64) {
