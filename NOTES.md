@@ -25,9 +25,10 @@ None.
 
 ## Other rules
 - Centering goes by each axis of the screen, so a wide, short picture is centered vertically and still pans sideways.
-- A strip that's thinner than the window is centered as a whole, so a tilt swings its ends, and the owner accepts that. With fingers 200 pixels apart, a tremor of one pixel moves the end of a panorama that's 40,000 by 400 on the screen by up to about 120, once they've twisted by 5 degrees.
+- A strip that's thinner than the window is centered only while its upright box on the screen is thinner too. Tilted farther, it can be dragged off the window's middle. A tilt swings its ends, and the owner accepts that. With fingers 200 pixels apart, a tremor of one pixel moves the end of a panorama that's 40,000 by 400 on the screen by up to about 120, once they've twisted by 5 degrees.
+- The limit of 10 pixels on a tremor (rule 8) is only for a window of 800 by 600.
 - A rotated view may show background, since the content's corners would otherwise be out of reach. The content's upright box on the screen has to cover the window or be centered in it, and the view is kept out of that box's empty corners.
-- A view whose window lies wholly on the content is always allowed. The more the content is tilted from a quarter turn, the farther its edge can be pulled into the window, up to the window's middle.
+- A view whose window lies wholly on the content is always allowed. The more the content is tilted from a quarter turn, the farther its edge can be pulled into the window. A tilted panorama's edge may pass the window's middle, which lets its ends be reached.
 - Every point of the content can be brought into the window, at any scale and rotation.
 - The window and the content may have no width or no height, as a minimized window or an empty diagram does. A flight that's under way keeps its course and its time while the window is empty.
 - A minimized window comes back to the view that it had, even after taps, `stop()`, idle frames and calls that change nothing. After a move, a flight, a frame of a glide, new content or new limits, it carries on from the view that the empty window has.

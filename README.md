@@ -64,7 +64,13 @@ Screen positions are in pixels from the window's top left corner. A `View` is th
 
 You can make the viewport, or call `fit`, while the window is still empty or the content is still 0 by 0. That fit is made again when both have a size, unless a touch, a flight or another move comes first. Fingers and the wheel don't cancel it while the content is 0 by 0, since people tap as they wait.
 
+Give a window of 0 by 0 until layout, even if your toolkit says 1 by 1, since any real size uses up the waiting fit. `view_of` doesn't wait as `fit` does, so ask for an area's view only once the window and the content have their sizes.
+
 Pass on a minimized window as an empty one. If nothing else happens meanwhile, the view comes back exactly as if the window had gone straight to its new size.
+
+Pass on each finger's move once a frame, and a frame's lifts before its moves. If one finger's move comes before the other's lift, it looks like a pinch and a twist, which the lift then keeps.
+
+Each flight starts from rest, so calling `fly_to` on every frame all but stops it. Follow a moving target with `set_view`.
 
 A call that moves or changes the viewport fails with `Invalid`, and changes nothing, if it's given a NaN, a negative size or length of time, a number beyond 1e24 or a scale below 1e-24. Those bounds keep the arithmetic from overflowing.
 
