@@ -60,4 +60,4 @@ None.
 - A wheel, a call or new surroundings only rule out a glide if they really change the view's center, scale or rotation. One that a limit blocks doesn't, and nor does a resize that keeps all three.
 - For flicks and glides, a millionth of a pixel is rounding. A flick that's so near to 10 pixels counts, and a glide that's so near to its resting place has reached it.
 - A glide's speed and direction are those that it would have with no edge in the way. So if new surroundings take away an edge that it's sliding along, it goes the flick's way again. If they leave it at its resting place, it ends, though if that's by minimizing, it only ends on its next frame.
-- No glide starts while a fit is waiting for a size, since that fit came after the finger's last move. Until the size comes, the resting place is the present view.
+- No glide starts while a fit is waiting for a size, since that fit came after the finger's last move, or there's no content to glide over. Until the size comes, the resting place is the present view.

@@ -104,7 +104,7 @@ For every number that's accepted:
 - No flight or glide is under way while a finger is down, so a touch catches one without moving the view.
 - A flight whose time is up lands on exactly the view that `set_view` would then give, however the window, the content and the limits changed on the way. That's the view that `resting_view()` gives.
 - When a glide that's left alone ends, it's exactly where `resting_view()` said, however its time was cut into frames. That it does end is only tested. A lift without a time never starts one.
-- A new viewport or a fit gives exactly the same view just before the window gets its size as just after. So does a new viewport whose content is 0 by 0 and is then set.
+- A new viewport or a fit gives exactly the same view just before the window gets its size as just after. A viewport that's made in a window with a size, but with content of 0 by 0, gets exactly the first view of the content that's then set.
 - A window that's minimized and then restored gives exactly the view that it would have by going straight to its new size. At its old size, that's the view that it had. A detour by more than one empty size is only tested.
 - The visible corners are exactly what `to_world` gives for the window's corners.
 - A call that fails changes nothing. Nor does a wheel of 0 notches, a pan of no pixels, a zoom by 1 or a turn by 0: the view, any flight, the fingers' grip and any waiting fit stay as they were. A bad position is still refused.

@@ -236,7 +236,7 @@ pub fn Viewport.pointer_up(edit self, id: Int, time: Duration? = none) {
 
   velocity = @gesture.remove(id, time, @view) else return
 
-  // A fit that's still waiting came after the finger's last move, so it wins.
+  // A fit that's still waiting wins. It came after the finger's last move, or there's no content.
   if @waiting_fit is none { @start_glide(Glide(@view, velocity, @limits.deceleration)) }
 }
 
