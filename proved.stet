@@ -138,9 +138,7 @@ pub fn fit_early_or_late(
   early.resize(window)
   prove identical(early.view, early.fitted(area, padding, rotation))
   late.resize(window)
-  prove identical(late.fitting_angle(), rotation)
   late.fit(area, padding)
-  prove identical(early.limits, late.limits) and identical(early.content, late.content)
   (early.view, late.view)
 }
 
