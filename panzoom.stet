@@ -646,6 +646,7 @@ pub spec fn Viewport.flight_target(self) -> View? {
 fn Viewport.jump(edit self, view: View) {
   proved require is_settled(view, @content, @window, @limits)
   proved require scene_of(view, @content, @window).is_over_content()
+  claim identical(@view, view) and @gesture.grips(view) and not @is_flying()
 
   @waiting_fit = none
   @place(view)
