@@ -262,6 +262,13 @@ pub fn Viewport.resize(edit self, window: Extent) fails Invalid {
     identical(@window, window) and @gesture.grips(@view)
   }
 
+  // A fit that was asked for in an empty window is made in the first that isn't.
+  claim if succeeds and not window.is_empty() and (old @window).is_empty() {
+    if old @before_minimizing is none and old @waiting_fit is some(:padded_area(area, padding)) {
+      identical(@view, @fitted(area, padding, old @view.rotation))
+    }
+  }
+
   claim identical(@content, old @content) and identical(@limits, old @limits)
   claim identical(@fitting_angle(), (old self).fitting_angle())
   claim identical(@flight_target(), (old self).flight_target())
@@ -486,6 +493,10 @@ pub fn Viewport.fit(edit self, area: Rect, padding: F64 = 0.0) fails Invalid {
     identical(@view, @fitted(area, padding, (old self).fitting_angle()))
   } else {
     identical(self, old self)
+  }
+
+  claim if succeeds and @window.is_empty() {
+    identical(@waiting_fit, :padded_area(area, padding)) and @before_minimizing is none
   }
 
   @jump(@view_of(area, padding))
