@@ -1,30 +1,29 @@
 import math { pi }
 import random
-import ../tests/samples { angle, between, is_near, magnitude, point_in }
+import ../tests/samples { angle, between, is_near, magnitude, point_in, window }
 import ./view { to_screen, visible_bounds, visible_corners }
 
-const photo = Rect { x: 100.0, y: 200.0, width: 4000.0, height: 1000.0 }
-const window = Extent { width: 800.0, height: 600.0 }
+const banner = Rect { x: 100.0, y: 200.0, width: 4000.0, height: 1000.0 }
 
 test "an upright view stops at the content's edges" {
-  expect nearest_center(View { center: point(-9e9, 9e9) }, photo, window) == point(500.0, 900.0)
-  expect nearest_center(View { center: point(9e9, 600.0) }, photo, window) == point(3700.0, 600.0)
+  expect nearest_center(View { center: point(-9e9, 9e9) }, banner, window) == point(500.0, 900.0)
+  expect nearest_center(View { center: point(9e9, 600.0) }, banner, window) == point(3700.0, 600.0)
 }
 
 test "content is centered along each axis where it's smaller than the window" {
   corner = point(0.0, 0.0)
-  expect nearest_center(View { center: corner, scale: 0.5 }, photo, window) == point(900.0, 700.0)
-  expect nearest_center(View { center: corner, scale: 0.1 }, photo, window) == point(2100.0, 700.0)
+  expect nearest_center(View { center: corner, scale: 0.5 }, banner, window) == point(900.0, 700.0)
+  expect nearest_center(View { center: corner, scale: 0.1 }, banner, window) == point(2100.0, 700.0)
 }
 
 test "a quarter turn swaps the window's sides" {
   view = View { center: point(0.0, 0.0), rotation: pi / 2.0 }
-  expect is_near(nearest_center(view, photo, window), point(400.0, 600.0))
+  expect is_near(nearest_center(view, banner, window), point(400.0, 600.0))
 }
 
 test "a rotated view can't wander into the empty space beside the content" {
   view = View { center: point(2100.0, -500.0), scale: 10.0, rotation: pi / 4.0 }
-  expect is_near(nearest_center(view, photo, window), point(2100.0, 200.0))
+  expect is_near(nearest_center(view, banner, window), point(2100.0, 200.0))
 }
 
 data Sample { content: Rect, window: Extent, view: View }

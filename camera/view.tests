@@ -1,8 +1,6 @@
 import math { pi }
 import random
-import ../tests/samples { angle, is_near, magnitude, point_in }
-
-const window = Extent { width: 800.0, height: 600.0 }
+import ../tests/samples { angle, is_near, magnitude, point_in, window }
 
 test "an upright view scales and shifts" {
   view = View { center: point(100.0, 50.0), scale: 2.0 }

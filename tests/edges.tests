@@ -4,15 +4,12 @@ import math { pi }
 import panzoom { Extent, Limits, Point, Rect, View, Viewport, point }
 import random
 import ./samples {
-  angle, between, corners_of, is_in_window, is_near, magnitude, point_in, screen, turn_for,
-  turned_around,
+  angle, between, corners_of, free_rotation, is_in_window, is_near, magnitude, photo, point_in,
+  screen, turn_for, turned_around, window,
 }
 
-const photo = Rect { x: 0.0, y: 0.0, width: 4000.0, height: 3000.0 }
-const free = Limits { rotation: :free }
-
 test "an edge barely stirs when a finger that has pulled past it trembles" {
-  var viewport = Viewport(photo, screen.extent(), free)
+  var viewport = Viewport(photo, window, free_rotation)
   (edge, top) = (point(2000.0, 0.0), point(400.0, 0.0))
   viewport.set_view(View { center: edge, scale: each(8.0, 64.0) })
   for id, x in [300.0, 500.0] { viewport.pointer_down(id, point(x, 100.0)) }
@@ -30,7 +27,7 @@ test "an edge barely stirs when a finger that has pulled past it trembles" {
 }
 
 test "each corner of a tilted photo can be brought into the window" {
-  var viewport = Viewport(photo, screen.extent(), free)
+  var viewport = Viewport(photo, window, free_rotation)
   rotation = each(0.005, 0.3, pi / 4.0, 2.0)
   for corner in corners_of(photo) {
     viewport.set_view(View { center: corner, scale: 8.0, rotation })
@@ -39,7 +36,7 @@ test "each corner of a tilted photo can be brought into the window" {
 }
 
 test "an area at the edge of a tilted photo is fitted whole, and fills the window" {
-  var viewport = Viewport(photo, screen.extent(), free)
+  var viewport = Viewport(photo, window, free_rotation)
   rotation = each(0.005, 0.3, pi / 4.0, 2.0)
   (y, width, height) = each((0.0, 100.0, 100.0), (1000.0, 1.0, 500.0))
   area = Rect { x: 0.0, y, width, height }
@@ -59,12 +56,12 @@ fn any_direction(edit rng: random.Rng) -> Point {
 
 // A view at an edge, and often near a corner, of content whose shorter side on the screen is at
 // least the window's diagonal.
-fn at_an_edge(edit rng: random.Rng, window: Extent) -> Viewport {
+fn at_an_edge(edit rng: random.Rng, size: Extent) -> Viewport {
   scale = magnitude(edit rng, 0.02, 60.0)
-  diagonal = window.width.hypot(window.height) / scale
+  diagonal = size.width.hypot(size.height) / scale
   width = diagonal * (1.0 + magnitude(edit rng, 1e-3, 1e4))
   height = diagonal * (1.0 + magnitude(edit rng, 1e-3, 1e4))
-  var viewport = Viewport(Rect { ..photo, width, height }, window, free)
+  var viewport = Viewport(Rect { ..photo, width, height }, size, free_rotation)
   (corners, first) = (corners_of(viewport.content), rng.below(4))
   next = corners[(first + 1 + 2 * rng.below(2)) % 4]
   center = corners[first].mix(next, magnitude(edit rng, 1e-5, 1.0))
@@ -83,7 +80,7 @@ fn motion(before: Viewport, after: Viewport) -> F64 {
 test "no tremor makes the picture leap, at any edge, corner, rotation, twist or scale" (seed: u32) {
   var rng = random.new(seed)
   for _ in 0..100 {
-    var viewport = at_an_edge(edit rng, screen.extent())
+    var viewport = at_an_edge(edit rng, window)
     first = point_in(edit rng, screen)
     fingers = [first, first + any_direction(edit rng) * 200.0]
     pull = point(between(edit rng, -300.0, 300.0), between(edit rng, -300.0, 300.0))
@@ -103,7 +100,7 @@ test "no tremor makes the picture leap, at any edge, corner, rotation, twist or 
 test "no tremor makes the picture leap when a partial twist has just set it upright" (seed: u32) {
   var rng = random.new(seed)
   for _ in 0..100 {
-    var viewport = at_an_edge(edit rng, screen.extent())
+    var viewport = at_an_edge(edit rng, window)
     twist = between(edit rng, -30.0, 30.0).to_radians()
     first = point_in(edit rng, screen)
     fingers = [first, first + any_direction(edit rng) * 200.0]
@@ -142,8 +139,8 @@ test "a slight tilt moves the view by what the window and the pull allow, not th
 fn showing_background(edit rng: random.Rng) -> Viewport {
   loop {
     (width, height) = (magnitude(edit rng, 10.0, 1e4), magnitude(edit rng, 10.0, 1e4))
-    window = Extent { width: between(edit rng, 50.0, 2e3), height: between(edit rng, 50.0, 2e3) }
-    var viewport = Viewport(Rect { ..photo, width, height }, window, free)
+    size = Extent { width: between(edit rng, 50.0, 2e3), height: between(edit rng, 50.0, 2e3) }
+    var viewport = Viewport(Rect { ..photo, width, height }, size, free_rotation)
     center = viewport.content.center().mix(point_in(edit rng, viewport.content), 1.5)
     scale = F64(1).ldexp(rng.below(7) - 2)
     viewport.set_view(View { center, scale, rotation: angle(edit rng) })

@@ -1,10 +1,9 @@
 import math { pi }
 import panzoom { Extent, Invalid, Limits, Rect, View, Viewport, point }
 import random
-import ./samples { angle, between, corners_of, is_in_window, magnitude }
+import ./samples { angle, between, corners_of, free_rotation, is_in_window, magnitude, window }
 
 const content = Rect { x: 0.0, y: 0.0, width: 4000.0, height: 2000.0 }
-const window = Extent { width: 800.0, height: 600.0 }
 const area = Rect { x: 1000.0, y: 1000.0, width: 100.0, height: 200.0 }
 
 test "the first view shows all of the content" {
@@ -28,7 +27,7 @@ test "an area is fitted at the rotation that the limits allow" {
 }
 
 test "a fit keeps the present rotation, unless it's given another" {
-  var viewport = Viewport(content, window, Limits { rotation: :free })
+  var viewport = Viewport(content, window, free_rotation)
   viewport.rotate_by(pi / 2.0)
   expect viewport.view_of(area, rotation: 0.0) == View { center: point(1050.0, 1100.0), scale: 3.0 }
   view = viewport.view_of(area)

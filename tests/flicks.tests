@@ -2,7 +2,7 @@
 
 import panzoom { Extent, Limits, Point, Rect, View, Viewport, point }
 import random
-import ./samples { angle, between, is_near, magnitude, point_in, screen }
+import ./samples { angle, between, is_near, magnitude, point_in, screen, window }
 
 fn any_content(edit rng: random.Rng) -> Rect {
   Rect { ..screen, width: magnitude(edit rng, 300.0, 3e4), height: magnitude(edit rng, 300.0, 3e4) }
@@ -17,7 +17,7 @@ fn any_limits(edit rng: random.Rng) -> Limits {
 }
 
 fn any_viewer(edit rng: random.Rng) -> Viewport {
-  var viewport = Viewport(any_content(edit rng), screen.extent(), any_limits(edit rng))
+  var viewport = Viewport(any_content(edit rng), window, any_limits(edit rng))
   center = point_in(edit rng, viewport.content)
   scale = magnitude(edit rng, 0.3, 10.0)
   viewport.set_view(View { center, scale, rotation: angle(edit rng) })

@@ -1,7 +1,10 @@
 import math { pi }
 import panzoom { Extent, Invalid, Limits, Rect, RotationLimit, View, Viewport, point }
 import random
-import ./samples { angle, between, is_near, magnitude, open_world, point_in, screen }
+import ./samples {
+  angle, between, empty_window, is_near, magnitude, open_world, photo, point_in, screen, viewer,
+  window,
+}
 
 const far = View { center: point(40_000.0, 30_000.0) }
 const roomy = Limits { min_scale: 1e-6, max_scale: 1e6, rotation: :free }
@@ -27,12 +30,7 @@ fn pans(views: [View]) -> List<F64> {
   )
 }
 
-// An 800 by 600 window on content of this size.
-fn viewer(width: F64, height: F64, limits: Limits, view: View) -> Viewport {
-  var viewport = Viewport(Rect { x: 0.0, y: 0.0, width, height }, screen.extent(), limits)
-  viewport.set_view(view)
-  viewport
-}
+fn content_of(width: F64, height: F64) -> Rect { Rect { x: 0.0, y: 0.0, width, height } }
 
 fn halfway() -> Viewport {
   var viewport = open_world(roomy)
@@ -94,7 +92,7 @@ test "no frame is far from the one before, however long the flight" (seed: u32) 
 
 test "a flight that can't zoom out pans at an even pace" {
   limits = Limits { min_scale: 1.0, max_scale: 8.0 }
-  var viewport = viewer(20_000.0, 20_000.0, limits, View { center: point(0.0, 0.0) })
+  var viewport = viewer(View { center: point(0.0, 0.0) }, limits, content_of(20_000.0, 20_000.0))
   _ = viewport.fly_to(View { center: point(20_000.0, 20_000.0) }, each(none, 3s))
   steps = pans(frames(edit viewport, frame))
 
@@ -125,7 +123,7 @@ test "a flight that turns through upright at the content's edge isn't thrown asi
 
 test "a flight that turns through upright on a long strip isn't thrown aside" {
   start = View { center: point(75_000.0, 0.5), scale: 100.0, rotation: -0.3 }
-  var viewport = viewer(100_000.0, 1.0, roomy, start)
+  var viewport = viewer(start, roomy, content_of(100_000.0, 1.0))
   _ = viewport.fly_to(View { ..start, rotation: 0.3 })
 
   // These frames are short, so that some land in the sliver of the turn where the strip is
@@ -143,7 +141,7 @@ fn cramped_viewer(edit rng: random.Rng) -> Viewport {
   }
 
   (width, height) = (magnitude(edit rng, 100.0, 1e5), magnitude(edit rng, 100.0, 1e5))
-  var viewport = viewer(width, height, limits, far)
+  var viewport = viewer(far, limits, content_of(width, height))
   viewport.set_view(view_near(edit rng, viewport))
   viewport
 }
@@ -282,7 +280,7 @@ test "a flight carries on through hovering, a resize and new limits" {
   viewport.pointer_move(1, point(5.0, 5.0))
   viewport.pointer_up(1)
   viewport.release_pointers()
-  viewport.resize(Extent { width: 0.0, height: 0.0 })
+  viewport.resize(empty_window)
   viewport.set_limits(Limits { max_scale: 0.5 })
   expect frames(edit viewport).last() == View { ..far, scale: 0.5 }
 }
@@ -291,8 +289,8 @@ test "a short flight stays short if its window is minimized and restored" {
   var viewport = open_world()
   _ = viewport.fly_to(View { center: point(500.0, 0.0) }, 300ms)
   viewport.advance(100ms)
-  viewport.resize(Extent { width: 0.0, height: 0.0 })
-  viewport.resize(screen.extent())
+  viewport.resize(empty_window)
+  viewport.resize(window)
   viewport.advance(200ms)
   expect not viewport.is_flying()
 }
@@ -312,7 +310,7 @@ test "a flight keeps its course and its time while its window shows nothing" (se
 
 test "a step with no level to go to, or a resize to the same size, leaves a flight as it was" {
   limits = Limits { min_scale: 0.5, zoom_levels: [] }
-  var steady = viewer(20_000.0, 20_000.0, limits, View { center: point(0.0, 0.0) })
+  var steady = viewer(View { center: point(0.0, 0.0) }, limits, content_of(20_000.0, 20_000.0))
   _ = steady.fly_to(far)
   steady.advance(500ms)
   var disturbed = copy steady
@@ -322,7 +320,8 @@ test "a step with no level to go to, or a resize to the same size, leaves a flig
 
 test "a flight whose destination moves goes on from where it is, and lands on time" {
   limits = Limits { min_scale: 0.5, max_scale: 8.0 }
-  var viewport = viewer(100_000.0, 3000.0, limits, View { center: point(400.0, 1500.0) })
+  var viewport =
+    viewer(View { center: point(400.0, 1500.0) }, limits, content_of(100_000.0, 3000.0))
   _ = viewport.fly_to(View { center: point(90_000.0, 1500.0) }, 4s)
   viewport.advance(2s)
   viewport.set_content(Rect { ..viewport.content, width: 50_000.0 })
@@ -349,7 +348,7 @@ test "a flight keeps to its course while the surroundings change on every frame"
 
 test "a flight across a photo lands on time while its window is being resized" {
   limits = Limits { min_scale: each(0.01, 0.2, 2.0) }
-  var viewport = viewer(4000.0, 3000.0, limits, View { center: point(0.0, 0.0), scale: 4.0 })
+  var viewport = viewer(View { center: point(0.0, 0.0), scale: 4.0 }, limits)
   _ = viewport.fly_to(View { center: point(4000.0, 3000.0), scale: 4.0 }, 3s)
   for i in 0..300 {
     viewport.resize(Extent { width: 800.0, height: 600.0 - F64(i % 2) })
@@ -362,9 +361,9 @@ test "a flight across a photo lands on time while its window is being resized" {
 // Makes one of the surroundings differ from those of `first`, by up to a thousandth.
 fn nudge(edit viewport: Viewport, first: Viewport, edit rng: random.Rng) {
   factor = 1.0 - magnitude(edit rng, 1e-9, 1e-3)
-  (window, content, limits) = (first.window, first.content, first.limits)
+  (content, limits) = (first.content, first.limits)
   match rng.below(4) {
-    0 => viewport.resize(Extent { ..window, width: window.width * factor })
+    0 => viewport.resize(Extent { ..first.window, width: first.window.width * factor })
     1 => viewport.set_content(Rect { ..content, x: (1.0 - factor) * 800.0 / limits.max_scale })
     2 => viewport.set_limits(Limits { ..limits, min_scale: limits.min_scale * factor })
     else => viewport.set_limits(Limits { ..limits, zoom_levels: [factor] })
@@ -392,8 +391,8 @@ test "slight changes on every frame neither delay a flight nor make it jump" (se
 
 test "a flight ends where it was sent if the surroundings change and change back" {
   target = View { center: point(3900.0, 1500.0), scale: 4.0 }
-  var viewport = viewer(4000.0, 3000.0, Limits {}, View { ..target, center: point(100.0, 1500.0) })
-  (content, window, limits) = (viewport.content, viewport.window, viewport.limits)
+  var viewport = viewer(View { ..target, center: point(100.0, 1500.0) })
+  (content, limits) = (viewport.content, viewport.limits)
   _ = viewport.fly_to(target, 1s)
   viewport.advance(300ms)
   match each(0..3) {
@@ -414,7 +413,8 @@ test "a flight whose destination moves far at the last moment takes longer, and 
   // A slow flight isn't held to its own pace, which would take minutes here.
   duration = each(2s, 60s)
   target = View { center: point(90_000.0, 1500.0) }
-  var viewport = viewer(5000.0, 3000.0, Limits {}, View { center: point(400.0, 1500.0) })
+  var viewport =
+    viewer(View { center: point(400.0, 1500.0) }, Limits {}, content_of(5000.0, 3000.0))
   _ = viewport.fly_to(target, duration)
   viewport.advance(duration - 1ms)
   viewport.set_content(Rect { ..viewport.content, width: 100_000.0 })
@@ -428,7 +428,8 @@ test "a flight whose destination moves far at the last moment takes longer, and 
 test "a slow flight whose destination moves speeds up, and lands on time" {
   (time_left, width) = each((6s, 100_000.0), (100ms, 1020.0))
   target = View { center: point(90_000.0, 1500.0) }
-  var viewport = viewer(1000.0, 3000.0, Limits {}, View { center: point(400.0, 1500.0) })
+  var viewport =
+    viewer(View { center: point(400.0, 1500.0) }, Limits {}, content_of(1000.0, 3000.0))
   _ = viewport.fly_to(target, 10s)
   viewport.advance(10s - time_left)
   viewport.set_content(Rect { ..viewport.content, width })
@@ -495,7 +496,7 @@ test "a flight of no time lands on the next frame, and a negative time is refuse
 
 test "the viewport says where a flight will land, and otherwise where it is" {
   start = View { center: point(2000.0, 1500.0) }
-  var viewport = viewer(4000.0, 3000.0, Limits {}, start)
+  var viewport = viewer(start)
   expect viewport.resting_view() == start
   _ = viewport.fly_to(View { center: point(0.0, 0.0) })
   landing = View { center: point(400.0, 300.0) }

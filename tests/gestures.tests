@@ -1,9 +1,9 @@
 import math { pi }
 import panzoom { Extent, Invalid, Limits, Point, Rect, View, Viewport, point }
 import random
-import ./samples { between, is_near, open_world, point_in, screen, turn_for, turned_around }
-
-const middle = point(400.0, 300.0)
+import ./samples {
+  between, is_near, open_world, point_in, screen, screen_middle, turn_for, turned_around, window,
+}
 
 fn put_two_down(edit viewport: Viewport) {
   viewport.pointer_down(1, point(300.0, 300.0))
@@ -11,7 +11,7 @@ fn put_two_down(edit viewport: Viewport) {
 }
 
 fn around_middle(radius: F64, angle: F64) -> Point {
-  middle + point(angle.cos(), angle.sin()) * radius
+  screen_middle + point(angle.cos(), angle.sin()) * radius
 }
 
 // Moves the fingers of `put_two_down` around their middle.
@@ -88,7 +88,7 @@ test "after a finger joins or leaves, the next small move makes only a small cha
   // The fingers run into every kind of limit here. Each keeps to a column of its own.
   var rng = random.new(seed), down = Map<Int, Point>()
   limits = Limits { min_scale: 0.5, max_scale: 2.0, rotation: :between(-0.3, 0.3) }
-  var viewport = Viewport(Rect { ..screen, width: 1500.0 }, screen.extent(), limits)
+  var viewport = Viewport(Rect { ..screen, width: 1500.0 }, window, limits)
   for _ in 0..100 {
     id = rng.below(4)
     at = point_in(edit rng, Rect { ..screen, x: 200.0 * F64(id), width: 100.0 })
@@ -127,7 +127,7 @@ test "a two-finger drag at the largest scale doesn't creep outward" {
       1 => viewport.set_content(viewport.content)
       2 => viewport.set_limits(viewport.limits)
       3 => viewport.pointer_up(3)
-      4 => viewport.pointer_move(3, middle)
+      4 => viewport.pointer_move(3, screen_middle)
       else => {}
     }
 
@@ -140,7 +140,7 @@ test "a two-finger drag at the largest scale doesn't creep outward" {
 test "a drag that goes past the edge picks up its point again on the way back" {
   var viewport = open_world()
   viewport.set_content(Rect { x: -500.0, y: -500.0, width: 1000.0, height: 1000.0 })
-  viewport.pointer_down(1, middle)
+  viewport.pointer_down(1, screen_middle)
   viewport.pointer_move(1, point(790.0, 300.0))
   expect viewport.view.center == point(-100.0, 0.0)
   viewport.pointer_move(1, point(450.0, 300.0))
@@ -179,10 +179,10 @@ test "the view turns as the hand does, however fast the hand moves" (seed: u32) 
   var rng = random.new(seed)
   var viewport = open_world(Limits { rotation: :between(-100.0, 100.0) })
   hand = List.filled_by(2 + rng.below(4), id => point(40.0 * F64(id), between(edit rng, -9.0, 9.0)))
-  for id, finger in hand { viewport.pointer_down(id, middle + finger) }
+  for id, finger in hand { viewport.pointer_down(id, screen_middle + finger) }
 
   // It may turn many times in all. Each swipe is five frames, along the line of the fingers.
-  var wrist = middle, turned = 0.0
+  var wrist = screen_middle, turned = 0.0
   for frame in 0..200 {
     turned += between(edit rng, -0.1, 0.2)
     along = point(turned.cos(), turned.sin())
@@ -195,8 +195,8 @@ test "the view turns as the hand does, however fast the hand moves" (seed: u32) 
 
 test "fingers that land on one spot start to pinch once they're apart" {
   var viewport = open_world()
-  viewport.pointer_down(1, middle)
-  viewport.pointer_down(2, middle + each(0.0, 1e-9))
+  viewport.pointer_down(1, screen_middle)
+  viewport.pointer_down(2, screen_middle + each(0.0, 1e-9))
   viewport.pointer_move(2, point(420.0, 300.0))
   expect viewport.view.scale == 1.0 and viewport.view.rotation == 0.0
   viewport.pointer_move(2, point(440.0, 300.0))
@@ -205,7 +205,7 @@ test "fingers that land on one spot start to pinch once they're apart" {
 
 test "a drag with two mouse buttons down only pans" {
   var viewport = open_world()
-  for id in 0..2 { viewport.pointer_down(id, middle) }
+  for id in 0..2 { viewport.pointer_down(id, screen_middle) }
   for id in 0..2 { viewport.pointer_move(id, point(405.0, 300.0)) }
   expect viewport.view == View { center: point(-5.0, 0.0) }
 }
@@ -216,8 +216,8 @@ test "the order of a frame's moves makes no difference, wherever the fingers lan
   // They land together, travel together for a while, and then spread.
   hand = List.filled_by(2 + rng.below(3), id => point(0.1 * F64(id), between(edit rng, -0.1, 0.1)))
   for id, finger in hand {
-    one.pointer_down(id, middle + finger)
-    other.pointer_down(id, middle + finger)
+    one.pointer_down(id, screen_middle + finger)
+    other.pointer_down(id, screen_middle + finger)
   }
 
   for frame in 0..20 {
@@ -251,9 +251,9 @@ test "fingers twist only while they're at least two pixels apart" {
 test "fingers pinch at once only if they land at least two pixels apart" {
   (gap, scale) = each((1.99, 1.0), (2.0, 10.0))
   var viewport = open_world()
-  viewport.pointer_down(1, middle)
-  viewport.pointer_down(2, middle + point(gap, 0.0))
-  viewport.pointer_move(2, middle + point(20.0, 0.0))
+  viewport.pointer_down(1, screen_middle)
+  viewport.pointer_down(2, screen_middle + point(gap, 0.0))
+  viewport.pointer_move(2, screen_middle + point(20.0, 0.0))
   expect viewport.view.scale == scale
 }
 
@@ -266,7 +266,7 @@ test "only a fresh twist forgets how far the fingers had twisted" {
   match kind {
     0 => viewport.pointer_down(2, around_middle(100.0, 4.0))
     1 => viewport.set_limits(Limits { rotation: :between(-0.6, 0.5) })
-    2 => viewport.wheel(middle, 1.0)
+    2 => viewport.wheel(screen_middle, 1.0)
     else => viewport.resize(Extent { width: 300.0, height: 300.0 })
   }
 
@@ -279,7 +279,7 @@ test "a drag carries on from anything else that changes the view" {
   viewport.pointer_down(1, point(100.0, 100.0))
   viewport.pointer_move(1, point(150.0, 100.0))
   match each(0..10) {
-    0 => viewport.wheel(middle, 3.0)
+    0 => viewport.wheel(screen_middle, 3.0)
     1 => viewport.fit(Rect { x: 5e3, y: 0.0, width: 90.0, height: 90.0 })
     2 => viewport.set_view(View { center: point(70.0, 80.0), rotation: 1.0 })
     3 => viewport.pan_by(point(30.0, 0.0))
@@ -299,7 +299,7 @@ test "a drag carries on from anything else that changes the view" {
 test "a pointer that goes down twice has missed its lift, and starts again" {
   var viewport = open_world()
   viewport.pointer_down(1, point(0.0, 0.0))
-  viewport.pointer_down(1, middle)
+  viewport.pointer_down(1, screen_middle)
   viewport.pointer_move(1, point(405.0, 300.0))
   expect viewport.view == View { center: point(-5.0, 0.0) }
 }

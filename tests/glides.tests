@@ -2,21 +2,15 @@
 
 import math { pi }
 import panzoom { Extent, Invalid, Limits, Point, Rect, View, Viewport, point }
-import ./samples { is_near, screen }
-
-const photo = Rect { x: 0.0, y: 0.0, width: 4000.0, height: 3000.0 }
-const start = View { center: point(2000.0, 1500.0) }
-const middle = point(400.0, 300.0)
-
-fn viewer(view: View = start, limits: Limits = Limits {}) -> Viewport {
-  var viewport = Viewport(photo, screen.extent(), limits)
-  viewport.set_view(view)
-  viewport
+import ./samples {
+  empty_window, free_rotation, is_near, photo, photo_middle, screen, screen_middle, viewer, window,
 }
+
+const start = View { center: photo_middle }
 
 // A finger moves 100 pixels to the left in 100 ms, and has yet to lift.
 fn swiped(take viewport: Viewport) -> Viewport {
-  viewport.pointer_down(1, middle, 0ms)
+  viewport.pointer_down(1, screen_middle, 0ms)
   viewport.pointer_move(1, point(350.0, 300.0), 50ms)
   viewport.pointer_move(1, point(300.0, 300.0), 100ms)
   viewport
@@ -30,8 +24,8 @@ fn flicked(view: View = start, limits: Limits = Limits {}) -> Viewport {
 
 // A finger goes down in the middle, and after `time` it both moves and lifts.
 fn thrown(view: View, to: Point, time: Duration) -> Viewport {
-  var viewport = viewer(view, Limits { rotation: :free })
-  viewport.pointer_down(1, middle, 0ms)
+  var viewport = viewer(view, free_rotation)
+  viewport.pointer_down(1, screen_middle, 0ms)
   viewport.pointer_move(1, to, time)
   viewport.pointer_up(1, time)
   viewport
@@ -69,7 +63,7 @@ test "a flick glides on and slows to rest, in one frame or in many" {
 
 test "a glide goes by the screen, at any scale and rotation" {
   expect is_gliding_to(flicked(View { ..start, scale: 2.0 }), 2175.0)
-  turned = flicked(View { ..start, rotation: pi / 2.0 }, Limits { rotation: :free })
+  turned = flicked(View { ..start, rotation: pi / 2.0 }, free_rotation)
   expect is_gliding_to(turned, 2000.0, 1150.0)
 }
 
@@ -128,7 +122,7 @@ test "the last finger of a pinch only flicks once it's known to have been alone 
   first_lift: Duration? = each(100ms, none)
   last_lift = each(120ms, 300ms)
   viewport.pointer_up(1, first_lift)
-  viewport.pointer_move(2, middle, last_lift)
+  viewport.pointer_move(2, screen_middle, last_lift)
   viewport.pointer_up(2, last_lift)
   if first_lift is not none and last_lift == 300ms {
     expect is_gliding_to(viewport, 2350.0)
@@ -139,7 +133,7 @@ test "the last finger of a pinch only flicks once it's known to have been alone 
 
 test "a touch catches a glide where it is" {
   var viewport = halfway()
-  viewport.pointer_down(1, middle, each(350ms, none))
+  viewport.pointer_down(1, screen_middle, each(350ms, none))
   viewport.advance(1s)
   expect is_resting_at(viewport, 2287.5)
   viewport.pointer_up(1, 360ms)
@@ -149,15 +143,15 @@ test "a touch catches a glide where it is" {
 test "whatever leaves a flight alone leaves a glide alone" {
   var viewport = flicked(start, Limits { zoom_levels: [] })
   viewport.advance(250ms)
-  viewport.wheel(middle, 0.0)
+  viewport.wheel(screen_middle, 0.0)
   viewport.pan_by(point(0.0, 0.0))
   viewport.zoom_by(1.0)
   viewport.rotate_by(0.0)
   viewport.zoom_in()
-  viewport.pointer_move(1, middle, 350ms)
+  viewport.pointer_move(1, screen_middle, 350ms)
   viewport.pointer_up(1, 350ms)
   viewport.release_pointers()
-  viewport.resize(screen.extent())
+  viewport.resize(window)
   expect viewport.pointer_down(1, point(F64.nan(), 0.0), 350ms) fails Invalid.position
   expect viewport.advance(-1ms) fails Invalid.time
   expect_rest(edit viewport, 250ms, 2350.0)
@@ -174,7 +168,7 @@ test "a glide carries on through new surroundings" {
   expect_rest(edit zoomed, 250ms, 2318.75)
   expect zoomed.view.scale == 2.0
 
-  minimized.resize(Extent { width: 0.0, height: 0.0 })
+  minimized.resize(empty_window)
   expect_rest(edit minimized, 250ms, 2350.0)
 }
 
@@ -188,7 +182,7 @@ const move_count = 8
 
 fn move(edit viewport: Viewport, kind: Int) {
   match kind {
-    0 => viewport.wheel(middle, 1.0)
+    0 => viewport.wheel(screen_middle, 1.0)
     1 => viewport.pan_by(point(0.001, 0.0))
     2 => viewport.zoom_by(2.0)
     3 => viewport.rotate_by(0.1)
@@ -223,7 +217,7 @@ test "a flight takes over from where a glide is" {
 
 // A finger is down through a change, and flicks to the right a second later.
 fn glides_after(take viewport: Viewport, change: fn(edit Viewport) fails Invalid) -> Bool {
-  viewport.pointer_down(1, middle, 0s)
+  viewport.pointer_down(1, screen_middle, 0s)
   change(edit viewport)
   viewport.pointer_move(1, point(450.0, 300.0), 1s)
   viewport.pointer_up(1, 1s)
@@ -231,7 +225,7 @@ fn glides_after(take viewport: Viewport, change: fn(edit Viewport) fails Invalid
 }
 
 test "any other change of the view rules out a flick, however long before the lift" {
-  viewport = viewer(View { center: point(2000.0, 300.0) }, Limits { rotation: :free })
+  viewport = viewer(View { center: point(2000.0, 300.0) }, free_rotation)
   for kind in 0..move_count {
     expect not glides_after(viewport, held => move(edit held, kind))
   }
@@ -247,16 +241,16 @@ test "a call that leaves the view as it was doesn't rule out a flick, even at a 
   viewport = viewer(view, limits)
   expect glides_after(viewport, held => held.wheel(point(10.0, 20.0), 1.0))
   expect glides_after(viewport, held => held.set_view(viewport.view))
-  expect glides_after(viewport, held => held.resize(screen.extent()))
+  expect glides_after(viewport, held => held.resize(window))
   expect glides_after(viewport, held => held.resize(Extent { width: 400.0, height: 300.0 }))
   expect glides_after(viewport, held => held.set_limits(Limits { ..limits, min_scale: 1.0 }))
   expect glides_after(viewport, held => held.stop())
 }
 
 test "an event without a time rules out a flick, unless it's refused or only hovers" {
-  expect not glides_after(viewer(), held => held.pointer_move(1, middle))
-  expect not glides_after(viewer(), held => held.pointer_down(1, middle))
-  expect glides_after(viewer(), held => held.pointer_move(2, middle))
+  expect not glides_after(viewer(), held => held.pointer_move(1, screen_middle))
+  expect not glides_after(viewer(), held => held.pointer_down(1, screen_middle))
+  expect glides_after(viewer(), held => held.pointer_move(2, screen_middle))
   expect glides_after(viewer(), held => held.pointer_up(2))
   expect glides_after(viewer(), held => {
     expect held.pointer_move(1, point(F64.nan(), 0.0)) fails Invalid.position

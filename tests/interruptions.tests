@@ -2,14 +2,14 @@
 
 import panzoom { Extent, Limits, Rect, RotationLimit, View, Viewport, point }
 import random
-import ./samples { between, magnitude, point_in, screen, turned_around }
+import ./samples {
+  between, free_rotation, magnitude, photo, point_in, screen, screen_middle, turned_around, window,
+}
 
-const photo = Rect { x: 0.0, y: 0.0, width: 4000.0, height: 3000.0 }
-const middle = point(400.0, 300.0)
 const two_fingers = [point(300.0, 300.0), point(500.0, 300.0)]
 
 fn held(rotation: RotationLimit = :free) -> Viewport {
-  var viewport = Viewport(photo, screen.extent(), Limits { rotation })
+  var viewport = Viewport(photo, window, Limits { rotation })
   viewport.set_view(View { center: photo.center() })
   for id, at in two_fingers { viewport.pointer_down(id, at) }
   viewport
@@ -17,7 +17,7 @@ fn held(rotation: RotationLimit = :free) -> Viewport {
 
 fn circle_to(edit viewport: Viewport, degrees: Int) {
   for id, at in two_fingers {
-    viewport.pointer_move(id, turned_around(at, middle, F64(degrees).to_radians()))
+    viewport.pointer_move(id, turned_around(at, screen_middle, F64(degrees).to_radians()))
   }
 }
 
@@ -63,7 +63,7 @@ test "a twist starts afresh when a call turns the view" {
 test "a twist starts afresh when the rotation's limits change" {
   var viewport = held(:locked)
   for degrees in 1..=40 { circle_to(edit viewport, degrees) }
-  viewport.set_limits(Limits { rotation: :free })
+  viewport.set_limits(free_rotation)
   for degrees in 41..=44 { circle_to(edit viewport, degrees) }
   expect viewport.view.rotation == 0.0
 }
@@ -74,7 +74,7 @@ fn disturb(edit viewport: Viewport, edit rng: random.Rng) {
   area = Rect { ..photo, width: at.x * 9.0, height: at.y * 9.0 }
   match rng.below(11) {
     0 => viewport.wheel(at, between(edit rng, -4.0, 4.0))
-    1 => viewport.pan_by(at - middle)
+    1 => viewport.pan_by(at - screen_middle)
     2 => viewport.zoom_by(scale, at)
     3 => viewport.zoom_in(at)
     4 => viewport.zoom_out(at)
@@ -93,7 +93,7 @@ test "no change that leaves the rotation and its limits alone costs any of a twi
   var quiet = held(limit), busy = held(limit)
 
   // The fingers may land on one spot or meet on the way, and they pass each other in fast swipes.
-  var wrist = middle, turned = 0.0
+  var wrist = screen_middle, turned = 0.0
   for frame in 0..200 {
     turned += between(edit rng, -0.1, 0.2)
     wrist = wrist.mix(point_in(edit rng, screen), rng.float())

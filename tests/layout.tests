@@ -2,16 +2,13 @@
 
 import panzoom { Extent, Invalid, Limits, Rect, RotationLimit, View, Viewport, point }
 import random
-import ./samples { angle, between, magnitude, point_in }
+import ./samples { angle, between, empty_window, free_rotation, magnitude, photo, point_in, window }
 
-const photo = Rect { x: 0.0, y: 0.0, width: 4000.0, height: 3000.0 }
 const face = Rect { x: 3000.0, y: 600.0, width: 400.0, height: 300.0 }
 const unloaded = Rect { x: 0.0, y: 0.0, width: 0.0, height: 0.0 }
-const empty = Extent { width: 0.0, height: 0.0 }
-const window = Extent { width: 800.0, height: 600.0 }
 
 test "a viewport that's made in an empty window fits its content once, when it gets a size" {
-  var viewport = Viewport(photo, empty)
+  var viewport = Viewport(photo, empty_window)
   viewport.resize(Extent { ..window, height: 0.0 })
   viewport.resize(window)
   expect viewport.view == View { center: point(2000.0, 1500.0), scale: 0.2 }
@@ -20,14 +17,14 @@ test "a viewport that's made in an empty window fits its content once, when it g
 }
 
 test "the first view is of the content that there is by then" {
-  var viewport = Viewport(photo, empty)
+  var viewport = Viewport(photo, empty_window)
   viewport.set_content(Rect { ..photo, width: 8000.0, height: 6000.0 })
   viewport.resize(window)
   expect viewport.view == View { center: point(4000.0, 3000.0), scale: 0.1 }
 }
 
 test "a fit in an empty window is made again, unless the view is set first" {
-  var viewport = Viewport(photo, empty)
+  var viewport = Viewport(photo, empty_window)
   viewport.fit(face, padding: 150.0)
   var moved = copy viewport
   viewport.resize(window)
@@ -40,8 +37,8 @@ test "a fit in an empty window is made again, unless the view is set first" {
 }
 
 test "limits that were dropped before layout tilt neither an early fit nor a late one" {
-  var early = Viewport(photo, empty, Limits { rotation: :between(0.5, 1.0) })
-  early.set_limits(Limits { rotation: :free })
+  var early = Viewport(photo, empty_window, Limits { rotation: :between(0.5, 1.0) })
+  early.set_limits(free_rotation)
   var late = copy early
   early.fit(face)
   early.resize(window)
@@ -61,7 +58,7 @@ fn any_window(edit rng: random.Rng) -> Extent {
 }
 
 fn any_empty_window(edit rng: random.Rng) -> Extent {
-  [empty, Extent { ..window, width: 0.0 }, Extent { ..window, height: 0.0 }][rng.below(3)]
+  [empty_window, Extent { ..window, width: 0.0 }, Extent { ..window, height: 0.0 }][rng.below(3)]
 }
 
 fn any_limits(edit rng: random.Rng) -> Limits {
@@ -107,7 +104,7 @@ test "the first view is the same whether the viewport or its window's size comes
 
 test "the latest fit is the same whether it or the window's size comes first" (seed: u32) {
   var rng = random.new(seed)
-  var early = Viewport(any_rect(edit rng), each(empty, window), any_limits(edit rng))
+  var early = Viewport(any_rect(edit rng), each(empty_window, window), any_limits(edit rng))
   for _ in 0..5 {
     early.resize(any_empty_window(edit rng))
     if rng.below(2) == 0 { early.fit(any_rect(edit rng)) } else { early.rotate_by(angle(edit rng)) }
@@ -122,7 +119,7 @@ test "the latest fit is the same whether it or the window's size comes first" (s
     expect early.view == late.view
 
     // It isn't made a third time, even if the window is minimized and restored.
-    for size in [any_window(edit rng), empty, any_window(edit rng)] {
+    for size in [any_window(edit rng), empty_window, any_window(edit rng)] {
       early.resize(size)
       expect early.view.scale == late.view.scale
     }
@@ -130,7 +127,7 @@ test "the latest fit is the same whether it or the window's size comes first" (s
 }
 
 test "a touch, a flight or a move cancels a waiting fit, even if a limit blocks it" {
-  var viewport = Viewport(photo, empty)
+  var viewport = Viewport(photo, empty_window)
   if each(false, true) { viewport.fit(face) }
   match each(0..7) {
     0 => viewport.pointer_down(1, point(0.0, 0.0))
@@ -148,7 +145,7 @@ test "a touch, a flight or a move cancels a waiting fit, even if a limit blocks 
 }
 
 test "a finger that was down before a fit only cancels it by moving" {
-  var viewport = Viewport(photo, empty)
+  var viewport = Viewport(photo, empty_window)
   viewport.pointer_down(1, point(0.0, 0.0))
   viewport.fit(face)
   var dragged = copy viewport
@@ -163,7 +160,7 @@ test "a finger that was down before a fit only cancels it by moving" {
 }
 
 test "a fit that comes between a flick and its lift goes on waiting" {
-  var viewport = Viewport(photo, empty)
+  var viewport = Viewport(photo, empty_window)
   viewport.pointer_down(1, point(0.0, 0.0), 0ms)
   viewport.pointer_move(1, point(10.0, 0.0), 50ms)
   before = viewport.view
@@ -174,11 +171,10 @@ test "a fit that comes between a flick and its lift goes on waiting" {
   expect viewport.view == View { ..before, scale: 2.0 }
 }
 
-const free = Limits { rotation: :free }
 const whole_photo = View { center: point(2000.0, 1500.0), scale: 0.2 }
 
 test "a photo that loads late is shown whole, once, even if people tap as they wait" {
-  var viewport = Viewport(unloaded, each(window, empty), free)
+  var viewport = Viewport(unloaded, each(window, empty_window), free_rotation)
   if each(false, true) { viewport.resize(window) }
   if each(false, true) {
     viewport.pointer_down(1, point(100.0, 100.0), 0ms)
@@ -188,14 +184,14 @@ test "a photo that loads late is shown whole, once, even if people tap as they w
   }
 
   viewport.set_content(photo)
-  if viewport.window == empty { viewport.resize(window) }
+  if viewport.window == empty_window { viewport.resize(window) }
   expect viewport.view == whole_photo
   viewport.set_content(Rect { ..photo, width: 8000.0, height: 6000.0 })
   expect viewport.view == whole_photo
 }
 
 test "a fit waits for the content, unless the view is set first" {
-  var fitted = Viewport(unloaded, window, free), moved = copy fitted
+  var fitted = Viewport(unloaded, window, free_rotation), moved = copy fitted
   fitted.fit(face)
   fitted.set_content(photo)
   expect fitted.view == View { center: point(3200.0, 750.0), scale: 2.0 }
@@ -227,8 +223,8 @@ test "a first view or a fit is the same in whatever order the content and the wi
   var early = Viewport(unloaded, size, any_limits(edit rng))
   area: Rect? = if rng.below(2) == 0 { any_rect(edit rng) } else { none }
   if area is some(rect) { early.fit(rect, 20.0) }
-  while early.window.is_empty() or early.content.extent() == empty {
-    if early.content.extent() == empty { fidget(edit early, edit rng) }
+  while early.window.is_empty() or early.content.extent() == empty_window {
+    if early.content.extent() == empty_window { fidget(edit early, edit rng) }
     match rng.below(8) {
       0 => early.set_content(any_rect(edit rng))
       1 => early.set_content(Rect { ..any_rect(edit rng), height: 0.0 })

@@ -1,6 +1,6 @@
 import panzoom { Invalid, Limits, Rect, View, Viewport, point }
 import random
-import ./samples { is_near, magnitude, open_world, point_in, screen }
+import ./samples { is_near, magnitude, open_world, photo, point_in, screen, window }
 
 test "the default levels double, and stop at the limits" {
   var viewport = open_world(Limits { min_scale: 0.2, max_scale: 5.0 })
@@ -77,12 +77,8 @@ test "a level that isn't a scale is refused" {
   expect open_world(Limits { zoom_levels: [1.0, each(0.0, F64.nan())] }) fails Invalid.limits
 }
 
-fn photo_viewer(limits: Limits) -> Viewport {
-  Viewport(Rect { ..screen, width: 4000.0, height: 3000.0 }, screen.extent(), limits)
-}
-
 test "a step whose next level is beyond a limit stops at that limit" {
-  var viewport = photo_viewer(Limits { min_scale: 0.2, max_scale: 6.0 })
+  var viewport = Viewport(photo, window, Limits { min_scale: 0.2, max_scale: 6.0 })
   expect viewport.view.scale == 0.2
   viewport.zoom_in()
   expect viewport.view.scale == 0.25 and viewport.next_level_out() == 0.2
@@ -98,7 +94,7 @@ test "a step whose next level is beyond a limit stops at that limit" {
 
 test "with no level between the limits, a step goes from one to the other" {
   var viewport =
-    photo_viewer(Limits { min_scale: 0.6, max_scale: 0.9, zoom_levels: [0.5, 1.0, 2.0] })
+    Viewport(photo, window, Limits { min_scale: 0.6, max_scale: 0.9, zoom_levels: [0.5, 1.0, 2.0] })
   expect viewport.view.scale == 0.6
   viewport.zoom_in()
   expect viewport.view.scale == 0.9
@@ -107,7 +103,7 @@ test "with no level between the limits, a step goes from one to the other" {
 }
 
 test "with no further level at all, a step does nothing" {
-  var viewport = photo_viewer(Limits { zoom_levels: [0.5, 1.0, 2.0] })
+  var viewport = Viewport(photo, window, Limits { zoom_levels: [0.5, 1.0, 2.0] })
   scale = each(2.0, 0.5)
   viewport.set_view(View { ..viewport.view, scale })
   if scale == 2.0 { viewport.zoom_in() } else { viewport.zoom_out() }
@@ -116,7 +112,7 @@ test "with no further level at all, a step does nothing" {
 
 test "a scale is at a limit if it's within a billionth of it" {
   (share, is_at_limit) = each((0.9e-9, true), (1.1e-9, false))
-  var viewport = photo_viewer(Limits { min_scale: 0.003, max_scale: 600.0 })
+  var viewport = Viewport(photo, window, Limits { min_scale: 0.003, max_scale: 600.0 })
   viewport.set_view(View { ..viewport.view, scale: 0.003 * (1.0 + share) })
   expect viewport.next_level_out() == if is_at_limit { none } else { 0.003 }
   viewport.set_view(View { ..viewport.view, scale: 600.0 * (1.0 - share) })

@@ -1,14 +1,13 @@
 // Windows that are empty for a while, and then come back.
 
 import panzoom { Extent, Invalid, Limits, Rect, View, Viewport, point }
-import ./samples { is_near, screen }
+import ./samples { empty_window, free_rotation, is_near, screen, window }
 
 const strip = Rect { x: 0.0, y: 0.0, width: 8000.0, height: 100.0 }
-const empty = Extent { width: 0.0, height: 0.0 }
 
 // The window's middle is off the strip, which an empty window doesn't allow.
 fn tilted_strip() -> Viewport {
-  var viewport = Viewport(strip, screen.extent(), Limits { rotation: :free })
+  var viewport = Viewport(strip, window, free_rotation)
   viewport.set_view(View { center: strip.center(), rotation: 0.2 })
   viewport.pan_by(point(0.0, 250.0))
   expect is_near(viewport.view.center, point(3950.3327, -118.4992), 1e-4)
@@ -17,18 +16,18 @@ fn tilted_strip() -> Viewport {
 
 test "a tilted strip comes back exactly as it was" {
   var viewport = tilted_strip()
-  viewport.resize(each(empty, Extent { ..empty, width: 800.0 }))
-  viewport.resize(each(screen.extent(), Extent { width: 1000.0, height: 700.0 }))
+  viewport.resize(each(empty_window, Extent { ..empty_window, width: 800.0 }))
+  viewport.resize(each(window, Extent { width: 1000.0, height: 700.0 }))
   expect viewport.view == tilted_strip().view
 }
 
 test "it comes back after calls that change nothing, as a minimized program still makes" {
   var viewport = tilted_strip()
-  viewport.resize(empty)
+  viewport.resize(empty_window)
   viewport.release_pointers()
   viewport.advance(16ms)
   viewport.stop()
-  viewport.resize(empty)
+  viewport.resize(empty_window)
   viewport.set_content(strip)
   viewport.set_limits(viewport.limits)
   viewport.pointer_down(1, point(5.0, 5.0))
@@ -36,7 +35,7 @@ test "it comes back after calls that change nothing, as a minimized program stil
   viewport.pointer_move(1, point(9.0, 9.0))
   viewport.pan_by(point(0.0, 0.0))
   expect viewport.zoom_by(0.0) fails Invalid.zoom
-  viewport.resize(screen.extent())
+  viewport.resize(window)
   expect viewport.view == tilted_strip().view
 }
 
@@ -47,7 +46,7 @@ test "restoring the window doesn't undo what happened while it was minimized" {
     _ = viewport.fly_to(View { center: point(1000.0, 50.0) }, 1s)
   }
 
-  viewport.resize(empty)
+  viewport.resize(empty_window)
   match kind {
     0 => viewport.advance(500ms)
     1 => viewport.pan_by(point(100.0, 0.0))
@@ -61,9 +60,9 @@ test "restoring the window doesn't undo what happened while it was minimized" {
     }
   }
 
-  var expected = Viewport(viewport.content, screen.extent(), viewport.limits)
+  var expected = Viewport(viewport.content, window, viewport.limits)
   expected.set_view(viewport.view)
-  viewport.resize(screen.extent())
+  viewport.resize(window)
   expect viewport.view == expected.view
 }
 
@@ -80,11 +79,11 @@ test "a flight or a glide goes on as if the window had gone straight to its new 
   }
 
   straight.advance(16ms)
-  window = each(screen.extent(), Extent { width: 1000.0, height: 700.0 })
+  restored = each(window, Extent { width: 1000.0, height: 700.0 })
   var minimized = copy straight
-  minimized.resize(empty)
-  minimized.resize(window)
-  straight.resize(window)
+  minimized.resize(empty_window)
+  minimized.resize(restored)
+  straight.resize(restored)
   expect straight.is_flying()
   while straight.is_flying() {
     straight.advance(16ms)
@@ -94,10 +93,10 @@ test "a flight or a glide goes on as if the window had gone straight to its new 
 }
 
 test "a view whose fit is waiting for content comes back as it was" {
-  var viewport = Viewport(Rect { ..strip, width: 0.0, height: 0.0 }, screen.extent())
+  var viewport = Viewport(Rect { ..strip, width: 0.0, height: 0.0 }, window)
   viewport.wheel(point(0.0, 0.0), -4.0)
-  viewport.resize(empty)
-  viewport.resize(screen.extent())
+  viewport.resize(empty_window)
+  viewport.resize(window)
   expect viewport.view.scale == 32.0
   viewport.set_content(strip)
   expect viewport.view.scale == 0.1

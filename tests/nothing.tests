@@ -1,14 +1,12 @@
 // Moves by nothing: a wheel of 0 notches, a pan of no pixels, a zoom by 1 and a turn by 0.
 
 import panzoom { Extent, Invalid, Rect, View, Viewport, point }
-import ./samples { screen }
+import ./samples { empty_window, photo, screen, viewer, window }
 
-const photo = Rect { x: 0.0, y: 0.0, width: 4000.0, height: 3000.0 }
 const target = View { center: point(3000.0, 2000.0) }
 
 fn halfway() -> Viewport {
-  var viewport = Viewport(photo, screen.extent())
-  viewport.set_view(View { center: point(1000.0, 1000.0) })
+  var viewport = viewer(View { center: point(1000.0, 1000.0) })
   _ = viewport.fly_to(target, 1s)
   viewport.advance(500ms)
   viewport
@@ -26,8 +24,7 @@ test "a flight flies on through moves by nothing" {
 }
 
 test "a finger that's past a limit keeps its grip through a pan of no pixels" {
-  var viewport = Viewport(photo, screen.extent())
-  viewport.set_view(View { center: point(400.0, 1500.0) })
+  var viewport = viewer(View { center: point(400.0, 1500.0) })
   viewport.pointer_down(1, point(100.0, 300.0))
   viewport.pointer_move(1, point(400.0, 300.0))
   viewport.pan_by(point(0.0, 0.0))
@@ -36,13 +33,13 @@ test "a finger that's past a limit keeps its grip through a pan of no pixels" {
 }
 
 test "a fit goes on waiting through moves by nothing" {
-  var viewport = Viewport(photo, Extent { width: 0.0, height: 0.0 })
+  var viewport = Viewport(photo, empty_window)
   zero = each(0.0, -0.0)
   viewport.wheel(point(100.0, 100.0), zero)
   viewport.pan_by(point(zero, zero))
   viewport.zoom_by(1.0)
   viewport.rotate_by(zero)
-  viewport.resize(screen.extent())
+  viewport.resize(window)
   expect viewport.view.scale == 0.2
 }
 

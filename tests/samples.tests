@@ -2,16 +2,39 @@
 
 import math { pi }
 import random
-import ../panzoom { Limits, Point, Rect, View, Viewport, point }
+import ../panzoom { Extent, Limits, Point, Rect, View, Viewport, point }
 
-pub const screen = Rect { x: 0.0, y: 0.0, width: 800.0, height: 600.0 }
+// These are in pixels. `screen` is the window as a rectangle.
+pub const window = Extent { width: 800.0, height: 600.0 }
+pub const empty_window = Extent { width: 0.0, height: 0.0 }
+pub const screen = Rect { x: 0.0, y: 0.0, width: window.width, height: window.height }
+pub const screen_middle = point(400.0, 300.0)
+
+// These are in the world.
+pub const photo = Rect { x: 0.0, y: 0.0, width: 4000.0, height: 3000.0 }
+pub const photo_middle = point(2000.0, 1500.0)
+
+pub const free_rotation = Limits { rotation: :free }
+
+// The window, set to a view. By default that's the photo's middle, at scale 1.
+pub fn viewer(
+  view: View = View { center: photo_middle },
+  limits: Limits = Limits {},
+  content: Rect = photo,
+) -> Viewport {
+  var viewport = Viewport(content, window, limits)
+  viewport.set_view(view)
+  viewport
+}
 
 // A view at scale 1 of the origin, in a world so large that its edges are out of the way.
-pub fn open_world(limits: Limits = Limits { rotation: :free }) -> Viewport {
-  var viewport =
-    Viewport(Rect { x: -1e7, y: -1e7, width: 2e7, height: 2e7 }, screen.extent(), limits)
-  viewport.set_view(View { center: point(0.0, 0.0) })
-  viewport
+pub fn open_world(limits: Limits = free_rotation) -> Viewport {
+  viewer(View { center: point(0.0, 0.0) }, limits, Rect {
+    x: -1e7,
+    y: -1e7,
+    width: 2e7,
+    height: 2e7,
+  })
 }
 
 pub fn is_near(a: Point, b: Point, tolerance: F64 = 1e-6) -> Bool { (a - b).length() <= tolerance }

@@ -3,7 +3,7 @@
 import math { pi }
 import panzoom { Extent, Limits, Point, Rect, RotationLimit, View, Viewport, point }
 import random
-import ./samples { angle, between, is_near, magnitude, screen }
+import ./samples { angle, between, is_near, magnitude, screen, window }
 
 // Everyday numbers are those of a real viewer. Extreme ones run to the ends of what's accepted.
 type Numbers = everyday | extreme
@@ -95,7 +95,7 @@ fn Dice.act_on(edit self, edit viewport: Viewport) {
 
 test "whatever happens, the content spans the window or is centered in it" (seed: u32) {
   var dice = Dice { rng: random.new(seed), numbers: :everyday }
-  var viewport = Viewport(dice.rect(), screen.extent(), dice.limits())
+  var viewport = Viewport(dice.rect(), window, dice.limits())
   for _ in 0..300 {
     dice.act_on(edit viewport)
     content = viewport.content
@@ -115,7 +115,7 @@ test "whatever happens, the content spans the window or is centered in it" (seed
 
 test "whatever happens, the transform, its inverse and the visible region agree" (seed: u32) {
   var dice = Dice { rng: random.new(seed), numbers: :everyday }
-  var viewport = Viewport(dice.rect(), screen.extent(), dice.limits())
+  var viewport = Viewport(dice.rect(), window, dice.limits())
   for _ in 0..100 {
     dice.act_on(edit viewport)
     (width, height) = (viewport.window.width, viewport.window.height)
@@ -139,7 +139,7 @@ test "whatever has happened, a window that's empty on its way to a size changes 
   seed: u32,
 ) {
   var dice = Dice { rng: random.new(seed), numbers: :everyday }
-  var viewport = Viewport(dice.rect(), screen.extent(), dice.limits())
+  var viewport = Viewport(dice.rect(), window, dice.limits())
   for _ in 0..100 {
     dice.act_on(edit viewport)
     var minimized = copy viewport, straight = copy viewport
@@ -148,11 +148,11 @@ test "whatever has happened, a window that's empty on its way to a size changes 
       minimized.resize(Extent { width, height })
     }
 
-    window = if dice.rng.below(2) == 0 { viewport.window } else { dice.rect().extent() }
-    minimized.resize(window)
-    straight.resize(window)
+    size = if dice.rng.below(2) == 0 { viewport.window } else { dice.rect().extent() }
+    minimized.resize(size)
+    straight.resize(size)
     expect minimized.view == straight.view
-    if window == viewport.window { expect minimized.view == viewport.view }
+    if size == viewport.window { expect minimized.view == viewport.view }
   }
 }
 

@@ -4,15 +4,14 @@ import math { pi }
 import panzoom { Limits, Point, Rect, RotationLimit, View, Viewport, point }
 import random
 import ./samples {
-  angle, between, is_near, magnitude, open_world, point_in, screen, turn_for, turned_around,
+  angle, between, is_near, magnitude, open_world, photo, point_in, screen, screen_middle, turn_for,
+  turned_around, window,
 }
 
-const photo = Rect { x: 0.0, y: 0.0, width: 4000.0, height: 3000.0 }
-const middle = point(400.0, 300.0)
 const two_fingers = [point(300.0, 300.0), point(500.0, 300.0)]
 
 fn held_by(fingers: [Point], rotation: F64 = 0.0, limit: RotationLimit = :free) -> Viewport {
-  var viewport = Viewport(photo, screen.extent(), Limits { rotation: limit })
+  var viewport = Viewport(photo, window, Limits { rotation: limit })
   viewport.set_view(View { center: photo.center(), rotation })
   for id, at in fingers { viewport.pointer_down(id, at) }
   viewport
@@ -24,7 +23,7 @@ fn move_to(edit viewport: Viewport, positions: [Point]) {
 
 // Moves fingers that went down at `starts` to some degrees clockwise around the window's middle.
 fn circle_to(edit viewport: Viewport, starts: [Point], degrees: F64) {
-  move_to(edit viewport, starts.map(at => turned_around(at, middle, degrees.to_radians())))
+  move_to(edit viewport, starts.map(at => turned_around(at, screen_middle, degrees.to_radians())))
 }
 
 test "a wobbly pinch zooms without turning, whether or not the view is upright" {
@@ -96,7 +95,7 @@ test "a fresh twist keeps the turn so far, and ignores the next 5 degrees" {
   rotation = viewport.view.rotation
   match each(0..3) {
     0 => {
-      viewport.pointer_down(2, middle)
+      viewport.pointer_down(2, screen_middle)
       viewport.pointer_up(2)
     }
     1 => {
@@ -168,7 +167,7 @@ fn are_apart(fingers: [Point], gap: F64) -> Bool {
 fn any_hand(edit rng: random.Rng) -> List<Point> {
   count = 2 + rng.below(4)
   loop {
-    hand = List.filled_by(count, _ => point_in(edit rng, screen).mix(middle, 0.6))
+    hand = List.filled_by(count, _ => point_in(edit rng, screen).mix(screen_middle, 0.6))
     if are_apart(hand, 50.0) { return hand }
   }
 }
