@@ -1,8 +1,9 @@
 // What rotated views do at the content's edges.
 
 import math { pi }
-import panzoom { Extent, Limits, Point, Rect, View, Viewport, point }
+import panzoom { Extent, Point, Rect, View, Viewport, point }
 import random
+import ./hands { move_to, put_down }
 import ./samples {
   angle, between, corners_of, free_rotation, is_in_window, is_near, magnitude, photo, point_in,
   screen, turn_for, turned_around, window,
@@ -84,11 +85,11 @@ test "no tremor makes the picture leap, at any edge, corner, rotation, twist or 
     first = point_in(edit rng, screen)
     fingers = [first, first + any_direction(edit rng) * 200.0]
     pull = point(between(edit rng, -300.0, 300.0), between(edit rng, -300.0, 300.0))
-    for id, at in fingers { viewport.pointer_down(id, at) }
+    put_down(edit viewport, fingers)
     for degrees in [0.0, 5.0, -5.0, 30.0, -30.0, between(edit rng, -40.0, 40.0)] {
       pivot = fingers[0].mix(fingers[1], 0.5)
       ends = fingers.map(at => turned_around(at, pivot, degrees.to_radians()) + pull)
-      for id, at in ends { viewport.pointer_move(id, at) }
+      move_to(edit viewport, ends)
       before = copy viewport
       viewport.pointer_move(1, ends[1] + any_direction(edit rng))
       expect motion(before, viewport) <= 10.0

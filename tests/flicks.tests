@@ -2,7 +2,7 @@
 
 import panzoom { Extent, Limits, Point, Rect, View, Viewport, point }
 import random
-import ./samples { angle, between, is_near, magnitude, point_in, screen, window }
+import ./samples { angle, between, magnitude, point_in, screen, window }
 
 fn any_content(edit rng: random.Rng) -> Rect {
   Rect { ..screen, width: magnitude(edit rng, 300.0, 3e4), height: magnitude(edit rng, 300.0, 3e4) }

@@ -2,8 +2,7 @@ import math { pi }
 import panzoom { Extent, Invalid, Limits, Rect, RotationLimit, View, Viewport, point }
 import random
 import ./samples {
-  angle, between, empty_window, is_near, magnitude, open_world, photo, point_in, screen, viewer,
-  window,
+  angle, between, empty_window, is_near, magnitude, open_world, point_in, viewer, window,
 }
 
 const far = View { center: point(40_000.0, 30_000.0) }

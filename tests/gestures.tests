@@ -1,23 +1,9 @@
 import math { pi }
 import panzoom { Extent, Invalid, Limits, Point, Rect, View, Viewport, point }
 import random
+import ./hands { circle_to, move_in_any_order, move_to, put_down, two_fingers }
 import ./samples {
   between, is_near, open_world, point_in, screen, screen_middle, turn_for, turned_around, window,
-}
-
-fn put_two_down(edit viewport: Viewport) {
-  viewport.pointer_down(1, point(300.0, 300.0))
-  viewport.pointer_down(2, point(500.0, 300.0))
-}
-
-fn around_middle(radius: F64, angle: F64) -> Point {
-  screen_middle + point(angle.cos(), angle.sin()) * radius
-}
-
-// Moves the fingers of `put_two_down` around their middle.
-fn twist_to(edit viewport: Viewport, angle: F64) {
-  viewport.pointer_move(1, around_middle(-100.0, angle))
-  viewport.pointer_move(2, around_middle(100.0, angle))
 }
 
 test "one finger drags, and a hovering or lifted one doesn't" {
@@ -33,16 +19,16 @@ test "one finger drags, and a hovering or lifted one doesn't" {
 
 test "two fingers pinch and twist" {
   var viewport = open_world()
-  put_two_down(edit viewport)
-  viewport.pointer_move(1, point(400.0, 100.0))
-  viewport.pointer_move(2, point(400.0, 500.0))
+  put_down(edit viewport, two_fingers)
+  viewport.pointer_move(0, point(400.0, 100.0))
+  viewport.pointer_move(1, point(400.0, 500.0))
   expect viewport.view == View { center: point(0.0, 0.0), scale: 2.0, rotation: pi / 2.0 }
 }
 
 test "with rotation locked, a twisted pinch still zooms and holds its middle" {
   var viewport = open_world(Limits {})
-  put_two_down(edit viewport)
-  viewport.pointer_move(2, point(300.0, 700.0))
+  put_down(edit viewport, two_fingers)
+  viewport.pointer_move(1, point(300.0, 700.0))
   expect viewport.view.scale == 2.0 and viewport.view.rotation == 0.0
   expect viewport.to_screen(point(0.0, 0.0)) == point(300.0, 500.0)
 }
@@ -52,7 +38,7 @@ test "both points of a pinch stay under their fingers, but for any ignored twist
   var viewport = open_world(Limits { min_scale: 1e-4, max_scale: 1e4, rotation: :free })
   var fingers = [point(300.0, 200.0), point(450.0, 350.0)]
   grips = fingers.map(at => viewport.to_world(at))
-  for id, at in fingers { viewport.pointer_down(id, at) }
+  put_down(edit viewport, fingers)
 
   // This one's rotation shows whether the fingers have gone all the way around.
   var ranged = copy viewport
@@ -76,11 +62,14 @@ test "both points of a pinch stay under their fingers, but for any ignored twist
 
 test "five fingers that keep their shape all keep their points" {
   var viewport = open_world()
-  starts = [0.0, 1.0, 2.0, 4.0, 5.0].map(angle => around_middle(50.0 + 20.0 * angle, angle))
+  starts = [0.0, 1.0, 2.0, 4.0, 5.0].map(angle => {
+    screen_middle + point(angle.cos(), angle.sin()) * (50.0 + 20.0 * angle)
+  })
+
   grips = starts.map(at => viewport.to_world(at))
   ends = starts.map(at => at.rotate(point(1.2, 0.9)) + point(-70.0, 15.0))
-  for id, at in starts { viewport.pointer_down(id, at) }
-  for id, at in ends { viewport.pointer_move(id, at) }
+  put_down(edit viewport, starts)
+  move_to(edit viewport, ends)
   for i, grip in grips { expect is_near(viewport.to_screen(grip), ends[i]) }
 }
 
@@ -116,22 +105,22 @@ test "after a finger joins or leaves, the next small move makes only a small cha
 
 test "a two-finger drag at the largest scale doesn't creep outward" {
   var viewport = open_world(Limits { max_scale: 1.0 })
-  put_two_down(edit viewport)
+  put_down(edit viewport, two_fingers)
   no_change = each(0..6)
   for step in 1..=20 {
-    viewport.pointer_move(2, point(500.0 + 10.0 * F64(step), 300.0))
+    viewport.pointer_move(1, point(500.0 + 10.0 * F64(step), 300.0))
 
     // None of these changes anything, so none may loosen the fingers' grip.
     match no_change {
       0 => viewport.resize(viewport.window)
       1 => viewport.set_content(viewport.content)
       2 => viewport.set_limits(viewport.limits)
-      3 => viewport.pointer_up(3)
-      4 => viewport.pointer_move(3, screen_middle)
+      3 => viewport.pointer_up(2)
+      4 => viewport.pointer_move(2, screen_middle)
       else => {}
     }
 
-    viewport.pointer_move(1, point(300.0 + 10.0 * F64(step), 300.0))
+    viewport.pointer_move(0, point(300.0 + 10.0 * F64(step), 300.0))
   }
 
   expect viewport.view == View { center: point(-200.0, 0.0), scale: 1.0 }
@@ -149,10 +138,10 @@ test "a drag that goes past the edge picks up its point again on the way back" {
 
 test "a twist past half a turn stays at its limit" {
   var viewport = open_world(Limits { rotation: :between(-0.5, 0.5) })
-  put_two_down(edit viewport)
+  put_down(edit viewport, two_fingers)
   for step in 1..=80 {
     angle = 0.1 * F64(step)
-    twist_to(edit viewport, angle)
+    circle_to(edit viewport, two_fingers, angle.to_degrees())
     expect viewport.view.rotation.is_near(min(turn_for(angle), 0.5), 1e-9)
   }
 }
@@ -168,13 +157,6 @@ test "a swipe in which one finger overtakes the other leaves the view upright" {
   expect viewport.view.rotation == 0.0
 }
 
-// Passes on one frame's moves, one finger at a time, in any order.
-fn move_all(edit viewport: Viewport, positions: [Point], edit rng: random.Rng) {
-  var ids = List.filled_by(positions.size, id => id)
-  rng.shuffle(edit ids)
-  for id in ids { viewport.pointer_move(id, positions[id]) }
-}
-
 test "the view turns as the hand does, however fast the hand moves" (seed: u32) {
   var rng = random.new(seed)
   var viewport = open_world(Limits { rotation: :between(-100.0, 100.0) })
@@ -188,7 +170,7 @@ test "the view turns as the hand does, however fast the hand moves" (seed: u32) 
     along = point(turned.cos(), turned.sin())
     speed = if frame % 10 < 5 { 300.0 } else { 3.0 }
     wrist += point(between(edit rng, -speed, speed), between(edit rng, -9.0, 9.0)).rotate(along)
-    move_all(edit viewport, hand.map(finger => wrist + finger.rotate(along)), edit rng)
+    move_in_any_order(edit viewport, hand.map(finger => wrist + finger.rotate(along)), edit rng)
     expect viewport.view.rotation.is_near(turn_for(turned), 1e-9)
   }
 }
@@ -224,8 +206,8 @@ test "the order of a frame's moves makes no difference, wherever the fingers lan
     wrist = point_in(edit rng, screen)
     spread = if frame < 10 { 1.0 } else { 50.0 * F64(frame) }
     positions = hand.map(finger => wrist + finger * spread)
-    move_all(edit one, positions, edit rng)
-    move_all(edit other, positions, edit rng)
+    move_in_any_order(edit one, positions, edit rng)
+    move_in_any_order(edit other, positions, edit rng)
     expect is_near(one.view.center, other.view.center)
     expect one.view.scale.is_near(max(spread / 500.0, 1.0), 1e-9) and one.view.rotation == 0.0
   }
@@ -233,18 +215,18 @@ test "the order of a frame's moves makes no difference, wherever the fingers lan
 
 test "fingers that meet and part again leave the view as it was" {
   var viewport = open_world()
-  put_two_down(edit viewport)
-  viewport.pointer_move(2, point(300.0, 300.0))
+  put_down(edit viewport, two_fingers)
+  viewport.pointer_move(1, point(300.0, 300.0))
   expect viewport.view.scale == 1.0 / 64.0 and viewport.view.rotation == 0.0
-  viewport.pointer_move(2, point(500.0, 300.0))
+  viewport.pointer_move(1, point(500.0, 300.0))
   expect viewport.view == open_world().view
 }
 
 test "fingers twist only while they're at least two pixels apart" {
   (gap, rotation) = each((1.99, 0.0), (2.0, pi / 2.0))
   var viewport = open_world()
-  put_two_down(edit viewport)
-  viewport.pointer_move(2, point(300.0, 300.0 + gap))
+  put_down(edit viewport, two_fingers)
+  viewport.pointer_move(1, point(300.0, 300.0 + gap))
   expect viewport.view.rotation == rotation
 }
 
@@ -260,17 +242,20 @@ test "fingers pinch at once only if they land at least two pixels apart" {
 // An old twist that was kept would show as a whole turn too many, which only a limit gives away.
 test "only a fresh twist forgets how far the fingers had twisted" {
   var viewport = open_world(Limits { rotation: :between(-0.5, 0.5) })
-  put_two_down(edit viewport)
-  for step in 1..=40 { twist_to(edit viewport, 0.1 * F64(step)) }
+  put_down(edit viewport, two_fingers)
+  for step in 1..=40 {
+    circle_to(edit viewport, two_fingers, (0.1 * F64(step)).to_degrees())
+  }
+
   (kind, turn) = each((0, turn_for(-0.2)), (1, turn_for(-0.2)), (2, 0.0), (3, 0.0))
   match kind {
-    0 => viewport.pointer_down(2, around_middle(100.0, 4.0))
+    0 => viewport.pointer_down(1, turned_around(two_fingers[1], screen_middle, 4.0))
     1 => viewport.set_limits(Limits { rotation: :between(-0.6, 0.5) })
     2 => viewport.wheel(screen_middle, 1.0)
     else => viewport.resize(Extent { width: 300.0, height: 300.0 })
   }
 
-  twist_to(edit viewport, 3.8)
+  circle_to(edit viewport, two_fingers, F64(3.8).to_degrees())
   expect viewport.view.rotation.is_near(0.5 + turn, 1e-9)
 }
 
@@ -306,10 +291,10 @@ test "a pointer that goes down twice has missed its lift, and starts again" {
 
 test "released pointers move nothing, and nor does a bad position" {
   var viewport = open_world()
-  put_two_down(edit viewport)
-  expect viewport.pointer_move(1, point(F64.nan(), 0.0)) fails Invalid.position
-  expect viewport.pointer_down(3, point(0.0, F64.infinity())) fails Invalid.position
+  put_down(edit viewport, two_fingers)
+  expect viewport.pointer_move(0, point(F64.nan(), 0.0)) fails Invalid.position
+  expect viewport.pointer_down(2, point(0.0, F64.infinity())) fails Invalid.position
   viewport.release_pointers()
-  viewport.pointer_move(1, point(0.0, 0.0))
+  viewport.pointer_move(0, point(0.0, 0.0))
   expect viewport.view == open_world().view
 }

@@ -2,23 +2,9 @@
 
 import panzoom { Extent, Limits, Rect, RotationLimit, View, Viewport, point }
 import random
+import ./hands { circle_to, held_by, two_fingers }
 import ./samples {
-  between, free_rotation, magnitude, photo, point_in, screen, screen_middle, turned_around, window,
-}
-
-const two_fingers = [point(300.0, 300.0), point(500.0, 300.0)]
-
-fn held(rotation: RotationLimit = :free) -> Viewport {
-  var viewport = Viewport(photo, window, Limits { rotation })
-  viewport.set_view(View { center: photo.center() })
-  for id, at in two_fingers { viewport.pointer_down(id, at) }
-  viewport
-}
-
-fn circle_to(edit viewport: Viewport, degrees: Int) {
-  for id, at in two_fingers {
-    viewport.pointer_move(id, turned_around(at, screen_middle, F64(degrees).to_radians()))
-  }
+  between, free_rotation, magnitude, photo, point_in, screen, screen_middle, turned_around,
 }
 
 fn is_turned_by(viewport: Viewport, degrees: F64) -> Bool {
@@ -27,7 +13,7 @@ fn is_turned_by(viewport: Viewport, degrees: F64) -> Bool {
 
 // The fingers circle on to some degrees, and then something changes that isn't the rotation.
 fn busy_frame(edit viewport: Viewport, degrees: Int, kind: Int) {
-  circle_to(edit viewport, degrees)
+  circle_to(edit viewport, two_fingers, F64(degrees))
   match kind {
     0 => viewport.set_view(viewport.view)
     1 => viewport.set_content(Rect { ..viewport.content, width: viewport.content.width + 1.0 })
@@ -37,7 +23,7 @@ fn busy_frame(edit viewport: Viewport, degrees: Int, kind: Int) {
 }
 
 test "a slow twist adds up and comes undone, though something changes on every frame" {
-  var viewport = held()
+  var viewport = held_by(two_fingers)
   kind = each(0..4)
   for degrees in 1..=4 { busy_frame(edit viewport, degrees, kind) }
   expect viewport.view.rotation == 0.0
@@ -52,19 +38,19 @@ test "a slow twist adds up and comes undone, though something changes on every f
 }
 
 test "a twist starts afresh when a call turns the view" {
-  var viewport = held()
-  for degrees in 1..=20 { circle_to(edit viewport, degrees) }
+  var viewport = held_by(two_fingers)
+  for degrees in 1..=20 { circle_to(edit viewport, two_fingers, F64(degrees)) }
   viewport.rotate_by(F64(10).to_radians())
   rotation = viewport.view.rotation
-  for degrees in 21..=24 { circle_to(edit viewport, degrees) }
+  for degrees in 21..=24 { circle_to(edit viewport, two_fingers, F64(degrees)) }
   expect viewport.view.rotation == rotation and is_turned_by(viewport, 28.0)
 }
 
 test "a twist starts afresh when the rotation's limits change" {
-  var viewport = held(:locked)
-  for degrees in 1..=40 { circle_to(edit viewport, degrees) }
+  var viewport = held_by(two_fingers, limit: :locked)
+  for degrees in 1..=40 { circle_to(edit viewport, two_fingers, F64(degrees)) }
   viewport.set_limits(free_rotation)
-  for degrees in 41..=44 { circle_to(edit viewport, degrees) }
+  for degrees in 41..=44 { circle_to(edit viewport, two_fingers, F64(degrees)) }
   expect viewport.view.rotation == 0.0
 }
 
@@ -90,7 +76,7 @@ fn disturb(edit viewport: Viewport, edit rng: random.Rng) {
 test "no change that leaves the rotation and its limits alone costs any of a twist" (seed: u32) {
   var rng = random.new(seed)
   limit = [RotationLimit.free, :between(-0.5, 0.5), :between(-99.0, 99.0)][rng.below(3)]
-  var quiet = held(limit), busy = held(limit)
+  var quiet = held_by(two_fingers, limit: limit), busy = held_by(two_fingers, limit: limit)
 
   // The fingers may land on one spot or meet on the way, and they pass each other in fast swipes.
   var wrist = screen_middle, turned = 0.0

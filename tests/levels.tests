@@ -1,4 +1,4 @@
-import panzoom { Invalid, Limits, Rect, View, Viewport, point }
+import panzoom { Invalid, Limits, View, Viewport, point }
 import random
 import ./samples { is_near, magnitude, open_world, photo, point_in, screen, window }
 

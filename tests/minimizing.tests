@@ -1,7 +1,7 @@
 // Windows that are empty for a while, and then come back.
 
 import panzoom { Extent, Invalid, Limits, Rect, View, Viewport, point }
-import ./samples { empty_window, free_rotation, is_near, screen, window }
+import ./samples { empty_window, free_rotation, is_near, window }
 
 const strip = Rect { x: 0.0, y: 0.0, width: 8000.0, height: 100.0 }
 

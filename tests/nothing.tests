@@ -1,7 +1,7 @@
 // Moves by nothing: a wheel of 0 notches, a pan of no pixels, a zoom by 1 and a turn by 0.
 
-import panzoom { Extent, Invalid, Rect, View, Viewport, point }
-import ./samples { empty_window, photo, screen, viewer, window }
+import panzoom { Invalid, View, Viewport, point }
+import ./samples { empty_window, photo, viewer, window }
 
 const target = View { center: point(3000.0, 2000.0) }
 

@@ -3,7 +3,7 @@
 import math { pi }
 import panzoom { Extent, Limits, Point, Rect, RotationLimit, View, Viewport, point }
 import random
-import ./samples { angle, between, is_near, magnitude, screen, window }
+import ./samples { angle, between, is_near, magnitude, window }
 
 // Everyday numbers are those of a real viewer. Extreme ones run to the ends of what's accepted.
 type Numbers = everyday | extreme

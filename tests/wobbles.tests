@@ -1,29 +1,12 @@
 // How much of the fingers' twist turns the view.
 
 import math { pi }
-import panzoom { Limits, Point, Rect, RotationLimit, View, Viewport, point }
+import panzoom { Limits, Point, Rect, RotationLimit, View, point }
 import random
+import ./hands { circle_to, held_by, move_to, put_down, two_fingers }
 import ./samples {
   angle, between, is_near, magnitude, open_world, photo, point_in, screen, screen_middle, turn_for,
-  turned_around, window,
-}
-
-const two_fingers = [point(300.0, 300.0), point(500.0, 300.0)]
-
-fn held_by(fingers: [Point], rotation: F64 = 0.0, limit: RotationLimit = :free) -> Viewport {
-  var viewport = Viewport(photo, window, Limits { rotation: limit })
-  viewport.set_view(View { center: photo.center(), rotation })
-  for id, at in fingers { viewport.pointer_down(id, at) }
-  viewport
-}
-
-fn move_to(edit viewport: Viewport, positions: [Point]) {
-  for id, at in positions { viewport.pointer_move(id, at) }
-}
-
-// Moves fingers that went down at `starts` to some degrees clockwise around the window's middle.
-fn circle_to(edit viewport: Viewport, starts: [Point], degrees: F64) {
-  move_to(edit viewport, starts.map(at => turned_around(at, screen_middle, degrees.to_radians())))
+  turned_around,
 }
 
 test "a wobbly pinch zooms without turning, whether or not the view is upright" {
@@ -117,7 +100,7 @@ test "only the present twist matters, and what's ignored costs no zoom or pan" (
   hand = List.filled_by(count, id => point(60.0 * F64(id), between(edit rng, -40.0, 40.0)))
   palm = point(hand.sum(at => at.x), hand.sum(at => at.y)) / F64(count)
   held = viewport.to_world(palm)
-  for id, at in hand { viewport.pointer_down(id, at) }
+  put_down(edit viewport, hand)
 
   var pan = Point.zero()
   for _ in 0..100 {
