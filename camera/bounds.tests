@@ -1,6 +1,6 @@
 import math { pi }
 import random
-import ../tests/samples { angle, between, is_near, magnitude, point_in, window }
+import ../tests/samples { angle, between, corners_of, is_near, magnitude, point_in, window }
 import ./view { to_screen, visible_bounds, visible_corners }
 
 const banner = Rect { x: 100.0, y: 200.0, width: 4000.0, height: 1000.0 }
@@ -54,10 +54,7 @@ fn Sample.aimed_at(self, center: Point) -> View {
 }
 
 fn Sample.corners_on_screen(self, view: View) -> List<Point> {
-  [(0.0, 0.0), (1.0, 0.0), (1.0, 1.0), (0.0, 1.0)].map(((right, lower)) => {
-    corner = point(@content.x + right * @content.width, @content.y + lower * @content.height)
-    to_screen(view, @window, corner)
-  })
+  corners_of(@content).map(corner => to_screen(view, @window, corner))
 }
 
 fn span(numbers: [F64]) -> (F64, F64) {

@@ -1,6 +1,6 @@
 import math { pi }
 import random
-import ../tests/samples { angle, is_near, magnitude, point_in, window }
+import ../tests/samples { angle, corners_of, is_near, magnitude, point_in, screen, window }
 
 test "an upright view scales and shifts" {
   view = View { center: point(100.0, 50.0), scale: 2.0 }
@@ -24,11 +24,11 @@ test "the transform, its inverse and the visible region agree" (seed: u32) {
     rotation: angle(edit rng),
   }
 
-  screen = point_in(edit rng, Rect { x: 0.0, y: 0.0, width: 800.0, height: 600.0 })
-  world = to_world(view, window, screen)
-  expect is_near(inverse(view, window).apply(screen), world)
-  expect is_near(transform(view, window).apply(world), screen)
-  expect is_near(to_screen(view, window, world), screen)
+  at = point_in(edit rng, screen)
+  world = to_world(view, window, at)
+  expect is_near(inverse(view, window).apply(at), world)
+  expect is_near(transform(view, window).apply(world), at)
+  expect is_near(to_screen(view, window, world), at)
 
   bounds = visible_bounds(view, window)
   expect bounds.x <= world.x <= bounds.x + bounds.width
@@ -36,7 +36,7 @@ test "the transform, its inverse and the visible region agree" (seed: u32) {
   expect bounds.width.is_near(rotated_extent(window, view.rotation).width / view.scale, 1e-6)
   expect bounds.height.is_near(rotated_extent(window, view.rotation).height / view.scale, 1e-6)
 
-  corners = [point(0.0, 0.0), point(800.0, 0.0), point(800.0, 600.0), point(0.0, 600.0)]
+  corners = corners_of(screen)
   for i, corner in visible_corners(view, window) {
     expect is_near(transform(view, window).apply(corner), corners[i])
   }

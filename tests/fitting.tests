@@ -66,15 +66,10 @@ test "a fitted part of the content is all visible, and as large as it can be" (s
     y = (whole.height - height) * between(edit rng, -0.5, 1.5).clamp(0.0, 1.0)
     var viewport = Viewport(whole, window, Limits { max_scale: 1e6, rotation: :free })
     viewport.set_view(View { ..viewport.view, rotation: angle(edit rng) })
-    viewport.fit(Rect { x, y, width, height })
+    part = Rect { x, y, width, height }
+    viewport.fit(part)
 
-    corners = [
-      point(x, y),
-      point(x + width, y),
-      point(x + width, y + height),
-      point(x, y + height),
-    ].map(corner => viewport.to_screen(corner))
-
+    corners = corners_of(part).map(corner => viewport.to_screen(corner))
     expect corners.all(at => -1e-6 <= at.x <= 800.000001 and -1e-6 <= at.y <= 600.000001)
     expect corners.any(a => corners.any(b => a.x - b.x > 799.999999 or a.y - b.y > 599.999999))
   }

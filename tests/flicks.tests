@@ -8,7 +8,8 @@ fn any_content(edit rng: random.Rng) -> Rect {
   Rect { ..screen, width: magnitude(edit rng, 300.0, 3e4), height: magnitude(edit rng, 300.0, 3e4) }
 }
 
-fn any_limits(edit rng: random.Rng) -> Limits {
+// These vary the deceleration, and leave room to zoom in.
+fn any_gliding_limits(edit rng: random.Rng) -> Limits {
   Limits {
     min_scale: magnitude(edit rng, 0.1, 2.0),
     rotation: if rng.below(4) == 0 { :locked } else { :free },
@@ -17,7 +18,7 @@ fn any_limits(edit rng: random.Rng) -> Limits {
 }
 
 fn any_viewer(edit rng: random.Rng) -> Viewport {
-  var viewport = Viewport(any_content(edit rng), window, any_limits(edit rng))
+  var viewport = Viewport(any_content(edit rng), window, any_gliding_limits(edit rng))
   center = point_in(edit rng, viewport.content)
   scale = magnitude(edit rng, 0.3, 10.0)
   viewport.set_view(View { center, scale, rotation: angle(edit rng) })
@@ -171,7 +172,7 @@ test "a glide keeps its speed, direction and rate through any new surroundings" 
 fn change_surroundings(edit viewport: Viewport, edit rng: random.Rng) {
   match rng.below(3) {
     0 => viewport.set_content(any_content(edit rng))
-    1 => viewport.set_limits(any_limits(edit rng))
+    1 => viewport.set_limits(any_gliding_limits(edit rng))
     else => {
       height = [0.0, 600.0][rng.below(2)]
       viewport.resize(Extent { width: between(edit rng, 1.0, 2e3), height })

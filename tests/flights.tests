@@ -2,7 +2,8 @@ import math { pi }
 import panzoom { Extent, Invalid, Limits, Rect, RotationLimit, View, Viewport, point }
 import random
 import ./samples {
-  angle, between, empty_window, is_near, magnitude, open_world, point_in, viewer, window,
+  angle, between, empty_window, is_near, magnitude, mid_flight, open_world, point_in, viewer,
+  window,
 }
 
 const far = View { center: point(40_000.0, 30_000.0) }
@@ -30,13 +31,6 @@ fn pans(views: [View]) -> List<F64> {
 }
 
 fn content_of(width: F64, height: F64) -> Rect { Rect { x: 0.0, y: 0.0, width, height } }
-
-fn halfway() -> Viewport {
-  var viewport = open_world(roomy)
-  _ = viewport.fly_to(far, 1s)
-  viewport.advance(500ms)
-  viewport
-}
 
 test "a long flight zooms out, zooms back in and lands exactly on time" {
   var viewport = open_world(roomy)
@@ -200,7 +194,7 @@ test "a flight goes by the window's longer side, whichever that is" {
   viewport.resize(Extent { width: 600.0, height: 800.0 })
   _ = viewport.fly_to(far, 1s)
   viewport.advance(500ms)
-  expect viewport.view == halfway().view
+  expect viewport.view == mid_flight(open_world(roomy), far).view
 }
 
 test "a zoom on the spot goes evenly" {
@@ -250,7 +244,7 @@ test "a whole turn takes longer than half a turn" {
 }
 
 test "a touch stops a flight where it is, and drags from there" {
-  var viewport = halfway()
+  var viewport = mid_flight(open_world(roomy), far)
   before = viewport.view
   held = viewport.to_world(point(100.0, 100.0))
   viewport.pointer_down(1, point(100.0, 100.0))
@@ -262,7 +256,7 @@ test "a touch stops a flight where it is, and drags from there" {
 }
 
 test "anything else that moves the view ends a flight too" {
-  var viewport = halfway()
+  var viewport = mid_flight(open_world(roomy), far)
   match each(0..5) {
     0 => viewport.wheel(point(0.0, 0.0), 1.0)
     1 => viewport.zoom_in()
@@ -275,7 +269,7 @@ test "anything else that moves the view ends a flight too" {
 }
 
 test "a flight carries on through hovering, a resize and new limits" {
-  var viewport = halfway()
+  var viewport = mid_flight(open_world(roomy), far)
   viewport.pointer_move(1, point(5.0, 5.0))
   viewport.pointer_up(1)
   viewport.release_pointers()
@@ -476,7 +470,7 @@ test "however the surroundings change, a flight goes on smoothly to where a jump
 }
 
 test "a new flight starts from where the old one had got to" {
-  var viewport = halfway()
+  var viewport = mid_flight(open_world(roomy), far)
   before = viewport.view
   _ = viewport.fly_to(View { center: point(0.0, 0.0) })
   viewport.advance(0s)

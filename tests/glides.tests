@@ -31,7 +31,7 @@ fn thrown(view: View, to: Point, time: Duration) -> Viewport {
   viewport
 }
 
-fn halfway() -> Viewport {
+fn mid_glide() -> Viewport {
   var viewport = flicked()
   viewport.advance(250ms)
   viewport
@@ -132,7 +132,7 @@ test "the last finger of a pinch only flicks once it's known to have been alone 
 }
 
 test "a touch catches a glide where it is" {
-  var viewport = halfway()
+  var viewport = mid_glide()
   viewport.pointer_down(1, screen_middle, each(350ms, none))
   viewport.advance(1s)
   expect is_resting_at(viewport, 2287.5)
@@ -158,7 +158,7 @@ test "whatever leaves a flight alone leaves a glide alone" {
 }
 
 test "a glide carries on through new surroundings" {
-  var narrowed = halfway(), zoomed = halfway(), minimized = halfway()
+  var narrowed = mid_glide(), zoomed = mid_glide(), minimized = mid_glide()
   narrowed.set_content(Rect { ..photo, width: 2700.0 })
   expect is_gliding_to(narrowed, 2300.0)
   narrowed.set_content(Rect { ..photo, width: 2000.0 })
@@ -194,7 +194,7 @@ fn move(edit viewport: Viewport, kind: Int) {
 }
 
 test "a move acts on a glide as if it had been stopped, even if a limit blocks the move" {
-  var gliding = halfway(), stopped = halfway()
+  var gliding = mid_glide(), stopped = mid_glide()
   stopped.stop()
   expect is_resting_at(stopped, 2287.5)
   kind = each(0..move_count)
@@ -204,7 +204,7 @@ test "a move acts on a glide as if it had been stopped, even if a limit blocks t
 }
 
 test "a flight takes over from where a glide is" {
-  var gliding = halfway(), still = viewer(halfway().view)
+  var gliding = mid_glide(), still = viewer(mid_glide().view)
   expect gliding.fly_to(start, 1s) and still.fly_to(start, 1s)
   for _ in 0..4 {
     gliding.advance(250ms)

@@ -61,7 +61,8 @@ fn any_empty_window(edit rng: random.Rng) -> Extent {
   [empty_window, Extent { ..window, width: 0.0 }, Extent { ..window, height: 0.0 }][rng.below(3)]
 }
 
-fn any_limits(edit rng: random.Rng) -> Limits {
+// These vary both ends of the scale, and may rule out an upright view.
+fn any_fitting_limits(edit rng: random.Rng) -> Limits {
   Limits {
     min_scale: magnitude(edit rng, 0.001, 1.0),
     max_scale: magnitude(edit rng, 1.0, 100.0),
@@ -75,7 +76,7 @@ fn wait(edit viewport: Viewport, edit rng: random.Rng) {
     match rng.below(11) {
       0 => viewport.resize(any_empty_window(edit rng))
       1 => viewport.set_content(any_rect(edit rng))
-      2 => viewport.set_limits(any_limits(edit rng))
+      2 => viewport.set_limits(any_fitting_limits(edit rng))
       3 => viewport.pointer_move(1, point(5.0, 5.0))
       4 => viewport.pointer_up(1)
       5 => viewport.release_pointers()
@@ -96,7 +97,7 @@ test "the first view is the same whether the viewport or its window's size comes
   seed: u32,
 ) {
   var rng = random.new(seed)
-  var early = Viewport(any_rect(edit rng), any_empty_window(edit rng), any_limits(edit rng))
+  var early = Viewport(any_rect(edit rng), any_empty_window(edit rng), any_fitting_limits(edit rng))
   wait(edit early, edit rng)
   early.resize(any_window(edit rng))
   expect early.view == Viewport(early.content, early.window, early.limits).view
@@ -104,7 +105,7 @@ test "the first view is the same whether the viewport or its window's size comes
 
 test "the latest fit is the same whether it or the window's size comes first" (seed: u32) {
   var rng = random.new(seed)
-  var early = Viewport(any_rect(edit rng), each(empty_window, window), any_limits(edit rng))
+  var early = Viewport(any_rect(edit rng), each(empty_window, window), any_fitting_limits(edit rng))
   for _ in 0..5 {
     early.resize(any_empty_window(edit rng))
     if rng.below(2) == 0 { early.fit(any_rect(edit rng)) } else { early.rotate_by(angle(edit rng)) }
@@ -220,7 +221,7 @@ test "a first view or a fit is the same in whatever order the content and the wi
 ) {
   var rng = random.new(seed)
   size = if rng.below(2) == 0 { any_window(edit rng) } else { any_empty_window(edit rng) }
-  var early = Viewport(unloaded, size, any_limits(edit rng))
+  var early = Viewport(unloaded, size, any_fitting_limits(edit rng))
   area: Rect? = if rng.below(2) == 0 { any_rect(edit rng) } else { none }
   if area is some(rect) { early.fit(rect, 20.0) }
   while early.window.is_empty() or early.content.extent() == empty_window {

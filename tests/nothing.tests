@@ -1,19 +1,13 @@
 // Moves by nothing: a wheel of 0 notches, a pan of no pixels, a zoom by 1 and a turn by 0.
 
 import panzoom { Invalid, View, Viewport, point }
-import ./samples { empty_window, photo, viewer, window }
+import ./samples { empty_window, mid_flight, photo, viewer, window }
 
+const origin = View { center: point(1000.0, 1000.0) }
 const target = View { center: point(3000.0, 2000.0) }
 
-fn halfway() -> Viewport {
-  var viewport = viewer(View { center: point(1000.0, 1000.0) })
-  _ = viewport.fly_to(target, 1s)
-  viewport.advance(500ms)
-  viewport
-}
-
 test "a flight flies on through moves by nothing" {
-  var viewport = halfway()
+  var viewport = mid_flight(viewer(origin), target)
   viewport.wheel(point(100.0, 100.0), 0.0)
   viewport.pan_by(point(0.0, 0.0))
   viewport.zoom_by(1.0)
@@ -44,7 +38,7 @@ test "a fit goes on waiting through moves by nothing" {
 }
 
 test "a move by nothing is still refused at a bad position" {
-  var viewport = halfway()
+  var viewport = mid_flight(viewer(origin), target)
   bad = point(F64.nan(), 0.0)
   expect viewport.wheel(bad, 0.0) fails Invalid.position
   expect viewport.zoom_by(1.0, bad) fails Invalid.position
@@ -52,7 +46,7 @@ test "a move by nothing is still refused at a bad position" {
 }
 
 test "a real move ends a flight, even if it's blocked or too small to see" {
-  var viewport = halfway()
+  var viewport = mid_flight(viewer(origin), target)
   match each(0..3) {
     0 => viewport.rotate_by(1.0)
     1 => viewport.pan_by(point(0.0, 1e-20))

@@ -37,6 +37,13 @@ pub fn open_world(limits: Limits = free_rotation) -> Viewport {
   })
 }
 
+// Halfway through a flight of one second.
+pub fn mid_flight(take viewport: Viewport, target: View) -> Viewport {
+  _ = viewport.fly_to(target, 1s)
+  viewport.advance(500ms)
+  viewport
+}
+
 pub fn is_near(a: Point, b: Point, tolerance: F64 = 1e-6) -> Bool { (a - b).length() <= tolerance }
 
 // Clockwise from the top left.

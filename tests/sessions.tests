@@ -3,7 +3,7 @@
 import math { pi }
 import panzoom { Extent, Limits, Point, Rect, RotationLimit, View, Viewport, point }
 import random
-import ./samples { angle, between, is_near, magnitude, window }
+import ./samples { angle, between, corners_of, is_near, magnitude, screen, window }
 
 // Everyday numbers are those of a real viewer. Extreme ones run to the ends of what's accepted.
 type Numbers = everyday | extreme
@@ -98,12 +98,7 @@ test "whatever happens, the content spans the window or is centered in it" (seed
   var viewport = Viewport(dice.rect(), window, dice.limits())
   for _ in 0..300 {
     dice.act_on(edit viewport)
-    content = viewport.content
-    corners = [(0.0, 0.0), (1.0, 0.0), (1.0, 1.0), (0.0, 1.0)].map(((right, lower)) => {
-      corner = point(content.x + right * content.width, content.y + lower * content.height)
-      viewport.transform().apply(corner)
-    })
-
+    corners = corners_of(viewport.content).map(corner => viewport.transform().apply(corner))
     low = corners[0].min(corners[1]).min(corners[2]).min(corners[3])
     high = corners[0].max(corners[1]).max(corners[2]).max(corners[3])
     for axis, side in [viewport.window.width, viewport.window.height] {
@@ -120,7 +115,7 @@ test "whatever happens, the transform, its inverse and the visible region agree"
     dice.act_on(edit viewport)
     (width, height) = (viewport.window.width, viewport.window.height)
     corners = viewport.visible_corners()
-    for i, at in [point(0.0, 0.0), point(width, 0.0), point(width, height), point(0.0, height)] {
+    for i, at in corners_of(Rect { ..screen, width, height }) {
       expect is_near(viewport.transform().apply(corners[i]), at)
       expect is_near(viewport.inverse().apply(at), corners[i])
     }
