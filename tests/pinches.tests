@@ -1,7 +1,9 @@
+// Drags and pinches, and the grip that fingers keep on the content. Twists are in twists.tests.
+
 import math { pi }
 import panzoom { Extent, Invalid, Limits, Point, Rect, View, Viewport, point }
 import random
-import ./hands { circle_to, move_in_any_order, move_to, put_down, two_fingers }
+import ./hands { move_in_any_order, move_to, put_down, two_fingers }
 import ./samples {
   between, is_near, open_world, point_in, screen, screen_middle, turn_for, turned_around, window,
 }
@@ -136,45 +138,6 @@ test "a drag that goes past the edge picks up its point again on the way back" {
   expect viewport.view.center == point(-50.0, 0.0)
 }
 
-test "a twist past half a turn stays at its limit" {
-  var viewport = open_world(Limits { rotation: :between(-0.5, 0.5) })
-  put_down(edit viewport, two_fingers)
-  for step in 1..=80 {
-    angle = 0.1 * F64(step)
-    circle_to(edit viewport, two_fingers, angle.to_degrees())
-    expect viewport.view.rotation.is_near(min(turn_for(angle), 0.5), 1e-9)
-  }
-}
-
-test "a swipe in which one finger overtakes the other leaves the view upright" {
-  var viewport = open_world(Limits { rotation: :between(-0.5, 0.5) })
-  viewport.pointer_down(1, point(100.0, 300.0))
-  viewport.pointer_down(2, point(160.0, 300.0))
-
-  // These are one frame's moves. Between the two, the fingers seem to have swapped sides.
-  viewport.pointer_move(1, point(190.0, 299.0))
-  viewport.pointer_move(2, point(250.0, 296.0))
-  expect viewport.view.rotation == 0.0
-}
-
-test "the view turns as the hand does, however fast the hand moves" (seed: u32) {
-  var rng = random.new(seed)
-  var viewport = open_world(Limits { rotation: :between(-100.0, 100.0) })
-  hand = List.filled_by(2 + rng.below(4), id => point(40.0 * F64(id), between(edit rng, -9.0, 9.0)))
-  for id, finger in hand { viewport.pointer_down(id, screen_middle + finger) }
-
-  // It may turn many times in all. Each swipe is five frames, along the line of the fingers.
-  var wrist = screen_middle, turned = 0.0
-  for frame in 0..200 {
-    turned += between(edit rng, -0.1, 0.2)
-    along = point(turned.cos(), turned.sin())
-    speed = if frame % 10 < 5 { 300.0 } else { 3.0 }
-    wrist += point(between(edit rng, -speed, speed), between(edit rng, -9.0, 9.0)).rotate(along)
-    move_in_any_order(edit viewport, hand.map(finger => wrist + finger.rotate(along)), edit rng)
-    expect viewport.view.rotation.is_near(turn_for(turned), 1e-9)
-  }
-}
-
 test "fingers that land on one spot start to pinch once they're apart" {
   var viewport = open_world()
   viewport.pointer_down(1, screen_middle)
@@ -222,14 +185,6 @@ test "fingers that meet and part again leave the view as it was" {
   expect viewport.view == open_world().view
 }
 
-test "fingers twist only while they're at least two pixels apart" {
-  (gap, rotation) = each((1.99, 0.0), (2.0, pi / 2.0))
-  var viewport = open_world()
-  put_down(edit viewport, two_fingers)
-  viewport.pointer_move(1, point(300.0, 300.0 + gap))
-  expect viewport.view.rotation == rotation
-}
-
 test "fingers pinch at once only if they land at least two pixels apart" {
   (gap, scale) = each((1.99, 1.0), (2.0, 10.0))
   var viewport = open_world()
@@ -237,26 +192,6 @@ test "fingers pinch at once only if they land at least two pixels apart" {
   viewport.pointer_down(2, screen_middle + point(gap, 0.0))
   viewport.pointer_move(2, screen_middle + point(20.0, 0.0))
   expect viewport.view.scale == scale
-}
-
-// An old twist that was kept would show as a whole turn too many, which only a limit gives away.
-test "only a fresh twist forgets how far the fingers had twisted" {
-  var viewport = open_world(Limits { rotation: :between(-0.5, 0.5) })
-  put_down(edit viewport, two_fingers)
-  for step in 1..=40 {
-    circle_to(edit viewport, two_fingers, (0.1 * F64(step)).to_degrees())
-  }
-
-  (kind, turn) = each((0, turn_for(-0.2)), (1, turn_for(-0.2)), (2, 0.0), (3, 0.0))
-  match kind {
-    0 => viewport.pointer_down(1, turned_around(two_fingers[1], screen_middle, 4.0))
-    1 => viewport.set_limits(Limits { rotation: :between(-0.6, 0.5) })
-    2 => viewport.wheel(screen_middle, 1.0)
-    else => viewport.resize(Extent { width: 300.0, height: 300.0 })
-  }
-
-  circle_to(edit viewport, two_fingers, F64(3.8).to_degrees())
-  expect viewport.view.rotation.is_near(0.5 + turn, 1e-9)
 }
 
 test "a drag carries on from anything else that changes the view" {

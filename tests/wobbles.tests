@@ -1,212 +1,0 @@
-// How much of the fingers' twist turns the view.
-
-import math { pi }
-import panzoom { Limits, Point, Rect, RotationLimit, View, point }
-import random
-import ./hands { circle_to, held_by, move_to, put_down, two_fingers }
-import ./samples {
-  angle, between, is_near, magnitude, open_world, photo, point_in, screen, screen_middle, turn_for,
-  turned_around,
-}
-
-test "a wobbly pinch zooms without turning, whether or not the view is upright" {
-  (rotation, wobble) = (each(0.0, 1.0, 0.02, pi, -pi), each(10.0, -10.0))
-  var viewport = held_by(two_fingers, rotation)
-  move_to(edit viewport, [point(200.0, 300.0 - wobble), point(600.0, 300.0 + wobble)])
-  expect viewport.view.rotation == rotation and viewport.view.scale.is_near(2.002498, 1e-6)
-  expect is_near(viewport.view.center, point(2000.0, 1500.0))
-}
-
-test "a large twist counts in full, and twisting nearly back undoes all of it" {
-  var viewport = held_by(two_fingers)
-  move_to(edit viewport, [point(320.0, 240.0), point(480.0, 360.0)])
-  expect viewport.view.rotation.is_near(0.643501, 1e-6) and viewport.view.scale.is_near(1.0, 1e-9)
-  move_to(edit viewport, [point(300.0, 296.0), point(500.0, 304.0)])
-  expect viewport.view.rotation == 0.0 and viewport.view.scale.is_near(1.0008, 1e-6)
-}
-
-test "a slow twist adds up, as far as the limits allow" {
-  (limit, end) = each((RotationLimit.free, pi / 4.0), (RotationLimit.between(-0.5, 0.5), 0.5))
-  var viewport = held_by(two_fingers, limit: limit)
-  for tenths in 1..=450 {
-    circle_to(edit viewport, two_fingers, F64(tenths) / 10.0)
-    if tenths < 50 { expect viewport.view.rotation == 0.0 }
-  }
-
-  expect viewport.view.rotation.is_near(end, 1e-9)
-}
-
-test "three fingers wobble and twist as two do" {
-  fingers = [point(300.0, 250.0), point(500.0, 250.0), point(400.0, 400.0)]
-  var viewport = held_by(fingers)
-  for degrees in 1..=40 {
-    circle_to(edit viewport, fingers, -F64(degrees))
-    if degrees < 5 { expect viewport.view.rotation == 0.0 }
-  }
-
-  expect viewport.view.rotation.is_near(-0.698132, 1e-6)
-}
-
-test "calls, fits and flights still take a slight angle" {
-  var viewport = held_by([])
-  viewport.rotate_by(0.01)
-  expect viewport.view.rotation == 0.01
-  expect viewport.view_of(photo, rotation: 0.02).rotation == 0.02
-  expect viewport.fly_to(View { ..viewport.view, rotation: 0.03 })
-  while viewport.is_flying() { viewport.advance(16ms) }
-  expect viewport.view.rotation == 0.03
-}
-
-test "the view catches up evenly from 5 degrees to 30" {
-  (twist, turn) = each((4.999, 0.0), (5.01, 0.012), (17.5, 15.0), (29.99, 29.988), (30.0, 30.0))
-  way = each(1.0, -1.0)
-  var viewport = held_by(two_fingers)
-  circle_to(edit viewport, two_fingers, way * twist)
-  expect viewport.view.rotation.to_degrees().is_near(way * turn, 1e-9)
-}
-
-test "a twist of just over a whole turn isn't a wobble" {
-  var viewport = held_by(two_fingers)
-  for degrees in 1..=362 { circle_to(edit viewport, two_fingers, F64(degrees)) }
-  expect viewport.view.rotation.to_degrees().is_near(2.0, 1e-9)
-}
-
-test "a fresh twist keeps the turn so far, and ignores the next 5 degrees" {
-  var viewport = held_by(two_fingers)
-  degrees = each(4.0, 15.0, 40.0)
-  circle_to(edit viewport, two_fingers, degrees)
-  rotation = viewport.view.rotation
-  match each(0..3) {
-    0 => {
-      viewport.pointer_down(2, screen_middle)
-      viewport.pointer_up(2)
-    }
-    1 => {
-      viewport.rotate_by(1.0)
-      viewport.set_view(View { ..viewport.view, rotation })
-    }
-    else => viewport.set_limits(Limits { rotation: :between(-2.0, 2.0) })
-  }
-
-  circle_to(edit viewport, two_fingers, degrees + 4.9)
-  expect viewport.view.rotation == rotation
-}
-
-test "only the present twist matters, and what's ignored costs no zoom or pan" (seed: u32) {
-  var rng = random.new(seed), viewport = open_world()
-  viewport.rotate_by(angle(edit rng))
-  start = viewport.view.rotation
-  count = 2 + rng.below(4)
-  hand = List.filled_by(count, id => point(60.0 * F64(id), between(edit rng, -40.0, 40.0)))
-  palm = point(hand.sum(at => at.x), hand.sum(at => at.y)) / F64(count)
-  held = viewport.to_world(palm)
-  put_down(edit viewport, hand)
-
-  var pan = Point.zero()
-  for _ in 0..100 {
-    twist = magnitude(edit rng, 0.01, 0.7) * [1.0, -1.0][rng.below(2)]
-    zoom = magnitude(edit rng, 0.7, 3.0)
-    pan += point_in(edit rng, Rect { x: -5.0, y: -5.0, width: 10.0, height: 10.0 })
-    move_to(edit viewport, hand.map(at => turned_around(palm.mix(at, zoom), palm, twist) + pan))
-    expect viewport.view.scale.is_near(zoom, 1e-9) and is_near(viewport.to_screen(held), palm + pan)
-
-    // A free rotation wraps around at half a turn.
-    change = viewport.view.rotation - start
-    turn = change.sin().atan2(change.cos())
-    expect turn.is_near(turn_for(twist), 1e-9)
-    expect 0.0 <= turn / twist <= 1.0 + 1e-9
-    if twist.abs().to_degrees() < 5.0 { expect viewport.view.rotation == start }
-  }
-}
-
-test "at the content's edges too, a wobbly pinch does just what a locked one does" (seed: u32) {
-  var rng = random.new(seed)
-  for _ in 0..50 {
-    var free = held_by(two_fingers), locked = held_by(two_fingers, limit: :locked)
-    first = point_in(edit rng, Rect { x: -4e3, y: -4e3, width: 8e3, height: 8e3 })
-    line = point(1.0, between(edit rng, -0.087, 0.087)) * magnitude(edit rng, 2.0, 2e4)
-    move_to(edit free, [first, first + line])
-    move_to(edit locked, [first, first + line])
-    expect free.view == locked.view
-  }
-}
-
-test "a third finger that slides between two resting ones leaves the view upright" {
-  y = each(300.0, 310.0)
-  var viewport = held_by([point(400.0, 200.0), point(400.0, 400.0), point(200.0, y)])
-  for x in 201..=700 {
-    viewport.pointer_move(2, point(F64(x), y))
-    expect viewport.view.rotation == 0.0
-  }
-
-  if y == 300.0 { expect viewport.view.scale.is_near(1.309307, 1e-6) }
-}
-
-fn are_apart(fingers: [Point], gap: F64) -> Bool {
-  fingers.all(one => fingers.count(other => (other - one).length() < gap) == 1)
-}
-
-// Two to five fingers, at least 50 pixels apart.
-fn any_hand(edit rng: random.Rng) -> List<Point> {
-  count = 2 + rng.below(4)
-  loop {
-    hand = List.filled_by(count, _ => point_in(edit rng, screen).mix(screen_middle, 0.6))
-    if are_apart(hand, 50.0) { return hand }
-  }
-}
-
-test "fingers 50 pixels apart never turn the view by more than 2 degrees in a pixel" (seed: u32) {
-  var rng = random.new(seed), fingers = any_hand(edit rng)
-  limit = [RotationLimit.free, :between(-2.0, 2.0)][rng.below(2)]
-  var viewport = held_by(fingers, limit: limit)
-
-  // One finger after another heads for a new place, until it gets there or meets another.
-  for _ in 0..20 {
-    (id, goal) = (rng.below(fingers.size), point_in(edit rng, screen))
-    while (goal - fingers[id]).length() >= 1.0 {
-      var next = copy fingers
-      next[id] += (goal - fingers[id]).normalize_or_zero()
-      if not are_apart(next, 50.0) { break }
-      fingers = next
-      before = viewport.view.rotation
-      viewport.pointer_move(id, fingers[id])
-      change = viewport.view.rotation - before
-      turn = if limit is :free { change.sin().atan2(change.cos()) } else { change }
-      expect turn.abs().to_degrees() <= 2.0
-    }
-  }
-}
-
-test "the two fingers that have been down longest twist just as they would alone" (seed: u32) {
-  var rng = random.new(seed), viewport = held_by([]), down = List<(Int, Point)>()
-  for _ in 0..50 {
-    // A finger lifts, goes down, or goes down again. Each keeps to a column of its own.
-    id = rng.below(5)
-    column = Rect { ..screen, x: 160.0 * F64(id), width: 100.0 }
-    lifts = down.any(finger => finger.0 == id) and rng.below(3) > 0
-    down.retain(finger => finger.0 != id)
-    if lifts {
-      viewport.pointer_up(id)
-    } else {
-      at = point_in(edit rng, column)
-      down.push((id, at))
-      viewport.pointer_down(id, at)
-    }
-
-    var alone = held_by([], viewport.view.rotation)
-    for (first, at) in down.first_items(2) { alone.pointer_down(first, at) }
-    for edit finger in down {
-      finger.1.y = between(edit rng, 0.0, 600.0)
-      viewport.pointer_move(finger.0, finger.1)
-      alone.pointer_move(finger.0, finger.1)
-      expect viewport.view.rotation == alone.view.rotation
-    }
-  }
-}
-
-test "fingers that circle together twist, even if the first two are on one spot" {
-  fingers = [two_fingers[0], two_fingers[0] + each(0.0, 1.0), two_fingers[1]]
-  var viewport = held_by(fingers)
-  for degrees in 1..=40 { circle_to(edit viewport, fingers, F64(degrees)) }
-  expect viewport.view.rotation.to_degrees().is_near(40.0, 1e-9)
-}
