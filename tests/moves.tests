@@ -1,7 +1,12 @@
+// Moves by the wheel, `pan_by`, `zoom_by` and `rotate_by`.
+
 import math { pi }
 import panzoom { Invalid, Limits, Rect, View, Viewport, point }
 import random
-import ./samples { angle, between, is_near, magnitude, open_world, point_in, screen }
+import ./samples {
+  angle, between, empty_window, is_near, magnitude, mid_flight, open_world, photo, point_in, screen,
+  viewer, window,
+}
 
 test "four notches double the scale, and four back halve it" {
   var viewport = open_world()
@@ -75,4 +80,59 @@ test "a bad number is refused" {
   expect viewport.zoom_by(each(0.0, -1.0, F64.infinity())) fails Invalid.zoom
   expect viewport.rotate_by(F64.infinity()) fails Invalid.angle
   expect viewport.pan_by(point(0.0, F64.nan())) fails Invalid.position
+}
+
+// Moves by nothing: a wheel of 0 notches, a pan of no pixels, a zoom by 1 and a turn by 0
+
+const origin = View { center: point(1000.0, 1000.0) }
+const target = View { center: point(3000.0, 2000.0) }
+
+test "a flight flies on through moves by nothing" {
+  var viewport = mid_flight(viewer(origin), target)
+  viewport.wheel(point(100.0, 100.0), 0.0)
+  viewport.pan_by(point(0.0, 0.0))
+  viewport.zoom_by(1.0)
+  viewport.rotate_by(0.0)
+  expect viewport.is_flying()
+  viewport.advance(500ms)
+  expect viewport.view == target and not viewport.is_flying()
+}
+
+test "a finger that's past a limit keeps its grip through a pan of no pixels" {
+  var viewport = viewer(View { center: point(400.0, 1500.0) })
+  viewport.pointer_down(1, point(100.0, 300.0))
+  viewport.pointer_move(1, point(400.0, 300.0))
+  viewport.pan_by(point(0.0, 0.0))
+  viewport.pointer_move(1, point(200.0, 300.0))
+  expect viewport.view.center == point(400.0, 1500.0)
+}
+
+test "a fit goes on waiting through moves by nothing" {
+  var viewport = Viewport(photo, empty_window)
+  zero = each(0.0, -0.0)
+  viewport.wheel(point(100.0, 100.0), zero)
+  viewport.pan_by(point(zero, zero))
+  viewport.zoom_by(1.0)
+  viewport.rotate_by(zero)
+  viewport.resize(window)
+  expect viewport.view.scale == 0.2
+}
+
+test "a move by nothing is still refused at a bad position" {
+  var viewport = mid_flight(viewer(origin), target)
+  bad = point(F64.nan(), 0.0)
+  expect viewport.wheel(bad, 0.0) fails Invalid.position
+  expect viewport.zoom_by(1.0, bad) fails Invalid.position
+  expect viewport.rotate_by(0.0, bad) fails Invalid.position
+}
+
+test "a real move ends a flight, even if it's blocked or too small to see" {
+  var viewport = mid_flight(viewer(origin), target)
+  match each(0..3) {
+    0 => viewport.rotate_by(1.0)
+    1 => viewport.pan_by(point(0.0, 1e-20))
+    else => viewport.wheel(point(100.0, 100.0), 1e-20)
+  }
+
+  expect not viewport.is_flying()
 }
