@@ -1,6 +1,8 @@
 import panzoom { Invalid, Limits, View, Viewport, point }
 import random
-import ./samples { is_near, magnitude, open_world, photo, point_in, screen, window }
+import ./samples {
+  is_near, magnitude, open_world, photo, photo_middle, point_in, screen, shows, viewer, window,
+}
 
 test "the default levels double, and stop at the limits" {
   var viewport = open_world(Limits { min_scale: 0.2, max_scale: 5.0 })
@@ -90,6 +92,24 @@ test "a step whose next level is beyond a limit stops at that limit" {
   expect viewport.view.scale == 6.0 and viewport.next_level_in() is none
   viewport.zoom_out()
   expect viewport.view.scale == 4.0
+}
+
+const up_to_six = Limits { min_scale: 0.2, max_scale: 6.0, rotation: :free }
+
+test "a step to a limit holds its point, and so does the step back" {
+  var viewport = viewer(View { center: photo_middle, scale: 4.0 }, up_to_six)
+  viewport.zoom_in(point(600.0, 300.0))
+  expect shows(viewport, point(2016.666667, 1500.0), 6.0)
+  viewport.zoom_out(point(600.0, 300.0))
+  expect shows(viewport, photo_middle, 4.0)
+}
+
+test "a step to a limit ends a flight, unless the scale is there already" {
+  (scale, flies_on) = each((4.0, false), (6.0, true))
+  var viewport = viewer(View { center: photo_middle, scale }, up_to_six)
+  expect viewport.fly_to(View { center: point(1000.0, 1000.0), scale: 6.0 }, 1s)
+  viewport.zoom_in()
+  expect viewport.is_flying() == flies_on
 }
 
 test "with no level between the limits, a step goes from one to the other" {

@@ -1,7 +1,7 @@
 // Windows that are empty for a while, and then come back.
 
 import panzoom { Extent, Invalid, Limits, Rect, View, Viewport, point }
-import ./samples { empty_window, free_rotation, is_near, window }
+import ./samples { empty_window, face, free_rotation, is_near, shows, viewer, window }
 
 const strip = Rect { x: 0.0, y: 0.0, width: 8000.0, height: 100.0 }
 
@@ -100,4 +100,15 @@ test "a view whose fit is waiting for content comes back as it was" {
   expect viewport.view.scale == 32.0
   viewport.set_content(strip)
   expect viewport.view.scale == 0.1
+}
+
+test "a fit in a minimized window is made when it's restored, and not the next time" {
+  var viewport = viewer(limits: free_rotation)
+  viewport.resize(empty_window)
+  viewport.fit(face)
+  viewport.resize(Extent { width: 400.0, height: 300.0 })
+  expect shows(viewport, point(3200.0, 750.0), 1.0)
+  viewport.resize(empty_window)
+  viewport.resize(window)
+  expect shows(viewport, point(3200.0, 750.0), 1.0)
 }

@@ -13,6 +13,7 @@ pub const screen_middle = point(400.0, 300.0)
 // These are in the world.
 pub const photo = Rect { x: 0.0, y: 0.0, width: 4000.0, height: 3000.0 }
 pub const photo_middle = point(2000.0, 1500.0)
+pub const face = Rect { x: 3000.0, y: 600.0, width: 400.0, height: 300.0 }
 
 pub const free_rotation = Limits { rotation: :free }
 
@@ -45,6 +46,13 @@ pub fn mid_flight(take viewport: Viewport, target: View) -> Viewport {
 }
 
 pub fn is_near(a: Point, b: Point, tolerance: F64 = 1e-6) -> Bool { (a - b).length() <= tolerance }
+
+// Whether the view is this one, within rounding.
+pub fn shows(viewport: Viewport, center: Point, scale: F64, degrees: F64 = 0.0) -> Bool {
+  is_near(viewport.view.center, center)
+    and viewport.view.scale.is_near(scale, 1e-9)
+    and viewport.view.rotation.to_degrees().is_near(degrees, 1e-9)
+}
 
 // Clockwise from the top left.
 pub fn corners_of(rect: Rect) -> [Point; 4] {

@@ -5,8 +5,8 @@ import panzoom { Extent, Limits, Point, Rect, RotationLimit, View, Viewport, poi
 import random
 import ./hands { circle_to, held_by, move_in_any_order, move_to, put_down, two_fingers }
 import ./samples {
-  angle, between, free_rotation, is_near, magnitude, open_world, photo, point_in, screen,
-  screen_middle, turn_for, turned_around,
+  angle, between, empty_window, free_rotation, is_near, magnitude, open_world, photo, photo_middle,
+  point_in, screen, screen_middle, shows, turn_for, turned_around, window,
 }
 
 // How much is ignored
@@ -150,7 +150,31 @@ test "fingers twist only while they're at least two pixels apart" {
   expect viewport.view.rotation == rotation
 }
 
+test "fingers that land on one spot pinch and twist from where they parted" {
+  var viewport = held_by([screen_middle, screen_middle])
+  viewport.pointer_move(1, point(420.0, 300.0))
+  expect shows(viewport, point(1990.0, 1500.0), 1.0)
+  if each(false, true) { viewport.set_view(viewport.view) }
+  viewport.pointer_move(1, point(400.0, 340.0))
+  expect shows(viewport, point(1990.0, 1500.0), 2.0, 90.0)
+}
+
 // Three or more fingers
+
+test "when the first of three fingers lifts, the other two twist" {
+  var viewport = held_by([point(300.0, 300.0), point(500.0, 300.0), point(500.0, 100.0)])
+  viewport.pointer_up(0)
+  viewport.pointer_move(2, point(700.0, 300.0))
+  expect shows(viewport, point(2100.0, 1600.0), 1.0, 90.0)
+}
+
+test "three close fingers can be far enough apart to twist but not to pinch, or the reverse" {
+  (second, third, scale, degrees) = each((2.0, 0.0, 1.0, 90.0), (1.5, -1.5, 10.0, 0.0))
+  offsets = [0.0, second, third]
+  var viewport = held_by(offsets.map(x => screen_middle + point(x, 0.0)))
+  move_to(edit viewport, offsets.map(y => screen_middle + point(0.0, 10.0 * y)))
+  expect viewport.view.scale.is_near(scale, 1e-9) and is_turned_by(viewport, degrees)
+}
 
 test "three fingers wobble and twist as two do" {
   fingers = [point(300.0, 250.0), point(500.0, 250.0), point(400.0, 400.0)]
@@ -314,6 +338,16 @@ test "a slow twist adds up and comes undone, though something changes on every f
   expect undone.view.rotation == 0.0
   for degrees in 21..=90 { busy_frame(edit viewport, degrees, kind) }
   expect is_turned_by(viewport, 90.0)
+}
+
+test "a twist adds up through a window that's minimized and restored" {
+  var viewport = held_by(two_fingers)
+  for degrees in 1..=20 { circle_to(edit viewport, two_fingers, F64(degrees)) }
+  viewport.resize(empty_window)
+  viewport.resize(window)
+  expect is_turned_by(viewport, 18.0)
+  for degrees in 21..=40 { circle_to(edit viewport, two_fingers, F64(degrees)) }
+  expect shows(viewport, photo_middle, 1.0, 40.0)
 }
 
 test "a twist starts afresh when a call turns the view" {

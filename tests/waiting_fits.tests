@@ -2,9 +2,12 @@
 
 import panzoom { Extent, Invalid, Limits, Rect, RotationLimit, View, Viewport, point }
 import random
-import ./samples { angle, between, empty_window, free_rotation, magnitude, photo, point_in, window }
+import ./hands { circle_to, put_down, two_fingers }
+import ./samples {
+  angle, between, empty_window, face, free_rotation, magnitude, photo, photo_middle, point_in,
+  screen_middle, shows, window,
+}
 
-const face = Rect { x: 3000.0, y: 600.0, width: 400.0, height: 300.0 }
 const unloaded = Rect { x: 0.0, y: 0.0, width: 0.0, height: 0.0 }
 
 test "a viewport that's made in an empty window fits its content once, when it gets a size" {
@@ -260,4 +263,38 @@ test "while the content is 0 by 0, a flight or a call that moves the view still 
   scale = viewport.view.scale
   viewport.set_content(photo)
   expect viewport.view == View { center: point(400.0, 300.0) / scale, scale }
+}
+
+test "a finger that's down when the content loads drags on from the fitted view" {
+  var viewport = Viewport(unloaded, window, free_rotation)
+  viewport.fit(face)
+  viewport.pointer_down(1, screen_middle)
+  viewport.set_content(photo)
+  expect shows(viewport, point(3200.0, 750.0), 2.0)
+  viewport.pointer_move(1, point(420.0, 300.0))
+  expect shows(viewport, point(3190.0, 750.0), 2.0)
+}
+
+test "a twist before the content loads tilts a waiting fit, but not a first view" {
+  var viewport = Viewport(unloaded, window, free_rotation)
+  is_fitted = each(true, false)
+  if is_fitted { viewport.fit(face) }
+  put_down(edit viewport, two_fingers)
+  for degrees in 1..=90 { circle_to(edit viewport, two_fingers, F64(degrees)) }
+  for id in 0..2 { viewport.pointer_up(id) }
+  viewport.set_content(photo)
+  if is_fitted {
+    expect shows(viewport, point(3200.0, 750.0), 1.5, 90.0)
+  } else {
+    expect shows(viewport, photo_middle, 0.2)
+  }
+}
+
+test "a first view keeps to limits that came as it waited, and a line counts as content" {
+  var limited = Viewport(unloaded, window, free_rotation), flat = copy limited
+  limited.set_limits(Limits { ..free_rotation, min_scale: 0.5 })
+  limited.set_content(photo)
+  expect shows(limited, photo_middle, 0.5)
+  flat.set_content(Rect { ..photo, height: 0.0 })
+  expect shows(flat, point(2000.0, 0.0), 0.2)
 }
