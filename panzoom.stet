@@ -359,7 +359,7 @@ fn Viewport.surround(
   }
 
   @gesture.interrupt(@view, view)
-  if limits.rotation != @limits.rotation { @gesture.restart_twist(view) }
+  if limits.rotation != @limits.rotation { @gesture.restart_twist(view.rotation) }
   self = Viewport { ..self, content, window, limits, view, before_minimizing }
   @resume_glide()
 }

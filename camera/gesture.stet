@@ -9,42 +9,42 @@
 
 import ./flick { Trail }
 import ./geometry { Point }
+import ./hand { Finger, Hand, Parting, least_spread }
 import ./twist { Twist }
 import ./view { Move, View, look_alike }
 
-// Fingers that are within a pixel of their middle don't pinch. The distance between them is noise,
-// which would throw the scale about.
-const least_spread = 1.0
-
-data Finger { grip: Point, now: Point, trail: Trail }
-
 pub type Gesture {
   pub readonly start: View,  // The view when the grip was taken.
-  fingers: Map<Int, Finger> = Map(),
+  hand: Hand = Hand(),
   pub readonly twist: Twist,
 
-  // If the grip was taken on one spot, these are the fingers whose moves have since left them
-  // apart.
-  parted: Set<Int> = Set(),
+  // A grip that was taken on one spot can't pinch, and is taken again once the fingers have parted.
+  parting: Parting = Parting(),
 }
 
-pub fn Gesture.new(view: View) -> Gesture { Gesture { start: view, twist: Twist(view.rotation) } }
+pub fn Gesture.new(view: View) -> Gesture {
+  Gesture { start: view, twist: Twist(view.rotation, Hand()) }
+}
 
-pub fn Gesture.finger_count(self) -> Size { @fingers.size }
+pub fn Gesture.finger_count(self) -> Size { @hand.fingers.size }
 
-pub spec fn Gesture.has(self, id: Int) -> Bool { @fingers.has(id) }
+pub spec fn Gesture.has(self, id: Int) -> Bool { @hand.fingers.has(id) }
 
 // Where a finger is, if it's down.
-pub spec fn Gesture.position(self, id: Int) -> Point? { @fingers.get(id)?.now }
+pub spec fn Gesture.position(self, id: Int) -> Point? { @hand.fingers.get(id)?.now }
 
 // The mean of where the fingers are, and of where they were when they took their grip.
-pub spec fn Gesture.middle(self) -> Point { total_of(@positions()) / F64(@fingers.size) }
+pub spec fn Gesture.middle(self) -> Point { total_of(@positions()) / F64(@hand.fingers.size) }
 
-pub spec fn Gesture.grip_middle(self) -> Point { total_of(@grip_positions()) / F64(@fingers.size) }
+pub spec fn Gesture.grip_middle(self) -> Point {
+  total_of(@grip_positions()) / F64(@hand.fingers.size)
+}
 
-spec fn Gesture.positions(self) -> [Point] { @fingers.values().map(finger => finger.now) }
+spec fn Gesture.positions(self) -> [Point] { @hand.fingers.values().map(finger => finger.now) }
 
-spec fn Gesture.grip_positions(self) -> [Point] { @fingers.values().map(finger => finger.grip) }
+spec fn Gesture.grip_positions(self) -> [Point] {
+  @hand.fingers.values().map(finger => finger.grip)
+}
 
 spec fn total_of(points: [Point]) -> Point {
   last = points.last() else return Point.zero()
@@ -53,7 +53,8 @@ spec fn total_of(points: [Point]) -> Point {
 
 // Whether each finger has just taken hold of what `view` shows under it.
 pub spec fn Gesture.grips(self, view: View) -> Bool {
-  identical(@start, view) and every _, finger in @fingers { identical(finger.grip, finger.now) }
+  identical(@start, view)
+    and every _, finger in @hand.fingers { identical(finger.grip, finger.now) }
 }
 
 // Whether the fingers still hold what they held in `earlier`, wherever they've moved to.
@@ -72,9 +73,14 @@ pub fn Gesture.add(edit self, id: Int, at: Point, time: Duration?, view: View) {
     other == id or identical(@position(other), (old self).position(other))
   }
 
-  trail = if @fingers.get(id) is some(finger) { finger.trail.restarted(time) } else { Trail(time) }
-  @fingers[id] = Finger { grip: at, now: at, trail }
-  @twist.add(id, at, view.rotation)
+  trail = if @hand.fingers.get(id) is some(finger) {
+    finger.trail.restarted(time)
+  } else {
+    Trail(time)
+  }
+
+  @hand.put_down(id, Finger { grip: at, now: at, trail })
+  @restart_twist(view.rotation)
   @regrip(view)
 }
 
@@ -87,11 +93,11 @@ pub fn Gesture.remove(edit self, id: Int, time: Duration?, view: View) -> Point?
     other == id or identical(@position(other), (old self).position(other))
   }
 
-  lifted = try @fingers.swap_remove(id)
-  for _, edit finger in @fingers { finger.trail.note_other_lift(lifted.trail.counted(time)) }
-  @twist.remove(id, view.rotation)
+  lifted = try @hand.lift(id)
+  for _, edit finger in @hand.fingers { finger.trail.note_other_lift(lifted.trail.counted(time)) }
+  @restart_twist(view.rotation)
   @regrip(view)
-  if @fingers.is_empty() { lifted.trail.flick(time, view) } else { none }
+  if @hand.fingers.is_empty() { lifted.trail.flick(time, view) } else { none }
 }
 
 // Something other than the fingers has taken the view from `before` to `after`.
@@ -104,14 +110,14 @@ pub fn Gesture.interrupt(edit self, before: View, after: View) {
   }
 
   if not look_alike(before, after) {
-    for _, edit finger in @fingers { finger.trail.rule_out_flick() }
+    for _, edit finger in @hand.fingers { finger.trail.rule_out_flick() }
   }
 
-  if after.rotation != before.rotation { @restart_twist(after) }
+  if after.rotation != before.rotation { @restart_twist(after.rotation) }
   @regrip(after)
 }
 
-pub fn Gesture.restart_twist(edit self, view: View) { @twist.restart(view.rotation) }
+pub fn Gesture.restart_twist(edit self, rotation: F64) { @twist = Twist(rotation, @hand) }
 
 // Has each finger take hold of what `view` shows under it.
 fn Gesture.regrip(edit self, view: View) {
@@ -120,8 +126,8 @@ fn Gesture.regrip(edit self, view: View) {
   claim identical(@positions(), (old self).positions()) and @has_new_grip(old self, view)
 
   @start = view
-  @parted.clear()
-  for _, edit finger in @fingers { finger.grip = finger.now }
+  @parting = Parting()
+  for _, edit finger in @hand.fingers { finger.grip = finger.now }
 }
 
 // Moves one finger, and returns what all of them have done since they took their grip. Returns none
@@ -142,15 +148,14 @@ pub fn Gesture.follow(edit self, id: Int, at: Point, time: Duration?, view: View
       and identical(move.rotation, @twist.start + @twist.turn())
   }
 
-  edit finger = try @fingers.get(id)
+  edit finger = try @hand.fingers.get(id)
   finger.trail.note_move(time, view)
   if finger.now == at { return none }
 
-  // Fingers on one spot seem to part whenever one's move arrives before the others'. They really
-  // have if they're still apart when one moves again, and then they take a grip that can pinch.
-  if @parted.has(id) { @regrip(view) }
-  @fingers[id].now = at
-  @twist.follow(id, at)
+  if @parting.is_confirmed_by(id) { @regrip(view) }
+  if @twist.parting.is_confirmed_by(id) { @restart_twist(@twist.start) }
+  @hand.fingers[id].now = at
+  @twist.note_move(id, @hand)
 
   shape = @shape()
   pan_and_turn = Move {
@@ -160,7 +165,7 @@ pub fn Gesture.follow(edit self, id: Int, at: Point, time: Duration?, view: View
   }
 
   if shape.grip_spread < least_spread {
-    if shape.spread < least_spread { @parted.clear() } else { @parted.add(id) }
+    @parting.note_move(id, are_apart: shape.spread >= least_spread)
     return pan_and_turn
   }
 
@@ -173,13 +178,13 @@ data Shape { grip_middle: Point, grip_spread: F64, middle: Point, spread: F64 }
 fn Gesture.shape(self) -> Shape {
   claim identical(result.grip_middle, @grip_middle()) and identical(result.middle, @middle())
 
-  count = F64(@fingers.size)
+  count = F64(@hand.fingers.size)
   var grip_total = Point.zero(), total = Point.zero()
-  for i in 0..@fingers.size {
+  for i in 0..@hand.fingers.size {
     invariant identical(grip_total, total_of(@grip_positions()[..i]))
     invariant identical(total, total_of(@positions()[..i]))
 
-    finger = @fingers.value_at(i)
+    finger = @hand.fingers.value_at(i)
     grip_total += finger.grip
     total += finger.now
   }
@@ -187,7 +192,7 @@ fn Gesture.shape(self) -> Shape {
   grip_middle = grip_total / count
   middle = total / count
   var grip_squares = 0.0, squares = 0.0
-  for _, finger in @fingers {
+  for _, finger in @hand.fingers {
     grip_squares += (finger.grip - grip_middle).length_squared()
     squares += (finger.now - middle).length_squared()
   }

@@ -10,7 +10,7 @@
 // both agree with.
 
 import math { pi }
-import ./geometry { Point }
+import ./hand { Hand, Pair, Parting, has_direction }
 import ./limits as limiting {
   Limits, RotationLimit, allows_rotation, nearest_rotation, within_half_turn,
 }
@@ -25,77 +25,37 @@ const wobble = F64(5).to_radians()
 const caught_up = F64(30).to_radians()
 const catch_up_rate = caught_up / (caught_up - wobble)
 
-// The direction between fingers that are fewer pixels apart than this is noise.
-const least_gap = 2.0
-
-// The two fingers that twist, and the line that they began with.
-data Pair { first: Int, second: Int, line: Point }
-
 pub type Twist {
-  pub readonly start: F64,           // The view's rotation when the twist began.
-  fingers: Map<Int, Point> = Map(),  // In the order that they went down.
+  pub readonly start: F64,  // The view's rotation when the twist began.
 
-  // There's no pair while the fingers are on one spot. `parted` then has those whose moves have
-  // since left them apart.
-  pair: Pair? = none,
-  parted: Set<Int> = Set(),
+  // A twist that began on one spot has no pair, and is started again once the fingers have parted.
+  pair: Pair?,
+  pub readonly parting: Parting = Parting(),
 
   pub readonly angle: F64 = 0.0,
   agreed: F64 = 0.0,
   previous: F64? = none,
 }
 
-pub fn Twist.new(start: F64) -> Twist { Twist { start } }
-
-// A finger that's already down becomes the newest.
-pub fn Twist.add(edit self, id: Int, at: Point, rotation: F64) {
-  @fingers.retain((other, _) => other != id)
-  @fingers[id] = at
-  @restart(rotation)
-}
-
-pub fn Twist.remove(edit self, id: Int, rotation: F64) {
-  @fingers.retain((other, _) => other != id)
-  @restart(rotation)
-}
-
 // Measures from where the fingers are now, and from a rotation of `start`.
-pub fn Twist.restart(edit self, start: F64) {
-  claim @is_fresh(start)
+pub fn Twist.new(start: F64, hand: Hand) -> Twist {
+  claim result.is_fresh(start)
 
-  self = Twist { start, pair: @first_pair(), fingers: @fingers }
+  Twist { start, pair: hand.oldest_pair() }
 }
 
 pub spec fn Twist.is_fresh(self, rotation: F64) -> Bool {
   identical(@start, rotation) and @angle == 0.0
 }
 
-// The first finger, and the next that isn't on its spot.
-fn Twist.first_pair(self) -> Pair? {
-  if @fingers.is_empty() { return none }
-  for second, at in @fingers {
-    line = at - @fingers.value_at(0)
-    if line.length() >= least_gap { return Pair { first: @fingers.key_at(0), second, line } }
-  }
-
-  none
-}
-
-// Moves a finger that's down. Fingers on one spot have parted if they're still apart when one of
-// them moves again.
-pub fn Twist.follow(edit self, id: Int, at: Point) {
+// One of the fingers has just moved.
+pub fn Twist.note_move(edit self, id: Int, hand: Hand) {
   claim identical(@start, old @start)
 
-  if @parted.has(id) { @restart(@start) }
-  @fingers[id] = at
-  pair = @pair else {
-    if @first_pair() is none { @parted.clear() } else { @parted.add(id) }
-    return
-  }
-
+  pair = @pair else return @parting.note_move(id, are_apart: hand.has_pair())
   if id != pair.first and id != pair.second { return }
-  line = @fingers[pair.second] - @fingers[pair.first]
-  if line.length() >= least_gap { @count(pair.line.cross(line).atan2(pair.line.dot(line))) }
+  line = hand.fingers[pair.second].now - hand.fingers[pair.first].now
+  if has_direction(line) { @count(pair.line.cross(line).atan2(pair.line.dot(line))) }
 }
 
 // `direction` is the pair's turn, give or take whole turns.
