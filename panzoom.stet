@@ -6,6 +6,8 @@
 
 pub module
 
+part pending
+
 import ./camera/bounds { fitting_center, nearest_view, shows_all }
 import ./camera/flight { Flight }
 import ./camera/geometry { is_in_range, is_length, is_position }
@@ -49,12 +51,6 @@ Invalid is Shown {
   fn text(self) -> Text { "{@reason}, and no number may be NaN or beyond 1e24" }
 }
 
-// A fit that was made in an empty window or on content of 0 by 0. It's made again when both have a
-// size.
-type WaitingFit = first_view | padded_area(Rect, F64)
-
-data Showing { window: Extent, view: View }
-
 // What moves the view as time passes.
 type Motion = flight(Flight) | glide(Glide)
 
@@ -65,11 +61,10 @@ pub type Viewport {
   pub readonly view: View,
   gesture: Gesture,
   motion: Motion? = none,
-  waiting_fit: WaitingFit?,
 
-  // An empty window has its own bounds, which can push the view. This is what the window showed
-  // before that, and it's kept until the view is moved, or the content or the limits change.
-  before_minimizing: Showing? = none,
+  // pending.stet says when each of these is made, used and dropped.
+  waiting_fit: Fit?,
+  minimized_view: Showing? = none,
 }
   claim @content.is_valid() and @window.is_valid() and @limits.is_valid()
   claim is_settled(@view, @content, @window, @limits)
@@ -81,7 +76,7 @@ pub type Viewport {
   // A fit that has waited never cuts a later one short.
   claim @motion is none or @waiting_fit is none
   // A view that's kept for a minimized window is still fit to be shown.
-  claim if @before_minimizing is some(before) {
+  claim if @minimized_view is some(before) {
     @window.is_empty()
       and before.is_allowed(@content, @limits)
       and identical(before.view.rotation, @view.rotation)
@@ -105,13 +100,6 @@ spec fn is_settled(view: View, content: Rect, window: Extent, limits: Limits) ->
     and (not shows_all(view, content, window) or identical(view.center, content.center()))
 }
 
-spec fn Showing.is_allowed(self, content: Rect, limits: Limits) -> Bool {
-  @window.is_valid()
-    and not @window.is_empty()
-    and is_settled(@view, content, @window, limits)
-    and scene_of(@view, content, @window).is_over_content()
-}
-
 pub fn point(x: F64, y: F64) -> Point { geometry.point(x, y) }
 
 // The first view shows all of the content, as far as the limits allow. If the window is empty or
@@ -124,16 +112,8 @@ pub fn Viewport.new(content: Rect, window: Extent, take limits: Limits = Limits 
   if not window.is_valid() { fail Invalid.window }
   if not limits.is_valid() { fail Invalid.limits }
   view = first_view(content, window, limits)
-  waiting_fit: WaitingFit? = if fit_must_wait(content, window) { :first_view } else { none }
+  waiting_fit = fit_to_keep(:first_view, content, window)
   Viewport { content, window, limits, view, gesture: Gesture(view), waiting_fit }
-}
-
-fn fit_must_wait(content: Rect, window: Extent) -> Bool { content.is_point() or window.is_empty() }
-
-fn first_view(content: Rect, window: Extent, limits: Limits) -> View {
-  claim if limits.is_valid() { is_settled(result, content, window, limits) }
-
-  nearest_view(fitted_view(content, 0.0, 0.0, content, window, limits), content, window, limits)
 }
 
 // What to draw
@@ -187,7 +167,7 @@ pub fn Viewport.pointer_down(edit self, id: Int, at: Point, time: Duration? = no
 
   position = checked_position(at)
   @stop()
-  @cancel_fit_by_input()
+  @drop_pending(:touch)
   @gesture.add(id, position, time, @view)
 }
 
@@ -215,8 +195,7 @@ pub fn Viewport.pointer_move(edit self, id: Int, at: Point, time: Duration? = no
   claim @gesture.has_grip_of(old @gesture) or @gesture.has_new_grip(old @gesture, old @view)
 
   move = @gesture.follow(id, checked_position(at), time, @view) else return
-  @cancel_fit_by_input()
-  @before_minimizing = none
+  @drop_pending(:drag_or_wheel)
   @view = @moved(@gesture.start, move)
   proof limits_keep_turn_fair(
     @limits,
@@ -264,7 +243,7 @@ pub fn Viewport.resize(edit self, window: Extent) fails Invalid {
 
   // A fit that was asked for in an empty window is made in the first that isn't.
   claim if succeeds and not window.is_empty() and (old @window).is_empty() {
-    if old @before_minimizing is none and old @waiting_fit is some(:padded_area(area, padding)) {
+    if old @minimized_view is none and old @waiting_fit is some(:padded_area(area, padding)) {
       identical(@view, @fitted(area, padding, old @view.rotation))
     }
   }
@@ -274,19 +253,8 @@ pub fn Viewport.resize(edit self, window: Extent) fails Invalid {
   claim identical(@flight_target(), (old self).flight_target())
 
   if not window.is_valid() { fail Invalid.window }
-  if not window.is_empty() { @undo_minimizing() }
-  gains_size = @window.is_empty() and not window.is_empty()
-  shown = Showing { window: @window, view: @view }
-  is_minimizing = window.is_empty() and not @window.is_empty()
-  @surround(@content, window, @limits, if is_minimizing { shown } else { @before_minimizing })
-  if gains_size { @redo_waiting_fit() }
-}
-
-fn Viewport.undo_minimizing(edit self) {
-  before = @before_minimizing else return
-  @gesture.interrupt(@view, before.view)
-  self = Viewport { ..self, window: before.window, view: before.view, before_minimizing: none }
-  @resume_glide()
+  if @window.is_empty() and not window.is_empty() { return @fill_window(window) }
+  @surround(@content, window, @limits, :new_window)
 }
 
 pub fn Viewport.set_content(edit self, content: Rect) fails Invalid {
@@ -300,9 +268,8 @@ pub fn Viewport.set_content(edit self, content: Rect) fails Invalid {
   claim identical(@flight_target(), (old self).flight_target())
 
   if not content.is_valid() { fail Invalid.content }
-  gains_size = @content.is_point() and not content.is_point()
-  @surround(content, @window, @limits)
-  if gains_size and not @window.is_empty() { @redo_waiting_fit() }
+  if @content.is_point() and not content.is_point() { return @fill_content(content) }
+  @surround(content, @window, @limits, :new_content_or_limits)
 }
 
 pub fn Viewport.set_limits(edit self, limits: Limits) fails Invalid {
@@ -316,21 +283,17 @@ pub fn Viewport.set_limits(edit self, limits: Limits) fails Invalid {
   claim identical(@flight_target(), (old self).flight_target())
 
   if not limits.is_valid() { fail Invalid.limits }
-  @surround(@content, @window, limits)
+  @surround(@content, @window, limits, :new_content_or_limits)
 }
 
-fn Viewport.surround(
-  edit self,
-  content: Rect,
-  window: Extent,
-  take limits: Limits,
-  before_minimizing: Showing? = none,
-) {
+fn Viewport.surround(edit self, content: Rect, window: Extent, take limits: Limits, cause: Cause) {
   proved require content.is_valid() and window.is_valid() and limits.is_valid()
-  proved require if before_minimizing is some(before) {
-    window.is_empty()
-      and before.is_allowed(content, limits)
-      and identical(before.view.rotation, @view.rotation)
+  proved require if cause is :new_window {
+    identical(content, @content)
+      and identical(limits, @limits)
+      and (window.is_empty() or @minimized_view is none)
+  } else {
+    cause is :new_content_or_limits and identical(window, @window)
   }
 
   claim if content == old @content and window == old @window and limits == old @limits {
@@ -340,7 +303,7 @@ fn Viewport.surround(
       and identical(@content, content)
       and identical(@window, window)
       and identical(@limits, old limits)
-      and identical(@before_minimizing, before_minimizing)
+      and identical(@minimized_view, (old self).minimized_view_after(cause, window))
   }
 
   claim if limits.rotation == old @limits.rotation {
@@ -350,6 +313,8 @@ fn Viewport.surround(
   // Some toolkits report the window's size on every frame, which mustn't loosen the fingers' grip.
   // Bounding the view again could also shift its last digits.
   if content == @content and window == @window and limits == @limits { return }
+  @drop_pending(cause)
+  shown = Showing { window: @window, view: @view }
   view = nearest_view(@view, content, window, limits)
 
   // A route is measured in windows, so a minimized one would make it long. Nobody sees those
@@ -360,7 +325,8 @@ fn Viewport.surround(
 
   @gesture.interrupt(@view, view)
   if limits.rotation != @limits.rotation { @gesture.restart_twist(view.rotation) }
-  self = Viewport { ..self, content, window, limits, view, before_minimizing }
+  self = Viewport { ..self, content, window, limits, view }
+  @keep_view_if_minimized(shown)
   @resume_glide()
 }
 
@@ -372,7 +338,7 @@ pub fn Viewport.set_view(edit self, view: View) fails Invalid {
   claim if succeeds { identical(@view, @bounded(view)) } else { identical(self, old self) }
 
   if not is_view(view) { fail Invalid.view }
-  @jump(@bounded(view))
+  @jump(@bounded(view), :call)
 }
 
 // Slides the content across the screen by some pixels.
@@ -385,7 +351,7 @@ pub fn Viewport.pan_by(edit self, pixels: Point) fails Invalid {
   claim if fails or pixels == Point.zero() { identical(self, old self) }
 
   if pixels == Point.zero() { return }
-  @jump(@panned(@view, checked_position(pixels)))
+  @jump(@panned(@view, checked_position(pixels)), :call)
 }
 
 // Multiplies the scale, and holds still the point of the screen `at`, or else the window's middle.
@@ -400,7 +366,7 @@ pub fn Viewport.zoom_by(edit self, factor: F64, at: Point? = none) fails Invalid
   if not (factor > 0.0 and is_in_range(factor)) { fail Invalid.zoom }
   pivot = @pivot(at)
   if factor == 1.0 { return }
-  @jump(@moved(@view, Move { from: pivot, to: pivot, zoom: factor }))
+  @jump(@moved(@view, Move { from: pivot, to: pivot, zoom: factor }), :call)
 }
 
 // Turns the content around the point of the screen `at`, or else the window's middle.
@@ -415,7 +381,7 @@ pub fn Viewport.rotate_by(edit self, angle: F64, at: Point? = none) fails Invali
   if not is_in_range(angle) { fail Invalid.angle }
   pivot = @pivot(at)
   if angle == 0.0 { return }
-  @jump(@moved(@view, Move { from: pivot, to: pivot, rotation: @view.rotation + angle }))
+  @jump(@moved(@view, Move { from: pivot, to: pivot, rotation: @view.rotation + angle }), :call)
 }
 
 // Zooms in at the pointer, or out if `notches` is negative. A touchpad can give fractions of one.
@@ -428,13 +394,11 @@ pub fn Viewport.wheel(edit self, at: Point, notches: F64) fails Invalid {
   if not is_in_range(notches) { fail Invalid.zoom }
   pivot = checked_position(at)
   if notches == 0.0 { return }
-  @cancel_fit_by_input()
-  @place(@moved(@view, Move {
-    from: pivot,
-    to: pivot,
-    zoom: (notches * doublings_per_notch).exp2(),
-  }))
+  zoom = (notches * doublings_per_notch).exp2()
+  @jump(@moved(@view, Move { from: pivot, to: pivot, zoom }), :drag_or_wheel)
 }
+
+// Stepping through the zoom levels
 
 // Steps to the next preset level, if there is one, or to the limit if that comes first. It holds a
 // point still, as `zoom_by` does.
@@ -484,6 +448,15 @@ pub fn Viewport.next_level_out(self) -> F64? {
   step_out(@limits, @view.scale)
 }
 
+fn Viewport.step_to(edit self, level: F64?, pivot: Point) {
+  proved require if level is some(next) { allows_scale(@limits, next) }
+
+  scale = level else return
+  @jump(pinned_view(@view, pivot, pivot, scale, @view.rotation, @content, @window), :call)
+}
+
+// Fitting
+
 // Jumps to the closest view of all of `area`, with `padding` pixels around it. If the window is
 // empty or the content is 0 by 0, the fit is made again when both have a size, unless a touch, a
 // flight or another move comes first. Fingers and the wheel don't count while the content is 0
@@ -496,53 +469,32 @@ pub fn Viewport.fit(edit self, area: Rect, padding: F64 = 0.0) fails Invalid {
   }
 
   claim if succeeds and @window.is_empty() {
-    identical(@waiting_fit, :padded_area(area, padding)) and @before_minimizing is none
+    identical(@waiting_fit, :padded_area(area, padding)) and @minimized_view is none
   }
 
-  @jump(@view_of(area, padding))
-  if fit_must_wait(@content, @window) { @waiting_fit = :padded_area(area, padding) }
-}
-
-// If the window gets its size before the content does, the fit is made and goes on waiting, just as
-// one that was asked for then would.
-fn Viewport.redo_waiting_fit(edit self) {
-  claim identical(@fitting_angle(), (old self).fitting_angle())
-  claim if old @waiting_fit is some(:padded_area(area, padding)) {
-    identical(@view, @fitted(area, padding, old @view.rotation))
-  }
-
-  waiting = @waiting_fit else return
-  @place(match waiting {
-    :first_view => first_view(@content, @window, @limits)
-    :padded_area(area, padding) => @fitted(area, padding, @view.rotation)
-  })
-
-  if not fit_must_wait(@content, @window) { @waiting_fit = none }
-}
-
-// People tap and scroll as they wait for content, and that doesn't choose a view of it.
-fn Viewport.cancel_fit_by_input(edit self) {
-  if not @content.is_point() { @waiting_fit = none }
+  check_area(area, padding)
+  @make_fit(:padded_area(area, padding))
 }
 
 // The view that `fit` would jump to. It keeps the present rotation, unless it's given another.
 pub fn Viewport.view_of(self, area: Rect, padding: F64 = 0.0, rotation: F64? = none) -> View
     fails Invalid {
   angle = rotation else @fitting_angle()
-  if not (area.is_valid() and is_length(padding)) { fail Invalid.area }
+  check_area(area, padding)
   if not is_in_range(angle) { fail Invalid.angle }
   @fitted(area, padding, angle)
-}
-
-// A first view that's waiting will be as upright as it can be, whatever earlier limits did to it.
-internal fn Viewport.fitting_angle(self) -> F64 {
-  if @waiting_fit is some(:first_view) { nearest_rotation(@limits, 0.0) } else { @view.rotation }
 }
 
 internal fn Viewport.fitted(self, area: Rect, padding: F64, angle: F64) -> View {
   claim is_settled(result, @content, @window, @limits)
 
   @bounded(fitted_view(area, padding, angle, @content, @window, @limits))
+}
+
+fn first_view(content: Rect, window: Extent, limits: Limits) -> View {
+  claim if limits.is_valid() { is_settled(result, content, window, limits) }
+
+  nearest_view(fitted_view(content, 0.0, 0.0, content, window, limits), content, window, limits)
 }
 
 fn fitted_view(
@@ -577,8 +529,7 @@ pub fn Viewport.fly_to(edit self, view: View, duration: Duration? = none) -> Boo
   if not is_view(view) { fail Invalid.view }
   if duration is some(time) and time < 0s { fail Invalid.time }
   if @is_touched() { return false }
-  @waiting_fit = none
-  @before_minimizing = none
+  @drop_pending(:call)
   @motion = :flight(Flight(Route(@view, view, @content, @window, @limits), duration))
   true
 }
@@ -606,18 +557,18 @@ pub fn Viewport.advance(edit self, elapsed: Duration) fails Invalid {
   }
 
   if elapsed < 0s { fail Invalid.time }
+  if @is_flying() { @drop_pending(:frame) }
   edit motion = @motion else return
-  @before_minimizing = none
   match edit motion {
     :flight(flight) => {
-      if elapsed >= flight.time_left { return @jump(@bounded(flight.target())) }
+      if elapsed >= flight.time_left { return @jump(@bounded(flight.target()), :frame) }
       view = flight.advance(elapsed)
       @view = @bounded(view)
     }
     :glide(glide) => {
       later = glide.after(elapsed)
       view = @panned(later.origin, later.pan_so_far())
-      if @has_arrived(later, view) { return @jump(@end_of(later)) }
+      if @has_arrived(later, view) { return @jump(@end_of(later), :frame) }
       @motion = :glide(later)
       @view = view
     }
@@ -653,24 +604,15 @@ pub spec fn Viewport.flight_target(self) -> View? {
 
 // Helpers
 
-// Places the view, and cancels any waiting fit.
-fn Viewport.jump(edit self, view: View) {
-  proved require is_settled(view, @content, @window, @limits)
-  proved require scene_of(view, @content, @window).is_over_content()
-  claim identical(@view, view) and @gesture.grips(view) and not @is_flying()
-
-  @waiting_fit = none
-  @place(view)
-}
-
 // Ends any flight or glide. Any fingers that are down carry on from the new view.
-fn Viewport.place(edit self, view: View) {
+fn Viewport.jump(edit self, view: View, cause: Cause) {
+  proved require cause is :call | :drag_or_wheel | :frame
   proved require is_settled(view, @content, @window, @limits)
   proved require scene_of(view, @content, @window).is_over_content()
   claim identical(@view, view) and @gesture.grips(view) and not @is_flying()
 
   @stop()
-  @before_minimizing = none
+  @drop_pending(cause)
   @gesture.interrupt(@view, view)
   @view = view
 }
@@ -687,7 +629,7 @@ fn Viewport.start_glide(edit self, glide: Glide) {
 fn Viewport.resume_glide(edit self) {
   if @motion is some(:glide(glide)) {
     rest = glide.resumed(@view)
-    if @before_minimizing is none { @start_glide(rest) } else { @motion = :glide(rest) }
+    if @minimized_view is none { @start_glide(rest) } else { @motion = :glide(rest) }
   }
 }
 
@@ -705,13 +647,6 @@ fn Viewport.panned(self, start: View, pixels: Point) -> View {
 
 fn Viewport.pivot(self, at: Point?) -> Point {
   if at is some(position) { checked_position(position) } else { @window.center() }
-}
-
-fn Viewport.step_to(edit self, level: F64?, pivot: Point) {
-  proved require if level is some(next) { allows_scale(@limits, next) }
-
-  scale = level else return
-  @jump(pinned_view(@view, pivot, pivot, scale, @view.rotation, @content, @window))
 }
 
 fn Viewport.moved(self, start: View, move: Move) -> View {
@@ -734,6 +669,10 @@ fn Viewport.bounded(self, view: View) -> View { nearest_view(view, @content, @wi
 fn checked_position(at: Point) -> Point {
   if not is_position(at) { fail Invalid.position }
   at
+}
+
+fn check_area(area: Rect, padding: F64) {
+  if not (area.is_valid() and is_length(padding)) { fail Invalid.area }
 }
 
 fn is_view(view: View) -> Bool {
