@@ -3,8 +3,8 @@
 
 import ./camera/geometry { direction, is_within, point, rotate_back }
 import ./camera/levels { is_level, step_in_is_undone, step_out_is_undone }
-import ./camera/pinning { round_trip }
-import ./camera/view { offset_in_world, pinned, similarity, to_screen, to_world }
+import ./camera/rules { is_everyday_scale }
+import ./camera/view { similarity }
 import ./panzoom { Extent, Limits, Point, Rect, View, Viewport }
 
 // From a preset level, a step in and a step out return to exactly that level, wherever each one is
@@ -156,76 +156,70 @@ pub fn minimize_or_not(take viewport: Viewport, empty: Extent, window: Extent) -
   (minimized.view, straight.view)
 }
 
-// At any rotation, a pinned point lands within a hundredth of a pixel of where it should. Rounding
-// grows with the numbers, so this is for those of a real viewer, such as the Earth in meters.
-pub fn pin_error(
-  view: View,
-  window: Extent,
-  from: Point,
-  to: Point,
-  scale: F64,
-  rotation: F64,
-) -> Point {
-  require is_within(view.center, 1e8), 1e-4 <= view.scale <= 1e3, 1e-4 <= scale <= 1e3
-  require 0.0 <= window.width <= 1e4, 0.0 <= window.height <= 1e4
-  require is_within(from, 1e4), is_within(to, 1e4)
-  claim is_within(result, 0.01)
-
-  next = pinned(view, window, from, to, scale, rotation)
-  landed = to_screen(next, window, to_world(view, window, from))
-  proof round_trip(
-    view.center,
-    offset_in_world(view, window, from),
-    window.center(),
-    to,
-    direction(rotation),
-    scale,
-  )
-  landed - to
-}
-
 // The next three say that a position on the screen comes back to within a hundredth of a pixel. So
 // `to_screen` undoes `to_world`, and each matrix can stand in for one of them.
 pub fn round_trip_error(viewport: Viewport, at: Point) -> Point {
-  require is_everyday(viewport, at)
+  require has_everyday_camera_and_point(viewport, at)
   claim is_within(result, 0.01)
 
   spec view = viewport.view
   landed = viewport.to_screen(viewport.to_world(at))
-  proof comes_back(view.center, viewport.window.center(), at, direction(view.rotation), view.scale)
+  proof round_trip_comes_back(
+    view.center,
+    viewport.window.center(),
+    at,
+    direction(view.rotation),
+    view.scale,
+  )
   landed - at
 }
 
 pub fn transform_error(viewport: Viewport, at: Point) -> Point {
-  require is_everyday(viewport, at)
+  require has_everyday_camera_and_point(viewport, at)
   claim is_within(result, 0.01)
 
   spec view = viewport.view
   landed = viewport.transform().apply(viewport.to_world(at))
-  proof comes_back(view.center, viewport.window.center(), at, direction(view.rotation), view.scale)
+  proof round_trip_comes_back(
+    view.center,
+    viewport.window.center(),
+    at,
+    direction(view.rotation),
+    view.scale,
+  )
   landed - at
 }
 
 pub fn inverse_error(viewport: Viewport, at: Point) -> Point {
-  require is_everyday(viewport, at)
+  require has_everyday_camera_and_point(viewport, at)
   claim is_within(result, 0.01)
 
   spec view = viewport.view
   landed = viewport.to_screen(viewport.inverse().apply(at))
-  proof comes_back(view.center, viewport.window.center(), at, direction(view.rotation), view.scale)
+  proof round_trip_comes_back(
+    view.center,
+    viewport.window.center(),
+    at,
+    direction(view.rotation),
+    view.scale,
+  )
   landed - at
 }
 
-fn is_everyday(viewport: Viewport, at: Point) -> Bool {
+// The numbers of a real viewer, with any content.
+fn has_everyday_camera_and_point(viewport: Viewport, at: Point) -> Bool {
   is_within(viewport.view.center, 1e8)
-    and 1e-4 <= viewport.view.scale <= 1e3
+    and is_everyday_scale(viewport.view.scale)
     and is_within(viewport.window.center(), 5e3)
     and is_within(at, 1e4)
 }
 
 // The arithmetic of those three.
-proof fn comes_back(center: Point, middle: Point, at: Point, turn: Point, scale: F64) {
-  require is_within(center, 1e8), is_within(middle, 1e4), is_within(at, 1e4), 1e-4 <= scale <= 1e3
+proof fn round_trip_comes_back(center: Point, middle: Point, at: Point, turn: Point, scale: F64) {
+  require is_within(center, 1e8),
+    is_within(middle, 1e4),
+    is_within(at, 1e4),
+    is_everyday_scale(scale)
   require is_within(turn, 1.0), (turn.length_squared() - 1.0).abs() <= 1e-15
 
   spec forward = similarity(turn * scale, middle + (Point.zero() - center).rotate(turn) * scale)

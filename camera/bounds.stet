@@ -18,7 +18,9 @@ import ./geometry {
   Extent, Point, Rect, direction, is_within, point, rotate_back, rotated_extent, turned_extent,
 }
 import ./limits { Limits, nearest_rotation, nearest_scale }
-import ./rules { Scene, Span, Spans, is_inside, meets, scene_of, span_of, spans_or_is_centered }
+import ./rules {
+  Scene, Span, Spans, is_everyday_scale, is_inside, meets, scene_of, span_of, spans_or_is_centered,
+}
 import ./view { View }
 
 pub fn nearest_view(wanted: View, content: Rect, window: Extent, limits: Limits) -> View {
@@ -53,16 +55,18 @@ pub fn nearest_center(view: View, content: Rect, window: Extent) -> Point {
   wanted = (view.center - content.center()).rotate(across)
   half_widths = bands(core(content, window, view.scale, across), across, box)
   offset = nearest_offset(wanted, across, box, half_widths)
-  prove if scene.is_everyday() { allows(scene, offset, 1e-4) } by { sizes_are_bounded(scene) }
+  prove if scene.has_everyday_sizes() { allows(scene, offset, 1e-4) } by {
+    sizes_are_bounded(scene)
+  }
 
   // A center that was allowed is returned untouched, since rotating it back would round it.
   if offset == wanted {
-    proof if scene.is_everyday() { kept_center_is_over_content(scene, offset) }
+    proof if scene.has_everyday_sizes() { kept_center_is_over_content(scene, offset) }
     return view.center
   }
 
   center = content.center() + rotate_back(offset, across)
-  proof if scene.is_everyday() {
+  proof if scene.has_everyday_sizes() {
     moved_center_is_over_content(Scene { ..scene, center }, offset)
   }
 

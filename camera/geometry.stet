@@ -49,7 +49,7 @@ pub fn Transform.apply(self, at: Point) -> Point {
 }
 
 // A vector of length 1, within rounding. The prover knows nothing about sines and cosines, so this
-// is tested as each one is made, and the proof of `pin_error` in proved.stet starts from it.
+// is tested as each one is made, and the proofs about pixels, such as `Pin.holds`, start from it.
 pub type Direction = Point
   where it.x.abs() <= 1.0 and it.y.abs() <= 1.0 and (it.length_squared() - 1.0).abs() <= 1e-15
 

@@ -2,7 +2,7 @@
 
 import ./bounds { nearest_center, shows_all }
 import ./geometry { Extent, Point, Rect, direction, is_within, rotate_back }
-import ./rules { Scene, scene_of }
+import ./rules { Scene, is_everyday_scale, scene_of }
 import ./view { View, offset_in_world, pinned }
 
 // A change of view that should show at `to` what was at `from`. `unbounded` is the view that it
@@ -41,7 +41,7 @@ pub spec fn Pin.holds(self) -> Bool {
   opaque
 
   world = @before.to_world(@from)
-  not @is_everyday()
+  not @has_everyday_scenes_and_points()
     or (is_within(@unbounded.to_screen(world) - @to, 0.01)
       and (not @is_in_bounds() or is_within(@after.to_screen(world) - @to, 0.01)))
 }
@@ -52,9 +52,9 @@ spec fn Pin.is_in_bounds(self) -> Bool {
   identical(@nearest, @unbounded.center) or @unbounded.is_clear_of_edges()
 }
 
-pub spec fn Pin.is_everyday(self) -> Bool {
-  @before.is_everyday()
-    and @after.is_everyday()
+pub spec fn Pin.has_everyday_scenes_and_points(self) -> Bool {
+  @before.has_everyday_sizes()
+    and @after.has_everyday_sizes()
     and is_within(@before.center, 1e8)
     and is_within(@from, 1e4)
     and is_within(@to, 1e4)
@@ -79,8 +79,8 @@ pub fn pinned_view(
   unbounded = pinned(start, window, from, to, scale, rotation)
   view = View { ..unbounded, center: nearest_center(unbounded, content, window) }
   spec pin = pin_of(start, from, view, to, content, window)
-  proof if pin.is_everyday() {
-    round_trip(
+  proof if pin.has_everyday_scenes_and_points() {
+    pinned_point_lands(
       start.center,
       offset_in_world(start, window, from),
       window.center(),
@@ -94,7 +94,7 @@ pub fn pinned_view(
 }
 
 // The arithmetic of pinning a point, where `held` is how far the point is from the old center.
-pub proof fn round_trip(
+pub proof fn pinned_point_lands(
   center: Point,
   held: Point,
   middle: Point,
@@ -103,7 +103,9 @@ pub proof fn round_trip(
   scale: F64,
 ) {
   require is_within(center, 1e8), is_within(held, 4e8), is_within(middle, 1e4), is_within(to, 1e4)
-  require is_within(turn, 1.0), (turn.length_squared() - 1.0).abs() <= 1e-15, 1e-4 <= scale <= 1e3
+  require is_within(turn, 1.0),
+    (turn.length_squared() - 1.0).abs() <= 1e-15,
+    is_everyday_scale(scale)
 
   spec new_center = center + (held - rotate_back(to - middle, turn) / scale)
 

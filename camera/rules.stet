@@ -13,14 +13,17 @@ pub fn scene_of(view: View, content: Rect, window: Extent) -> Scene {
 
 // Rounding grows with the numbers, so a claim about pixels is for those of a real viewer, such as
 // the Earth in meters.
-pub spec fn Scene.is_everyday(self) -> Bool {
+pub fn is_everyday_scale(scale: F64) -> Bool { 1e-4 <= scale <= 1e3 }
+
+// This covers the content, the window and the scale. The center may be anywhere.
+pub spec fn Scene.has_everyday_sizes(self) -> Bool {
   @content.x.abs() <= 1e8
     and 0.0 <= @content.width <= 1e8
     and @content.y.abs() <= 1e8
     and 0.0 <= @content.height <= 1e8
     and 0.0 <= @window.width <= 1e4
     and 0.0 <= @window.height <= 1e4
-    and 1e-4 <= @scale <= 1e3
+    and is_everyday_scale(@scale)
 }
 
 // The content and the window meet along each of the screen's axes, and along each of the world's.
@@ -28,7 +31,7 @@ pub spec fn Scene.is_everyday(self) -> Bool {
 pub spec fn Scene.is_over_content(self) -> Bool {
   opaque
 
-  not @is_everyday()
+  not @has_everyday_sizes()
     or (spans_or_is_centered(@content_on_screen().x, @window.width)
       and spans_or_is_centered(@content_on_screen().y, @window.height)
       and meets(@window_in_world().x, @content.x, @content.width)
@@ -42,7 +45,7 @@ pub spec fn Scene.is_clear_of_edges(self) -> Bool {
   opaque
 
   seen = @content_on_screen()
-  @is_everyday()
+  @has_everyday_sizes()
     and seen.x.low <= -1.0
     and seen.x.high >= @window.width + 1.0
     and seen.y.low <= -1.0

@@ -34,7 +34,9 @@ spec fn allows(scene: Scene, offset: Point, margin: F64) -> Bool {
   is_allowed(offset, scene.turn, box_of(scene), bands_of(scene), margin)
 }
 
-spec fn is_usual(scene: Scene) -> Bool { scene.is_everyday() and is_unit(scene.turn) }
+spec fn has_everyday_sizes_and_unit_turn(scene: Scene) -> Bool {
+  scene.has_everyday_sizes() and is_unit(scene.turn)
+}
 
 // Half the size of the upright box around a rectangle that's rotated either way.
 spec fn turned(half: Point, turn: Point) -> Point {
@@ -45,7 +47,7 @@ spec fn turned(half: Point, turn: Point) -> Point {
 }
 
 proof fn sizes_are_bounded(scene: Scene) {
-  require is_usual(scene)
+  require has_everyday_sizes_and_unit_turn(scene)
   claim is_size(half_box(scene), 1e8)
     and is_size(box_of(scene), 1e8)
     and is_size(bands_of(scene), 3e8)
@@ -63,7 +65,7 @@ spec fn core_comes_within(scene: Scene, gap: Point) -> Bool {
 
 // The core is inside the content, and holds every center whose window is.
 proof fn core_is_bounded(scene: Scene) {
-  require is_usual(scene)
+  require has_everyday_sizes_and_unit_turn(scene)
 
   spec half = scene.content.extent().center()
 
@@ -91,14 +93,16 @@ proof fn middle_is_over_content(scene: Scene) {
   require is_unit(scene.turn), identical(scene.center, scene.content.center())
   claim scene.is_over_content()
 
-  if scene.is_everyday() {
+  if scene.has_everyday_sizes() {
     sizes_are_bounded(scene)
     allowed_is_over_content(scene, Point.zero())
   }
 }
 
 proof fn kept_center_is_over_content(scene: Scene, offset: Point) {
-  require is_usual(scene), is_within(scene.center, 1e50), allows(scene, offset, 1e-4)
+  require has_everyday_sizes_and_unit_turn(scene),
+    is_within(scene.center, 1e50),
+    allows(scene, offset, 1e-4)
   require offset == offset_of(scene)
   claim scene.is_over_content()
 
@@ -128,7 +132,7 @@ proof fn rotation_is_undone(vector: Point, turn: Point) {
 }
 
 proof fn moved_center_is_over_content(scene: Scene, offset: Point) {
-  require is_usual(scene), allows(scene, offset, 1e-4)
+  require has_everyday_sizes_and_unit_turn(scene), allows(scene, offset, 1e-4)
   require identical(scene.center, scene.content.center() + rotate_back(offset, scene.turn))
   claim scene.is_over_content()
 
@@ -146,7 +150,7 @@ proof fn there_and_back(middle: Point, offset: Point, turn: Point) {
 }
 
 proof fn allowed_is_over_content(scene: Scene, offset: Point) {
-  require is_usual(scene), is_within(scene.center, 5e8)
+  require has_everyday_sizes_and_unit_turn(scene), is_within(scene.center, 5e8)
   require allows(scene, offset, 1e-4), is_within(offset_of(scene) - offset, 3e-6)
   claim scene.is_over_content()
 
@@ -157,7 +161,7 @@ proof fn allowed_is_over_content(scene: Scene, offset: Point) {
 // Along the screen's axes
 
 proof fn in_box_spans(scene: Scene, offset: Point) {
-  require is_usual(scene), is_within(scene.center, 5e8)
+  require has_everyday_sizes_and_unit_turn(scene), is_within(scene.center, 5e8)
   require is_in_box(offset, box_of(scene)), is_within(offset_of(scene) - offset, 3e-6)
   claim spans_or_is_centered(scene.content_on_screen().x, scene.window.width)
   claim spans_or_is_centered(scene.content_on_screen().y, scene.window.height)
@@ -196,7 +200,7 @@ spec fn are_edges(span: Span, side: F64, offset: F64, half: F64, scale: F64) -> 
 }
 
 proof fn edges_on_screen(scene: Scene) {
-  require is_usual(scene), is_within(scene.center, 5e8)
+  require has_everyday_sizes_and_unit_turn(scene), is_within(scene.center, 5e8)
   claim are_edges(
     scene.content_on_screen().x,
     scene.window.width,
@@ -279,7 +283,7 @@ proof fn in_pixels(span: Span, side: F64, offset: F64, size: Extent, axis: Point
     offset.abs() <= 1.5e9,
     is_size(point(size.width, size.height), 1e8),
     is_within(axis, 1.0),
-    1e-4 <= scale <= 1e3
+    is_everyday_scale(scale)
   require (span.low - (middle - reach)).abs() <= 0.015,
     (span.high - (middle + reach)).abs() <= 0.015
 
@@ -295,7 +299,7 @@ proof fn in_pixels(span: Span, side: F64, offset: F64, size: Extent, axis: Point
 proof fn within_slack(span: Span, side: F64, offset: F64, half: F64, scale: F64, allowed: F64) {
   require 0.0 <= side <= 1e4,
     0.0 <= half <= 1e8,
-    1e-4 <= scale <= 1e3,
+    is_everyday_scale(scale),
     are_edges(span, side, offset, half, scale)
   require allowed.abs() <= max(half - side / 2.0 / scale, 0.0), (offset - allowed).abs() <= 3e-6
   claim spans_or_is_centered(span, side) by { cases half - side / 2.0 / scale >= 0.0 }
@@ -304,7 +308,7 @@ proof fn within_slack(span: Span, side: F64, offset: F64, half: F64, scale: F64,
 // Along the world's axes
 
 proof fn in_bands_meets(scene: Scene, offset: Point) {
-  require is_usual(scene), is_within(scene.center, 5e8)
+  require has_everyday_sizes_and_unit_turn(scene), is_within(scene.center, 5e8)
   require allows(scene, offset, 1e-4), is_within(offset_of(scene) - offset, 3e-6)
   claim meets(scene.window_in_world().x, scene.content.x, scene.content.width)
   claim meets(scene.window_in_world().y, scene.content.y, scene.content.height)
@@ -367,7 +371,7 @@ spec fn reaches(span: Span, center: F64, reach: F64) -> Bool {
 }
 
 proof fn window_reaches(scene: Scene) {
-  require is_usual(scene), is_within(scene.center, 5e8)
+  require has_everyday_sizes_and_unit_turn(scene), is_within(scene.center, 5e8)
 
   spec half = scene.window.center() / scene.scale
 
@@ -518,7 +522,7 @@ proof fn clear_view_is_allowed(scene: Scene) {
 
   spec seen = scene.content_on_screen()
   spec offset = offset_of(scene)
-  prove scene.is_everyday() and is_within(scene.center, 5e8)
+  prove scene.has_everyday_sizes() and is_within(scene.center, 5e8)
   sizes_are_bounded(scene)
   edges_on_screen(scene)
   clear_of_slack(seen.x, scene.window.width, offset.x, half_box(scene).x, scene.scale)
@@ -535,7 +539,7 @@ proof fn clear_view_is_allowed(scene: Scene) {
 }
 
 proof fn core_leaves_margins(scene: Scene) {
-  require is_usual(scene)
+  require has_everyday_sizes_and_unit_turn(scene)
   claim is_size(scene.margins(), 1e8) and core_comes_within(scene, scene.margins())
 
   spec reach = scene.window.center() / scene.scale
@@ -548,7 +552,9 @@ proof fn inside_is_in_bands(scene: Scene, seen: Spans, reach: Point) {
   spec content = scene.content
   spec offset = offset_of(scene)
 
-  require is_usual(scene), is_within(scene.center, 5e8), is_within(offset, 1e8)
+  require has_everyday_sizes_and_unit_turn(scene),
+    is_within(scene.center, 5e8),
+    is_within(offset, 1e8)
   require scene.is_on_content(seen), core_comes_within(scene, reach)
   require reaches(seen.x, scene.center.x, reach.x), reaches(seen.y, scene.center.y, reach.y)
 
@@ -595,7 +601,7 @@ proof fn inside_is_in_core(
 }
 
 proof fn clear_of_slack(span: Span, side: F64, offset: F64, half: F64, scale: F64) {
-  require 0.0 <= side <= 1e4, 0.0 <= half <= 1e8, 1e-4 <= scale <= 1e3
+  require 0.0 <= side <= 1e4, 0.0 <= half <= 1e8, is_everyday_scale(scale)
   require are_edges(span, side, offset, half, scale), span.low <= -1.0, span.high >= side + 1.0
   claim offset.abs() <= half - side / 2.0 / scale
   claim half * scale >= side / 2.0 + 0.5
