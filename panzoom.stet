@@ -366,7 +366,7 @@ pub fn Viewport.zoom_by(edit self, factor: F64, at: Point? = none) fails Invalid
   if not (factor > 0.0 and is_in_range(factor)) { fail Invalid.zoom }
   pivot = @pivot(at)
   if factor == 1.0 { return }
-  @jump(@moved(@view, Move { from: pivot, to: pivot, zoom: factor }), :call)
+  @jump(@moved(@view, Move { from: pivot, to: pivot, zoom_factor: factor }), :call)
 }
 
 // Turns the content around the point of the screen `at`, or else the window's middle.
@@ -381,7 +381,8 @@ pub fn Viewport.rotate_by(edit self, angle: F64, at: Point? = none) fails Invali
   if not is_in_range(angle) { fail Invalid.angle }
   pivot = @pivot(at)
   if angle == 0.0 { return }
-  @jump(@moved(@view, Move { from: pivot, to: pivot, rotation: @view.rotation + angle }), :call)
+  final_rotation = @view.rotation + angle
+  @jump(@moved(@view, Move { from: pivot, to: pivot, final_rotation }), :call)
 }
 
 // Zooms in at the pointer, or out if `notches` is negative. A touchpad can give fractions of one.
@@ -394,8 +395,8 @@ pub fn Viewport.wheel(edit self, at: Point, notches: F64) fails Invalid {
   if not is_in_range(notches) { fail Invalid.zoom }
   pivot = checked_position(at)
   if notches == 0.0 { return }
-  zoom = (notches * doublings_per_notch).exp2()
-  @jump(@moved(@view, Move { from: pivot, to: pivot, zoom }), :drag_or_wheel)
+  zoom_factor = (notches * doublings_per_notch).exp2()
+  @jump(@moved(@view, Move { from: pivot, to: pivot, zoom_factor }), :drag_or_wheel)
 }
 
 // Stepping through the zoom levels
@@ -654,8 +655,8 @@ fn Viewport.moved(self, start: View, move: Move) -> View {
 
   // The scale and the rotation are limited before the point is pinned. Otherwise zooming against a
   // limit would slide the content sideways.
-  scale = nearest_scale(@limits, start.scale * move.zoom)
-  rotation = nearest_rotation(@limits, move.rotation else start.rotation)
+  scale = nearest_scale(@limits, start.scale * move.zoom_factor)
+  rotation = nearest_rotation(@limits, move.final_rotation else start.rotation)
   pinned_view(start, move.from, move.to, scale, rotation, @content, @window)
 }
 

@@ -8,7 +8,7 @@ import ./view { View, pan_between, pixel_rounding }
 
 const full_span = 100ms
 const least_pixels = 10.0
-const top_speed = 4000.0  // In pixels a second.
+const most_pixels_per_second = 4000.0
 
 // A time at which the finger moved, and the view just before it.
 data Step { time: Duration, before: View }
@@ -69,7 +69,7 @@ pub fn Trail.flick(self, time: Duration?, view: View) -> Point? {
   pan = pan_between(first.before, view)
   pixels = pan.length()
   if pixels < least_pixels - pixel_rounding { return none }
-  pan / pixels * min(pixels / span.float_seconds(), top_speed)
+  pan / pixels * min(pixels / span.float_seconds(), most_pixels_per_second)
 }
 
 fn Trail.first_step_in_span(self, end: Duration) -> Step? {

@@ -10,10 +10,10 @@ import ./view { View }
 
 // Unless the caller says how long to take, a flight takes these.
 const least_seconds = 0.25
-const seconds_per_length = 0.5
+const usual_seconds_per_length = 0.5
 
-// A flight starts and ends at rest, so halfway through it's this much faster than its average.
-const top_speed = 1.5
+// A flight starts and ends at rest, so halfway through its speed is this many times its average.
+const peak_to_average = 1.5
 
 // A step of this length passes for one frame of a flight. It's a pan of a thirtieth of the window.
 const slight_travel = 0.05
@@ -27,9 +27,9 @@ pub type Flight {
   // curve. If it started from rest, a flight would stall for as long as a window is being resized.
   easing: F64 = 1.0,
 
-  // The seconds that a new route is given for each unit of its length, if it would otherwise have
-  // less. That's the flight's own top speed, or the usual pace if that's faster.
-  pace: F64,
+  // The time that a new route is given for each unit of its length, if it would otherwise have
+  // less. It's what a unit takes at the flight's own peak speed, or the usual time if that's less.
+  seconds_per_length: F64,
 }
 
 pub fn Flight.new(take route: Route, duration: Duration?) -> Flight {
@@ -37,28 +37,29 @@ pub fn Flight.new(take route: Route, duration: Duration?) -> Flight {
   claim if duration is some(given) { result.time_left == given }
 
   time = duration else seconds(natural_seconds(route))
-  pace = min(time.float_seconds() / (top_speed * route.length), seconds_per_length)
-  Flight { route, duration: time, time_left: time, pace }
+  seconds_per_length =
+    min(time.float_seconds() / (peak_to_average * route.length), usual_seconds_per_length)
+  Flight { route, duration: time, time_left: time, seconds_per_length }
 }
 
 // Where the flight was sent, which may be out of bounds.
 pub fn Flight.target(self) -> View { @route.target }
 
 // The rest of the flight in new surroundings, where `shown` is the view that the old ones gave. It
-// keeps its time, unless its average speed would then be above `pace`. What's left of the curve
-// peaks at under twice that.
+// keeps its time, unless that's less than `seconds_per_length` for each unit of the new route.
+// What's left of the curve peaks at under twice its average speed.
 pub fn Flight.rerouted(self, shown: View, content: Rect, window: Extent, limits: Limits) -> Flight {
   claim identical(result.target(), @target()) and result.time_left >= @time_left
 
   route = Route(@new_origin(shown, content, window, limits), @target(), content, window, limits)
-  needed = seconds(min(route.length * @pace, natural_seconds(route)))
+  needed = seconds(min(route.length * @seconds_per_length, natural_seconds(route)))
   time = max(@time_left, needed)
   Flight {
     route,
     duration: time,
     time_left: time,
     easing: @easing * @share_of_time_left(),
-    pace: @pace,
+    seconds_per_length: @seconds_per_length,
   }
 }
 
@@ -81,7 +82,7 @@ fn Flight.new_origin(self, shown: View, content: Rect, window: Extent, limits: L
 fn natural_seconds(route: Route) -> F64 {
   length = route.path.travel().hypot(min(route.path.turn.abs(), pi))
   detour = max(route.length - length, 0.0)
-  least_seconds + seconds_per_length * (length + (1.0 + detour).ln())
+  least_seconds + usual_seconds_per_length * (length + (1.0 + detour).ln())
 }
 
 fn seconds(count: F64) -> Duration {

@@ -145,7 +145,7 @@ pub fn Gesture.follow(edit self, id: Int, at: Point, time: Duration?, view: View
     identical(@position(id), at)
       and identical(move.from, @grip_middle())
       and identical(move.to, @middle())
-      and identical(move.rotation, @twist.start + @twist.turn())
+      and identical(move.final_rotation, @twist.start + @twist.turn())
   }
 
   edit finger = try @hand.fingers.get(id)
@@ -161,7 +161,7 @@ pub fn Gesture.follow(edit self, id: Int, at: Point, time: Duration?, view: View
   pan_and_turn = Move {
     from: shape.grip_middle,
     to: shape.middle,
-    rotation: @twist.start + @twist.turn(),
+    final_rotation: @twist.start + @twist.turn(),
   }
 
   if shape.grip_spread < least_spread {
@@ -169,7 +169,7 @@ pub fn Gesture.follow(edit self, id: Int, at: Point, time: Duration?, view: View
     return pan_and_turn
   }
 
-  Move { ..pan_and_turn, zoom: shape.spread / shape.grip_spread }
+  Move { ..pan_and_turn, zoom_factor: shape.spread / shape.grip_spread }
 }
 
 // A spread is the root mean square of the fingers' distances from their middle.

@@ -13,8 +13,8 @@ pub data View {
 }
 
 // A movement of the content on the screen. What was at `from` goes to `to`, and the content is
-// magnified by `zoom` around that point, and turned to any `rotation`.
-pub data Move { from: Point, to: Point, zoom: F64 = 1.0, rotation: F64? = none }
+// magnified by `zoom_factor` around that point. It ends at `final_rotation`, or else doesn't turn.
+pub data Move { from: Point, to: Point, zoom_factor: F64 = 1.0, final_rotation: F64? = none }
 
 // This works from the center and not through the matrix, so that it loses no precision when the
 // view is zoomed in far from the world's origin.
