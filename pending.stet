@@ -76,7 +76,7 @@ fn Viewport.fill_window(edit self, window: Extent) {
     // This has to end as if the window had gone straight from its old size, which makes no fit. Any
     // that's waiting is for the content, and making it again would undo a zoom or a twist since.
     @restore(shown)
-    @surround(@content, window, @limits, :new_window)
+    if window != shown.window { @surround(@content, window, @limits, :new_window) }
   } else {
     @surround(@content, window, @limits, :new_window)
 
