@@ -24,40 +24,32 @@ None.
 18. Minimizing and restoring the window leaves a resting view exactly as it was.
 
 ## Other rules
-- Centering goes by each axis of the screen, so a wide, short picture is centered vertically and still pans sideways.
-- A strip that's thinner than the window is centered only while its upright box on the screen is thinner too. Tilted farther, it can be dragged off the window's middle. A tilt swings its ends, and the owner accepts that. With fingers 200 pixels apart, a tremor of one pixel moves the end of a panorama that's 40,000 by 400 on the screen by up to about 120, once they've twisted by 5 degrees.
-- The limit of 10 pixels on a tremor (rule 8) is only for a window of 800 by 600.
-- A rotated view may show background, since the content's corners would otherwise be out of reach. The content's upright box on the screen has to cover the window or be centered in it, and the view is kept out of that box's empty corners.
-- A view whose window lies wholly on the content is always allowed. The more the content is tilted from a quarter turn, the farther its edge can be pulled into the window. A tilted panorama's edge may pass the window's middle, which lets its ends be reached.
-- Every point of the content can be brought into the window, at any scale and rotation.
-- The window and the content may have no width or no height, as a minimized window or an empty diagram does. A flight that's under way keeps its course and its time while the window is empty.
-- A minimized window comes back to the view that it had, even after taps, `stop()`, idle frames and calls that change nothing. After a move, a flight, a frame of a glide, new content or new limits, it carries on from the view that the empty window has.
-- Near the content's edge, the bounds win over a fit's padding. A part of the content that's fitted is still all visible, if the smallest scale allows, though it may sit off the middle.
-- A single point is fitted at the largest scale. If the window or the padding leaves no room, an area is fitted at the smallest.
-- A viewport that's made in an empty window, or with content of 0 by 0, takes its first view again when both first have a size, from the content and limits that it has by then. A `fit` is made again too, with its area and padding, at the rotation that the view has by then. The latest one wins, and it's redone only once. Content that has only a width or only a height counts as having a size.
-- If the window gets its size while the content is still 0 by 0, a waiting fit is shown then too, as rule 9 asks, and goes on waiting for the content.
-- A touch, a flight or a call that moves the view cancels a waiting fit, even if a limit blocks the move. A finger that was already down cancels it by moving. New content, new limits, `stop()` and refused calls don't. Nor do fingers and the wheel while the content is 0 by 0, though they still zoom and turn the view.
-- Fingers keep their grip past a limit, so the view waits there until they return to the points that they took hold of.
-- Three or more fingers can't all keep their points. The point at their middle stays under it, the scale follows their overall spread, and the first two set the twist. The same goes for two when rotation is locked, or while any of their twist is ignored.
-- From 5 to 30 degrees of twist, the view catches up evenly, by 1.2 degrees for each of the fingers'. A sudden start would let a tremor make the picture leap (rule 8).
-- The fingers take a new grip when one joins or leaves, when a wheel or a call moves the view, and when the surroundings change. They pan and zoom from there.
-- When a twist starts afresh, the view keeps the turn that it has made, any ignored twist is forgotten, and the next 5 degrees are ignored again. A turn that a limit blocks doesn't start it afresh, so twist that has gone past a limit still has to come back.
-- Fingers that land within two pixels of each other only pan until they part, and fingers that come that close don't twist. They've parted if they're still apart when one of them moves again, so pass on each pointer's move once a frame.
-- Whole turns of the fingers count, both toward a ranged rotation's limit and in the size of a twist, so one of 362 degrees isn't ignored. They can be miscounted if the fingers twist by a quarter turn or more in one move, or during a swipe so fast that one overtakes another on every frame.
-- A pointer that goes down twice starts again from its new position, as the newest finger, and so does its flick, though its time still can't go back. Once it has lifted, its times are forgotten. Lifting one that isn't down does nothing.
-- If a wheel or a call changes the view during a gesture, the fingers carry on from the new view.
-- A step from between two levels goes to the next one in its direction. A scale within a billionth of a level or a limit counts as being at it.
-- No flight starts while a finger is down: `fly_to` returns false and changes nothing.
-- A wheel turn or a call that moves the view ends a flight, as a touch does, even if a limit blocks the move. Hovering doesn't. After a resize, new content or new limits, it carries on from where it is, to the allowed view that's nearest to the one it was sent to.
-- Every frame of a flight is within the limits, so it zooms out no farther than the smallest scale. A free rotation turns the short way around.
-- A flight takes longer if its destination moves far, and needn't land while that goes on. It keeps its time if it can do that at an average speed no higher than its own top speed, or than the usual pace. It never takes longer than a new flight would by default, unless it had that long left.
-- A flight that can't zoom out pans fast and evenly, and takes only a little longer than if it could. If the smallest scale shows all of the content, a flight may pause at its top for about half a second.
-- A flight that's started in an empty window may take longer by default.
-- A flight that turns through upright near the content's edge is pushed aside by the bounds and comes back. It slows its turn for that, so that it doesn't jump.
-- `set_view` and `fly_to` take an angle as it's given, so with `:between(-1.0, 1.0)` an angle of 6.0 becomes 1.0, and not the equivalent -0.28.
-- A pointer's move to where it already is moves nothing, but it's still one of its events. Its time counts, and so does its having none.
-- Another finger's lift at the very start of a full 100 ms span is outside it, as a move is. Whatever time that lift has, the finger was down for every event that was passed on before it.
-- A wheel, a call or new surroundings only rule out a glide if they really change the view's center, scale or rotation. One that a limit blocks doesn't, and nor does a resize that keeps all three.
-- For flicks and glides, a millionth of a pixel is rounding. A flick that's so near to 10 pixels counts, and a glide that's so near to its resting place has reached it.
-- A glide's speed and direction are those that it would have with no edge in the way. So if new surroundings take away an edge that it's sliding along, it goes the flick's way again. If they leave it at its resting place, it ends, though if that's by minimizing, it only ends on its next frame.
-- No glide starts while a fit is waiting for a size, since that fit came after the finger's last move, or there's no content to glide over. Until the size comes, the resting place is the present view.
+### Bounds
+- A window that's wholly on the content is always allowed, and a tilted one may show background, so that the corners can be reached. The more it's tilted from a quarter turn, the farther an edge can be pulled in, and one that lies along the window's diagonal can reach its middle. The view is still kept out of the empty corners of the content's upright box. A tilted strip can be dragged past the window's middle, once that box is no longer thinner than the window.
+- With fingers 200 pixels apart and up to 300 past an edge, a tremor of one pixel moves the picture by 10 at most (rule 8). That figure is only for a window of 800 by 600. In any window, what a slight tilt moves doesn't grow with the content. The owner accepts that the ends of a thinner strip swing farther, by about 120 pixels for one of 40,000 by 400.
+- `set_view` and `fly_to` take an angle as it's given, so `:between(-1.0, 1.0)` makes 6.0 into 1.0, and not -0.28.
+- A scale within a billionth of a level or a limit counts as being at it. A step from between two levels goes to the next in its direction.
+
+### Fits and empty windows
+- A fit keeps the present rotation, and the bounds win over its padding, so an area near an edge may sit off the middle. A single point is fitted at the largest scale, and an area with no room at the smallest.
+- A window with no width or no height is empty, but content with either has a size. The latest waiting fit is made again just once, when both have a size, with the content, limits and rotation that there are by then. A first view is as upright as the limits allow. If the window's size comes first, the fit is shown then too, and goes on waiting. No glide starts while it waits.
+- A touch, a finger's move, a wheel, a flight or a call that moves the view cancels a waiting fit, even if a limit blocks the move. Nothing else does. While the content is 0 by 0, fingers and the wheel still zoom and turn the view, but don't cancel the fit.
+- A minimized window's view outlasts taps, `stop()`, idle frames and calls that change nothing. After a move, a flight, a frame of a glide, new content or new limits, it carries on from the empty window's view.
+
+### Fingers
+- Fingers keep their grip past a limit, so the view waits there until they come back. They also take a new grip when a wheel or a call moves the view, and carry on from there.
+- With three or more fingers, locked rotation or any ignored twist, only the point at the fingers' middle is held, and the scale follows their overall spread. Ignored twist costs no zoom or pan.
+- Fingers that land within two pixels of each other only pan until they part, which is when they're still apart as one moves again. A pair that comes that close doesn't twist, and a finger that's so near to the oldest is passed over for the next.
+- A twist that starts afresh keeps the turn so far, and ignores the next 5 degrees. A turn that a limit blocks doesn't start it afresh, so twist that has gone past a limit has to come back.
+- Whole turns count, toward a ranged limit and in a twist's size, so 362 degrees isn't ignored. They can be miscounted if one move twists by a quarter turn or more, or if one finger overtakes another on every frame.
+- A pointer that goes down twice starts again as the newest finger, with a new flick. Moving or lifting one that isn't down does nothing.
+
+### Flights and glides
+- While a finger is down, `fly_to` returns false and changes nothing. A wheel or a call that moves the view ends a flight or a glide, even if a limit blocks the move.
+- Every frame of a flight is within the limits, and a free rotation turns the short way around. A flight that can't zoom out pans fast and evenly, and takes only a little longer. One may pause for about half a second where the smallest scale shows everything, and slows its turn where an edge pushes it aside.
+- New surroundings move the view at once if they don't allow it, and a flight carries on from there. It keeps its time if it can at an average speed no higher than its own top speed or the usual one. Otherwise it takes longer, but no longer than a new flight would by default, and needn't land while its destination keeps moving far. It keeps its course and its time in an empty window, though one that's started there may take longer by default.
+- When the last finger lifts, the picture glides at the speed that it had over the last 100 ms, or since the finger went down if that's shorter, up to 4,000 pixels a second. Movement that a limit blocked doesn't count. A full span leaves out a move or another finger's lift at its very start.
+- There's no glide if the span has no length, the picture moved less than 10 pixels in it, or another finger was down during it. Nor is there after `release_pointers()`, if one of the finger's events or another's lift had no time, or if anything else really changed the view while the finger was down.
+- A pointer's time can't go back until it has lifted, and a move to where it already is counts as one of its events. Whatever time another finger's lift has, that finger was down for every event that was passed on before it.
+- A glide slides along an edge that it meets at a slant, and ends as soon as it's at its resting place. A millionth of a pixel is rounding, both there and for the 10 pixels.
+- Through new surroundings, a glide keeps its first rate of slowing, and the speed and direction on the screen that it would have with no edge in the way. If they leave it at its resting place it ends, though after minimizing that's only on its next frame.
