@@ -248,6 +248,11 @@ pub fn Viewport.resize(edit self, window: Extent) fails Invalid {
     }
   }
 
+  // One that was minimized comes back from the view that it had.
+  claim if succeeds and not window.is_empty() and old @minimized_view is some(shown) {
+    identical(@view, if window == shown.window { shown.view } else { @bounded(shown.view) })
+  }
+
   claim identical(@content, old @content) and identical(@limits, old @limits)
   claim identical(@fitting_angle(), (old self).fitting_angle())
   claim identical(@flight_target(), (old self).flight_target())
@@ -306,6 +311,7 @@ fn Viewport.surround(edit self, content: Rect, window: Extent, take limits: Limi
       and identical(@minimized_view, (old self).minimized_view_after(cause, window))
   }
 
+  claim identical(@flight_target(), (old self).flight_target())
   claim if limits.rotation == old @limits.rotation {
     identical(@view.rotation, old @view.rotation) and identical(@gesture.twist, old @gesture.twist)
   }

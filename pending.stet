@@ -70,7 +70,13 @@ spec fn Viewport.minimized_view_after(self, cause: Cause, window: Extent) -> Sho
 
 // An empty window gets a size.
 fn Viewport.fill_window(edit self, window: Extent) {
-  proved require window.is_valid() and not window.is_empty()
+  proved require @window.is_empty() and window.is_valid() and not window.is_empty()
+  claim identical(@flight_target(), (old self).flight_target())
+  claim @gesture.grips(@view) and identical(@window, window)
+  claim identical(@fitting_angle(), (old self).fitting_angle())
+  claim if old @minimized_view is some(shown) {
+    identical(@view, if window == shown.window { shown.view } else { @bounded(shown.view) })
+  }
 
   if @minimized_view is some(shown) {
     // This has to end as if the window had gone straight from its old size, which makes no fit. Any
@@ -88,6 +94,7 @@ fn Viewport.fill_window(edit self, window: Extent) {
 fn Viewport.restore(edit self, shown: Showing) {
   proved require shown.is_allowed(@content, @limits)
   proved require identical(shown.view.rotation, @view.rotation)
+  claim identical(@flight_target(), (old self).flight_target()) and @gesture.grips(@view)
 
   @gesture.interrupt(@view, shown.view)
   self = Viewport { ..self, window: shown.window, view: shown.view, minimized_view: none }
